@@ -1,0 +1,25 @@
+// Helpers for the tests that run the real server on a simulated network, disk and clock.
+import json
+import server/scenarios { TestClient, anonymous, as_user }
+import ./main
+
+pub fn with_server(scene: fn()) {
+  scenarios.run(main.main, settings: ["ADMIN_NAME=boss", "ADMIN_PASSWORD=boss password"], scene)
+}
+
+pub fn log_in(name: Str) -> TestClient {
+  as_user(name)
+    .with_login(anonymous().post("/login", "name={name}&password={name}+password", :form))
+}
+
+// Returns the new client's path.
+pub fn add_client(
+  staff: TestClient,
+  name: Str,
+  first_year: Int = 2026,
+  first_month: Int = 1,
+) -> Text {
+  body =
+    json.object().put("name", name).put("first_year", first_year).put("first_month", first_month)
+  "/clients/{staff.post("/clients", body.finish()).text_at("id")}"
+}

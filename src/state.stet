@@ -1,0 +1,31 @@
+// The stored data, and the rules that every change has to follow.
+import time
+import server/saved_state { Tx }
+import server/store
+import ./calendar { Year }
+import ./roles
+
+pub type ClientName = Text where not it.is_blank() and it.size <= 255, "must have 1 to 255 bytes"
+
+// The years from `first_year` up to `open_year` are frozen, and `open_year` is the next to be.
+pub data Client { name: ClientName, first_month: time.Month, first_year: Year, open_year: Year }
+
+pub type State { clients: store.Table<Text, Client> = store.Table() }
+pub State is store.Tables
+
+pub const database = saved_state.Database<State>.new()
+
+pub State is saved_state.Stored {
+  keeps_members = true
+
+  // This runs after every change, whichever route made it. If a rule is broken, nothing is saved.
+  fn rules(before: State, after: State, edit tx: Tx) {
+    State { clients } = after  // A new table won't compile until it's listed here.
+    is_staff = roles.is_staff(tx.role)
+
+    staff_keep_clients = is_staff or clients.all_changes(before.clients, (_, _, _) => false)
+    tx.guard_rule("only staff change the list of clients", staff_keep_clients)
+  }
+}
+
+pub fn State.add_client(edit self, id: Str, take client: Client) { @clients.insert(id, client) }
