@@ -23,3 +23,12 @@ pub fn add_client(
     json.object().put("name", name).put("first_year", first_year).put("first_month", first_month)
   "/clients/{staff.post("/clients", body.finish()).text_at("id")}"
 }
+
+pub data Person { id: Text, login: TestClient }
+
+pub fn add_person(boss: TestClient, name: Str, role: Str) -> Person {
+  invited = boss.post("/people", json.object().put("name", name).put("role", role).finish())
+  acceptance = json.object().put("code", invited.text_at("code")).put("password", "{name} password")
+  expect anonymous().post("/join", acceptance.finish()).status() == 204
+  Person { id: invited.text_at("id"), login: log_in(name) }
+}

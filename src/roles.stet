@@ -12,3 +12,7 @@ pub table Role     | rank: Int {
 pub Role is Json
 
 pub fn is_staff(rank: Int) -> Bool { rank >= Role.accountant.rank }
+
+pub fn Role.of_rank(rank: Int) -> Role {
+  Role.all.first_where(role => role.rank == rank) else panic("every account is given a role's rank")
+}

@@ -1,9 +1,12 @@
 // The stored data, and the rules that every change has to follow.
+part access
+
+import error
 import time
 import server/saved_state { Tx }
 import server/store
 import ./calendar { Year }
-import ./roles
+import ./roles { Role }
 
 pub type ClientName = Text where not it.is_blank() and it.size <= 255, "must have 1 to 255 bytes"
 

@@ -1,0 +1,37 @@
+import server/scenarios { anonymous }
+import ./firm { add_person, with_server }
+
+with scenarios
+
+test "only the managing partner invites and removes people" {
+  with_server(() => {
+    boss = firm.log_in("boss")
+    (pat, cleo) = (add_person(boss, "pat", "partner"), add_person(boss, "cleo", "client"))
+    expect pat.login.post("/people", `{"name":"eve","role":"client"}`).status() == 403
+    expect pat.login.delete("/people/{cleo.id}").status() == 403
+    expect cleo.login.get("/people").status() == 403
+    expect pat.login.get("/people").text_at("items.1.role") == "partner"
+
+    expect boss.delete("/people/{pat.id}").status() == 204
+    expect pat.login.get("/people").status() == 401
+  })
+}
+
+test "an invitation works once" {
+  with_server(() => {
+    code = firm.log_in("boss").post("/people", `{"name":"al","role":"accountant"}`).text_at("code")
+    for (password, status) in [("first password", 204), ("second password", 403)] {
+      body = json.object().put("code", code).put("password", password).finish()
+      expect anonymous().post("/join", body).status() == status
+    }
+  })
+}
+
+test "a new password replaces the old one" {
+  with_server(() => {
+    change = `{"old_password":"boss password","new_password":"a better one"}`
+    expect firm.log_in("boss").put("/password", change).status() == 200
+    expect anonymous().post("/login", `{"name":"boss","password":"boss password"}`).status() == 401
+    expect anonymous().post("/login", `{"name":"boss","password":"a better one"}`).status() == 200
+  })
+}
