@@ -1,8 +1,71 @@
-// Who may do what.
+// Who may do what. State's tables are private, and a client's rows are only given out for an
+// Access, so a route can't skip the check.
 part of state
 
 pub fn require_role(rank: Int, least: Role) {
   if rank < least.rank {
     fail error.forbidden("Your role doesn't allow that.", code: "not_allowed")
   }
+}
+
+// Shows that the caller may work with one client's folders. Only `State.access` makes one.
+pub check Access { client_id: Text, pub readonly client: Client, rank: Int }
+
+// Someone else's client gets 404, as if it didn't exist.
+fn State.access(self, person_id: Str, rank: Int, client_id: Str) -> Access {
+  claim succeeds
+    == (@clients.has(client_id)
+      and (rank >= Role.accountant.rank or @contacts.has((person_id, client_id))))
+
+  client = error.found(@clients.get(client_id))
+  if not roles.is_staff(rank) and not @contacts.has((person_id, client_id)) {
+    fail error.not_found()
+  }
+
+  Access { client_id, client, rank }
+}
+
+pub fn State.reader(self, caller: http.SignedIn<Text>, client_id: Str) -> Access {
+  @access(caller.id, caller.role, client_id)
+}
+
+pub fn State.writer(self, tx: Tx, client_id: Str) -> Access {
+  @access(tx.user_id, tx.role, client_id)
+}
+
+// The clients that the caller may work with, each with its id.
+pub fn State.clients_of(
+  self,
+  caller: http.SignedIn<Text>,
+  wanted: PageWanted,
+) -> store.Page<(Text, Client)> {
+  if roles.is_staff(caller.role) {
+    return @clients.all().page<(Text, Client)>(
+      wanted.from,
+      wanted.limit,
+      (id, client) => (id, client),
+    )
+  }
+
+  @contacts.all().under(caller.id).page<(Text, Client)>(wanted.from, wanted.limit, ((_, id), _) => {
+    (id, @reader(caller, id).client)
+  })
+}
+
+// The ids of the people who have been made this client's contacts.
+pub fn State.contacts_of(self, access: Access) -> List<Text> {
+  require_role(access.rank, :accountant)
+  @contacts.all_with_key(it => it.client, access.client_id).keys().map(key => key.0)
+}
+
+pub fn State.set_contact(edit self, access: Access, person_id: Str, is_contact: Bool) {
+  require_role(access.rank, :accountant)
+  key: (Text, Text) = (person_id, access.client_id)
+  if is_contact { @contacts.put(key, Contact {}) } else { @contacts.remove(key) }
+}
+
+// What a person uploaded belongs to the client, so it stays when they go.
+pub fn State.forget_person(edit self, tx: Tx, person_id: Str) {
+  require_role(tx.role, :managing_partner)
+  _ = @contacts.remove_range(:under(person_id))
 }

@@ -8,7 +8,7 @@ import server/password_reset
 import server/verbs { Verbs }
 import ./paging { Listing, PageWanted }
 import ./roles { Role }
-import ./state { database }
+import ./state { database, require_role }
 
 pub fn add_routes(edit router: http.Router<Text>) {
   router.read("GET /people", list)
@@ -43,7 +43,7 @@ fn list(_: Staff<Text>, wanted: PageWanted) -> Listing<PersonView> {
 data Invitation is Json { name: Text, role: Role }
 
 fn invite(caller: Staff<Text>, request: Request, invitation: Invitation) -> Response {
-  state.require_role(caller.role, :managing_partner)
+  require_role(caller.role, :managing_partner)
   database.write(request, caller, (_, tx) => {
     (code, permission) = (auth.new_token(), members.as_staff(caller))
     var member = password_reset.invite_by_hand(edit tx, invitation.name, code, permission, database)
@@ -54,8 +54,8 @@ fn invite(caller: Staff<Text>, request: Request, invitation: Invitation) -> Resp
 }
 
 fn remove(caller: Staff<Text>, request: Request, id: Str) -> Response {
-  state.require_role(caller.role, :managing_partner)
-  database.write(request, caller, (_, tx) => {
+  database.write(request, caller, (state, tx) => {
+    state.forget_person(tx, id)
     members.remove_account(edit tx, id, members.as_staff(caller), database)
     http.empty(204)
   })

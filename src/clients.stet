@@ -1,12 +1,21 @@
 // The routes for the firm's clients.
+import error
 import json { Json }
 import time
-import server/http { Created, Reply, Request, Response, Staff }
+import server/http { Created, Reply, Request, Response, SignedIn, Staff }
 import server/verbs { Verbs }
 import ./calendar { Year }
+import ./paging { Listing, PageWanted }
 import ./state { Client, ClientName, database }
 
-pub fn add_routes(edit router: http.Router<Text>) { router.write("POST /clients", create) }
+pub fn add_routes(edit router: http.Router<Text>) {
+  router.write("POST /clients", create)
+  router.read("GET /clients", list)
+  router.read("GET /clients/:client", show)
+  router.read("GET /clients/:client/contacts", list_contacts)
+  router.write("PUT /clients/:client/contacts/:id", add_contact)
+  router.write("DELETE /clients/:client/contacts/:id", remove_contact)
+}
 
 data ClientView is Json { id: Text, name: Text, first_month: Int, first_year: Int, open_year: Int }
 
@@ -22,7 +31,40 @@ fn create(caller: Staff<Text>, request: Request, new: NewClient) -> Response {
   client = Client { name, first_month, first_year, open_year: first_year }
   database.write(request, caller, (state, tx) => {
     id = tx.new_id()
-    state.add_client(id, client)
+    state.add_client(tx, id, client)
     Created(ClientView(id, client)).respond()
+  })
+}
+
+fn list(caller: SignedIn<Text>, request: Request, wanted: PageWanted) -> Listing<ClientView> {
+  page = database.read(request, state => state.clients_of(caller, wanted))
+  Listing { items: page.items.map(((id, client)) => ClientView(id, client)), next: page.next }
+}
+
+fn show(caller: SignedIn<Text>, request: Request, client: Str) -> ClientView {
+  database.read(request, state => ClientView(client, state.reader(caller, client).client))
+}
+
+data ContactsView is Json { people: List<Text> }
+
+fn list_contacts(caller: SignedIn<Text>, request: Request, client: Str) -> ContactsView {
+  database.read(request, state => ContactsView {
+    people: state.contacts_of(state.reader(caller, client)),
+  })
+}
+
+fn add_contact(caller: Staff<Text>, request: Request, client: Str, id: Str) -> Response {
+  database.write(request, caller, (state, tx) => {
+    _ = error.found(tx.members.get(id))
+    state.set_contact(state.writer(tx, client), id, is_contact: true)
+    http.empty(204)
+  })
+}
+
+fn remove_contact(caller: Staff<Text>, request: Request, client: Str, id: Str) -> Response {
+  database.write(request, caller, (state, tx) => {
+    state.set_contact(state.writer(tx, client), id, is_contact: false)
+    tx.withhold_stored_responses(id)
+    http.empty(204)
   })
 }

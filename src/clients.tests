@@ -1,5 +1,5 @@
 import server/scenarios { anonymous }
-import ./firm { log_in, with_server }
+import ./firm { add_client, add_person, log_in, with_server }
 
 with scenarios
 
@@ -20,5 +20,36 @@ test "a client needs a name, a real year and a real month" {
     expect boss.post("/clients", `{"name":"Acme","first_year":26}`).status() == 400
     expect boss.post("/clients", `{"name":"Acme","first_year":2026,"first_month":13}`).status()
       == 400
+  })
+}
+
+test "someone outside the firm sees a client only while they're its contact" {
+  with_server(() => {
+    boss = log_in("boss")
+    (acme, bolt) = (add_client(boss, "Acme"), add_client(boss, "Bolt"))
+    cleo = add_person(boss, "cleo", "client")
+    expect cleo.login.put("{acme}/contacts/{cleo.id}", "").status() == 403
+    expect boss.put("{acme}/contacts/nobody", "").status() == 404
+    expect boss.put("{acme}/contacts/{cleo.id}", "").status() == 204
+
+    expect cleo.login.get(acme).text_at("name") == "Acme"
+    expect cleo.login.get(bolt).status() == 404
+    expect cleo.login.get("/clients").int_at("items.size") == 1
+    expect boss.get("/clients").int_at("items.size") == 2
+
+    expect boss.delete("{acme}/contacts/{cleo.id}").status() == 204
+    expect cleo.login.get(acme).status() == 404
+  })
+}
+
+test "someone who is removed is no longer a contact" {
+  with_server(() => {
+    boss = log_in("boss")
+    (acme, cleo) = (add_client(boss, "Acme"), add_person(boss, "cleo", "client"))
+    _ = boss.put("{acme}/contacts/{cleo.id}", "")
+    expect boss.get("{acme}/contacts").text_at("people.0") == cleo.id
+    expect cleo.login.get("{acme}/contacts").status() == 403
+    _ = boss.delete("/people/{cleo.id}")
+    expect boss.get("{acme}/contacts").int_at("people.size") == 0
   })
 }

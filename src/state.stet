@@ -3,9 +3,11 @@ part access
 
 import error
 import time
+import server/http
 import server/saved_state { Tx }
 import server/store
 import ./calendar { Year }
+import ./paging { PageWanted }
 import ./roles { Role }
 
 pub type ClientName = Text where not it.is_blank() and it.size <= 255, "must have 1 to 255 bytes"
@@ -13,7 +15,21 @@ pub type ClientName = Text where not it.is_blank() and it.size <= 255, "must hav
 // The years from `first_year` up to `open_year` are frozen, and `open_year` is the next to be.
 pub data Client { name: ClientName, first_month: time.Month, first_year: Year, open_year: Year }
 
-pub type State { clients: store.Table<Text, Client> = store.Table() }
+// A contact is someone outside the firm who may use a client's folders. Its key says it all.
+data Contact {}
+data ContactIndexes { client: store.Index<Text> }
+
+ContactIndexes is store.Indexes<(Text, Text), Contact> {
+  fn add_keys(edit self, key: (Text, Text), _contact: Contact) { @client.add(key.1) }
+}
+
+pub type State {
+  clients: store.Table<Text, Client> = store.Table(),
+
+  // By person and client.
+  contacts: store.Table<(Text, Text), Contact, store.InMemory, ContactIndexes> = store.Table(),
+}
+
 pub State is store.Tables
 
 pub const database = saved_state.Database<State>.new()
@@ -23,12 +39,18 @@ pub State is saved_state.Stored {
 
   // This runs after every change, whichever route made it. If a rule is broken, nothing is saved.
   fn rules(before: State, after: State, edit tx: Tx) {
-    State { clients } = after  // A new table won't compile until it's listed here.
+    State { clients, contacts } = after  // A new table won't compile until it's listed here.
     is_staff = roles.is_staff(tx.role)
 
     staff_keep_clients = is_staff or clients.all_changes(before.clients, (_, _, _) => false)
     tx.guard_rule("only staff change the list of clients", staff_keep_clients)
+
+    staff_keep_contacts = is_staff or contacts.all_changes(before.contacts, (_, _, _) => false)
+    tx.guard_rule("only staff choose a client's contacts", staff_keep_contacts)
   }
 }
 
-pub fn State.add_client(edit self, id: Str, take client: Client) { @clients.insert(id, client) }
+pub fn State.add_client(edit self, tx: Tx, id: Str, take client: Client) {
+  require_role(tx.role, :accountant)
+  @clients.insert(id, client)
+}
