@@ -1,0 +1,285 @@
+// Splits a file's name into what it is and when it's for, so that "Bank statement March 2026.pdf"
+// and "bank_statement_2026-04.PDF" are seen to be two of a kind.
+import time { YearMonth }
+import unicode
+import ./calendar { FinancialYear, Period, Year }
+
+// `title` is the name without its date and its extension.
+pub data Reading { title: Text, period: Period? }
+
+// The folder that the file is in supplies whatever its name leaves out, such as a month's year.
+pub fn read(file_name: Str, folder: FinancialYear) -> Reading {
+  stem = without_extension(file_name)
+  name = Name { text: stem, words: words_of(stem), folder }
+  (period, spans) = name.find_period()
+  Reading { title: name.without(spans), period }
+}
+
+// Titles that differ only in case, spacing or punctuation have the same key.
+pub fn title_key(title: Str) -> Text {
+  words_of(unicode.name_key(title)).map(word => word.text).join(" ")
+}
+
+fn without_extension(file_name: Str) -> Str {
+  (stem, after_dot) = file_name.cut_last('.')
+  ending = after_dot?.lower_ascii() else return file_name
+  is_extension = ending.size <= 7
+    and ending.bytes.all(byte => byte.is_letter() or byte.is_digit())
+    and ending.bytes.count(byte => byte.is_letter()) >= 2
+    and not words_of(ending).any(word => month_named(word.text) is not none)
+  if is_extension { stem } else { file_name }
+}
+
+// ## Words
+
+// A run of letters or of digits, in lower case. `start` and `end` are its place in the name's
+// bytes.
+data Word { text: Text, start: Int, end: Int }
+
+type CharKind = digit | letter | separator
+
+fn kind_of(char: Char) -> CharKind {
+  if char.is_digit() { return :digit }
+  if char.is_space() or unicode.is_punctuation_or_symbol(char) { :separator } else { :letter }
+}
+
+fn words_of(text: Str) -> List<Word> {
+  var words = List<Word>(), previous = CharKind.separator
+  for (at, char) in unicode.char_indices(text) {
+    kind = kind_of(char)
+    if kind != :separator {
+      if kind != previous { words.push(Word { text: "", start: at, end: at }) }
+      edit word = words[words.size - 1]
+      word.text.push_char(char.lower_ascii())
+      word.end += char.utf8_size()
+    }
+
+    previous = kind
+  }
+
+  words
+}
+
+type Name { text: Str, words: List<Word>, folder: FinancialYear }
+
+// The words from `start` up to `end`, by their positions.
+data Span { start: Int, end: Int }
+
+// Past either end of the name this is "", which is no part of any date.
+fn Name.word(self, at: Int) -> Str {
+  if @words.get(at) is some(word) { word.text } else { "" }
+}
+
+fn Name.separator_before(self, at: Int) -> Str {
+  if 0 < at < @words.size { @text[@words[at - 1].end..@words[at].start] } else { "" }
+}
+
+fn Name.without(self, spans: [Span]) -> Text {
+  var title = "", kept_until = 0
+  for at, word in @words {
+    if spans.any(span => span.start <= at < span.end) { continue }
+    gap = @text[kept_until..word.start]
+    if not title.is_empty() {
+      title.add(if gap is "" | "&" | " & " | "'" { gap } else { " " })
+    }
+
+    title.add(@text[word.start..word.end])
+    kept_until = word.end
+  }
+
+  title
+}
+
+// ## Periods
+
+// Returns the period, and the words that gave it. A month with no year beside it counts for less
+// than a quarter, since it may be someone's name, as in "May Ltd VAT Q1".
+fn Name.find_period(self) -> (Period?, List<Span>) {
+  (months, quarter) = (@find_months(), @find_quarter())
+  var spans = List<Span>()
+  if quarter is some(found) { spans.push(found.span) }
+  if months is some(found) and found.last.year is not none {
+    return (found.period(@folder), spans + [found.span])
+  }
+
+  year = @find_year()
+  if year is some(found) { spans.push(found.span) }
+  financial_year = FinancialYear { ..@folder, year: year?.number else @folder.year }
+  if quarter is some(found) { return (financial_year.quarter(found.number), spans) }
+  if months is some(found) {
+    first_month = if year?.is_financial == false { 1 } else { @folder.first_month }
+    return (found.period(FinancialYear { ..financial_year, first_month }), spans + [found.span])
+  }
+
+  (year.map(_ => financial_year.period()), spans)
+}
+
+data QuarterMention { span: Span, number: Int }
+
+fn Name.find_quarter(self) -> QuarterMention? {
+  for at, word in @words {
+    if word.text is "q" | "qtr" | "quarter" and number_in(@word(at + 1), 1, 4) is some(number) {
+      return QuarterMention { span: Span { start: at, end: at + 2 }, number }
+    }
+  }
+
+  none
+}
+
+fn number_in(word: Str, least: Int, most: Int) -> Int? {
+  if word.size <= 4 and word.to_int() is some(number) and least <= number <= most {
+    number
+  } else {
+    none
+  }
+}
+
+fn two_digits(word: Str, most: Int) -> Int? {
+  if word.size == 2 { number_in(word, 1, most) } else { none }
+}
+
+// ## Years
+
+// A number that's further than this from the folder's year is something else, as in "Form 1099".
+const max_years_away = 20
+
+data YearMention { span: Span, number: Year, is_financial: Bool }
+
+fn Name.full_year(self, word: Str) -> Year? {
+  Year.of(try number_in(word, @folder.year - max_years_away, @folder.year + max_years_away))
+}
+
+// Two digits could as well be a day, so they only stand for the folder's year or one beside it.
+fn Name.short_year(self, word: Str) -> Year? {
+  for year in @folder.year - 1..=@folder.year + 1 {
+    if word == (year % 100).zero_pad(2) { return Year.of(year) }
+  }
+
+  none
+}
+
+// Reads 2026, FY2026, FY26, 2026-27 or 2026-2027.
+fn Name.year_at(self, start: Int) -> YearMention? {
+  has_prefix = @word(start) == "fy"
+  at = if has_prefix { start + 1 } else { start }
+  number = try (@full_year(@word(at)) else if has_prefix { @short_year(@word(at)) } else { none })
+  next_year = "{number + 1}"
+  names_next = @word(at + 1) == next_year or @word(at + 1) == next_year[2..]
+  end = if names_next { at + 2 } else { at + 1 }
+  YearMention { span: Span { start, end }, number, is_financial: has_prefix or names_next }
+}
+
+fn Name.find_year(self) -> YearMention? {
+  years = List.filled_by(@words.size, at => at).filter_map(at => @year_at(at))
+  years.min_by(year => (year.number - @folder.year).abs())
+}
+
+// ## Months
+
+const month_names: List<Text> = [
+  "january", "february", "march", "april", "may", "june", "july", "august", "september", "october",
+  "november", "december",
+]
+
+fn month_named(word: Str) -> Int? {
+  if word == "sept" { return 9 }
+  month_names.find_where(name => word == name or word == name[..3]).map(index => index + 1)
+}
+
+// `end` is the position of the word after it.
+data MonthMention { month: time.Month, year: Year?, end: Int }
+
+// Reads 202603 or 20260331.
+fn Name.compact_month_at(self, at: Int) -> MonthMention? {
+  word = @word(at)
+  if not word.is_ascii() { return none }
+  if not (word.size == 6 or (word.size == 8 and two_digits(word[6..], 31) is not none)) {
+    return none
+  }
+
+  MonthMention {
+    month: try two_digits(word[4..6], 12),
+    year: try @full_year(word[..4]),
+    end: at + 1,
+  }
+}
+
+// Reads 2026-03, 2026-03-31, 03-2026, 31-03-2026 or 03-31-2026. If it can, the day comes first.
+fn Name.numbered_month_at(self, at: Int) -> MonthMention? {
+  (first, second, third) = (@word(at), @word(at + 1), @word(at + 2))
+  if @full_year(first) is some(year) {
+    end = if two_digits(third, 31) is none { at + 2 } else { at + 3 }
+    return MonthMention { month: try two_digits(second, 12), year, end }
+  }
+
+  // With a space, as in "Flat 12 2026", the number belongs to the title.
+  if @full_year(second) is some(year) and not @separator_before(at + 1).has(' ') {
+    return MonthMention { month: try two_digits(first, 12), year, end: at + 2 }
+  }
+
+  if two_digits(first, 31) is none or two_digits(second, 31) is none { return none }
+  month = try (two_digits(second, 12) else two_digits(first, 12))
+  MonthMention { month, year: try @full_year(third), end: at + 3 }
+}
+
+// Skips a day such as 05, 31 or 5th. A single digit is left, as it is in "Flat 1 March 2026".
+fn Name.skip_day(self, at: Int) -> Int {
+  if number_in(@word(at), 1, 31) is none { return at }
+  if @word(at + 1) is "st" | "nd" | "rd" | "th" { return at + 2 }
+  if @word(at).size == 2 or @full_year(@word(at + 1)) is not none { at + 1 } else { at }
+}
+
+// Reads March, Mar 26, March 2026, 31 March 2026 or March 5th, 2026.
+fn Name.named_month_at(self, start: Int) -> MonthMention? {
+  at = @skip_day(start)
+  month = try month_named(@word(at))
+
+  // In "26 Feb - 25 Mar", 25 is March's day.
+  if @short_year(@word(at + 1)) is some(year)
+      and @full_year(@word(at + 2)) is none
+      and not (month_named(@word(at + 2)) is not none and @separator_before(at + 2) == " ") {
+    return MonthMention { month, year, end: at + 2 }
+  }
+
+  end = if at == start { @skip_day(at + 1) } else { at + 1 }
+  year = @full_year(@word(end))
+  MonthMention { month, year, end: if year is none { end } else { end + 1 } }
+}
+
+fn Name.month_at(self, at: Int) -> MonthMention? {
+  @compact_month_at(at) else @numbered_month_at(at) else @named_month_at(at)
+}
+
+// One month, or a range such as Jan-Mar 2026.
+data MonthsMention { span: Span, first: MonthMention, last: MonthMention }
+
+fn Name.months_at(self, start: Int) -> MonthsMention? {
+  first = try @month_at(start)
+  range_end = if @word(first.end) == "to" {
+    @month_at(first.end + 1)
+  } else if @separator_before(first.end).trim() is "-" | "–" | ".." {
+    @month_at(first.end)
+  } else {
+    none
+  }
+
+  last = range_end else first
+  MonthsMention { span: Span { start, end: last.end }, first, last }
+}
+
+// Prefers months that have a year, then the last in the name, and then the longest.
+fn Name.find_months(self) -> MonthsMention? {
+  mentions = List.filled_by(@words.size, at => at).filter_map(at => @months_at(at))
+  mentions.max_by(months => (months.last.year is not none, months.span.end, -months.span.start))
+}
+
+fn MonthsMention.period(self, default_year: FinancialYear) -> Period? {
+  last = @last.resolve(default_year.period().last)
+  Period.between(@first.resolve(last), last)
+}
+
+// A month with no year is the latest such month that isn't after `limit`.
+fn MonthMention.resolve(self, limit: YearMonth) -> YearMonth {
+  if @year is some(year) { return YearMonth { year, month: @month } }
+  YearMonth { year: if @month <= limit.month { limit.year } else { limit.year - 1 }, month: @month }
+}

@@ -1,0 +1,80 @@
+fn split(file_name: Str, first_month: time.Month = 1) -> Text {
+  reading = read(file_name, FinancialYear { year: 2026, first_month })
+  if reading.period is some(period) { "{reading.title}: {period}" } else { reading.title }
+}
+
+test "a month is read in the ways that people write it" {
+  date = each(
+    "March 2026",
+    "mar-26",
+    "MAR2026",
+    "2026 March",
+    "March",
+    "2026-03",
+    "2026_03_31",
+    "202603",
+    "20260331",
+    "03.2026",
+    "31-03-2026",
+    "03-31-2026",
+    "04-03-2026",
+    "31 March 2026",
+    "1st March 2026",
+    "March 5, 2026",
+    "March 25 2026",
+    "01 Mar - 31 Mar 2026",
+  )
+  expect split("Bank statement {date}.pdf") == "Bank statement: 2026-03"
+  expect split("{date} - Bank_statement") == "Bank statement: 2026-03"
+}
+
+test "a quarter is read by its number or its months" {
+  date = each(
+    "Q1 2026",
+    "2026-Q1",
+    "q1",
+    "Quarter 1 FY26",
+    "Jan-Mar 2026",
+    "Jan 26 - Mar 26",
+    "Q1 (January to March 2026)",
+    "2026-01..2026-03",
+  )
+  expect split("VAT {date}.xlsx") == "VAT: 2026-01..2026-03"
+}
+
+expect split("VAT Nov-Jan 2026.pdf") == "VAT: 2025-11..2026-01"
+expect split("Card 26 Feb - 25 Mar 2026.pdf") == "Card: 2026-02..2026-03"
+expect split("Tax return 2025.pdf") == "Tax return: 2025-01..2025-12"
+expect split("2025 payroll December.csv") == "payroll: 2025-12"
+expect split("P&L_June.pdf") == "P&L: 2026-06"
+expect split("Rent.Mar") == "Rent: 2026-03"
+expect split("VAT.Q2") == "VAT: 2026-04..2026-06"
+expect split("2026-03.pdf") == ": 2026-03"
+
+test "years and quarters are the client's financial ones" {
+  expect split("Accounts 2026-27.pdf", first_month: 4) == "Accounts: 2026-04..2027-03"
+  expect split("VAT Q4 2026.pdf", first_month: 4) == "VAT: 2027-01..2027-03"
+  expect split("Rent February.pdf", first_month: 4) == "Rent: 2027-02"
+  expect split("FY26 Rent February.pdf", first_month: 4) == "Rent: 2027-02"
+  expect split("2027 Rent February.pdf", first_month: 4) == "Rent: 2027-02"
+}
+
+test "numbers and words that aren't the date stay in the title" {
+  expect split("Lease.pdf") == "Lease"
+  expect split("Form 1099.pdf") == "Form 1099"
+  expect split("P60 2026.pdf") == "P60: 2026-01..2026-12"
+  expect split("Visa 2031 March 2026.pdf") == "Visa 2031: 2026-03"
+  expect split("Flat 1 March 2026.pdf") == "Flat 1: 2026-03"
+  expect split("Flat 12 2026-03.pdf") == "Flat 12: 2026-03"
+  expect split("Flat 12 2026.pdf") == "Flat 12: 2026-01..2026-12"
+  expect split("Mrs May March 2026.pdf") == "Mrs May: 2026-03"
+  expect split("May Ltd VAT Q1.pdf") == "May Ltd VAT: 2026-01..2026-03"
+  expect split("Marketing plan.pdf") == "Marketing plan"
+}
+
+expect title_key("RELEVÉ_bancaire") == title_key("Releve\u{301} Bancaire")
+expect title_key("Flat 1") != title_key("Flat 2")
+
+test "any name can be read" (file_name: Text, folder: FinancialYear) {
+  expect read(file_name, folder).title.size <= file_name.size
+}
