@@ -1,6 +1,6 @@
 // Helpers for the tests that run the real server on a simulated network, disk and clock.
 import json
-import server/scenarios { TestClient, anonymous, as_user }
+import server/scenarios { Reply, TestClient, anonymous, as_user }
 import ./main
 
 pub fn with_server(scene: fn()) {
@@ -31,4 +31,8 @@ pub fn add_person(boss: TestClient, name: Str, role: Str) -> Person {
   acceptance = json.object().put("code", invited.text_at("code")).put("password", "{name} password")
   expect anonymous().post("/join", acceptance.finish()).status() == 204
   Person { id: invited.text_at("id"), login: log_in(name) }
+}
+
+pub fn add_file(person: TestClient, folder: Str, name: Str, contents: Str = "a scan") -> Reply {
+  person.post("{folder}/documents?name={name.percent_encode()}", contents, :text)
 }

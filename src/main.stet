@@ -4,19 +4,24 @@
 import cores
 import settings
 import system
+import server/attachments
 import server/auth
 import server/config
 import server/http
 import server/members
 import server/saved_state
-import ./accounts
-import ./clients
+import ./account_routes
+import ./client_routes
+import ./folder_routes
 import ./roles { Role }
 import ./state { database }
 
+const client_quota = attachments.Options { max_bytes_per_owner: 50 << 30 }
+
 fn add_routes(edit router: http.Router<Text>) {
-  accounts.add_routes(edit router)
-  clients.add_routes(edit router)
+  account_routes.add_routes(edit router)
+  client_routes.add_routes(edit router)
+  folder_routes.add_routes(edit router)
   router.health("/healthz", () => true)
 }
 
@@ -36,7 +41,7 @@ pub fn main() {
 
   // Check the settings first, since opening the data may upgrade it, and that can't be undone.
   http_config.validate(host)
-  with saved_state.Store = database.open() {
+  with saved_state.Store = database.open(saved_state.Options { files: client_quota }) {
     members.add_admin_from_env("ADMIN_NAME", "ADMIN_PASSWORD", database, Role.managing_partner.rank)
     cores.each(config.core_count(port), _ => {
       http.serve(

@@ -1,12 +1,13 @@
 // The stored data, and the rules that every change has to follow.
-part access
+part access, folders
 
 import error
 import time
 import server/http
 import server/saved_state { Tx }
 import server/store
-import ./calendar { Year }
+import ./calendar { FinancialYear, Year }
+import ./documents { Document, Upload }
 import ./paging { PageWanted }
 import ./roles { Role }
 
@@ -23,8 +24,12 @@ ContactIndexes is store.Indexes<(Text, Text), Contact> {
   fn add_keys(edit self, key: (Text, Text), _contact: Contact) { @client.add(key.1) }
 }
 
+// A client's id, a year, and an id within that year's folder.
+type FolderKey = (Text, Int, Text)
+
 pub type State {
   clients: store.Table<Text, Client> = store.Table(),
+  documents: store.Table<FolderKey, Document> = store.Table(),
 
   // By person and client.
   contacts: store.Table<(Text, Text), Contact, store.InMemory, ContactIndexes> = store.Table(),
@@ -36,10 +41,12 @@ pub const database = saved_state.Database<State>.new()
 
 pub State is saved_state.Stored {
   keeps_members = true
+  keeps_files = true
 
   // This runs after every change, whichever route made it. If a rule is broken, nothing is saved.
   fn rules(before: State, after: State, edit tx: Tx) {
-    State { clients, contacts } = after  // A new table won't compile until it's listed here.
+    // A new table won't compile until it's listed here.
+    State { clients, documents, contacts } = after
     is_staff = roles.is_staff(tx.role)
 
     staff_keep_clients = is_staff or clients.all_changes(before.clients, (_, _, _) => false)
@@ -47,6 +54,13 @@ pub State is saved_state.Stored {
 
     staff_keep_contacts = is_staff or contacts.all_changes(before.contacts, (_, _, _) => false)
     tx.guard_rule("only staff choose a client's contacts", staff_keep_contacts)
+
+    only_own_folders = is_staff
+      or documents.all_changes(before.documents, ((client_id, _, _), _, _) => {
+        before.contacts.has((tx.user_id, client_id))
+      })
+
+    tx.guard_rule("a contact changes only their own client's folders", only_own_folders)
   }
 }
 

@@ -1,0 +1,32 @@
+// What's kept about a file.
+import server/attachments
+import server/http
+import ./calendar { FinancialYear, Period }
+import ./fingerprints
+import ./names
+
+pub type FileName = Text
+  where not it.is_blank()
+      and it.size <= 255
+      and not it.chars.any(char => char.is_unsafe_to_print() or char is '/' | '\\'),
+    "must have 1 to 255 bytes, and no slashes or control characters"
+
+// The part of a document that never changes.
+pub data Upload { name: FileName, title: Text, period: Period, file: attachments.File }
+
+pub data Document { upload: Upload }
+
+// What an uploader says about a file.
+pub data Label is http.Query { name: FileName, period: Period? }
+
+// A document has the same id in every year's folder.
+pub fn Label.id_for(self, client_id: Str, file: attachments.File) -> Text {
+  fingerprints.of([client_id, @name, @period.map(period => "{period}") else "", file.sha256])
+}
+
+// The period is the one that was given, or else the one in the name, or else the folder's year.
+pub fn Upload.new(label: Label, file: attachments.File, folder: FinancialYear) -> Upload {
+  reading = names.read(label.name, folder)
+  period = label.period else reading.period else folder.period()
+  Upload { name: label.name, title: reading.title, period, file }
+}

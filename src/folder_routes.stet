@@ -1,0 +1,115 @@
+// The routes for one year's folder.
+import json { Json }
+import time { Date }
+import server/attachments
+import server/http { Request, Response, SignedIn }
+import server/rules
+import server/verbs { Verbs }
+import ./calendar { Year }
+import ./documents { Label, Upload }
+import ./state { Status, database }
+import ./views { DocumentView }
+
+const max_file_bytes = 256 << 20
+
+pub fn add_routes(edit router: http.Router<Text>) {
+  router.read("GET /clients/:client/years/:year", show)
+  router.with(http.Options { max_body: max_file_bytes, stream_body: true }, group => {
+    group.write_stream("POST /clients/:client/years/:year/documents", upload)
+  })
+
+  router.stream("GET /clients/:client/years/:year/documents/:id", download)
+  router.write("DELETE /clients/:client/years/:year/documents/:id", remove_document)
+}
+
+data FolderView is Json {
+  year: Int,
+  first_day: Date,
+  last_day: Date,
+  status: Status,
+  documents: List<DocumentView>,
+}
+
+fn show(caller: SignedIn<Text>, request: Request, client: Str, year: Year) -> FolderView {
+  database.read(request, state => {
+    access = state.reader(caller, client)
+    financial_year = access.client.financial_year(year)
+    FolderView {
+      year,
+      first_day: financial_year.first_day(),
+      last_day: financial_year.last_day(),
+      status: access.status_of(year),
+      documents: views.of_documents(state.documents_in(access, year)),
+    }
+  })
+}
+
+fn upload(
+  caller: SignedIn<Text>,
+  edit out: http.Stream,
+  request: Request,
+  client: Str,
+  year: Year,
+  label: Label,
+) {
+  attachments.receive(
+    request,
+    rules.caller(caller),
+    database.upload_folder(),
+    max_file_bytes,
+    edit out,
+    database,
+    // This runs before the body is read, and returns whose quota the file counts against.
+    (state, tx) => {
+      state.writer(tx, client).require_unfrozen(year)
+      client
+    },
+    (state, tx, file) => {
+      access = state.writer(tx, client)
+      id = label.id_for(client, file)
+      is_new = state.add_document(
+        access,
+        year,
+        id,
+        Upload(label, file, access.client.financial_year(year)),
+      )
+      http.json_of(
+        if is_new { 201 } else { 200 },
+        DocumentView(id, state.document(access, year, id)),
+      )
+    },
+  )
+}
+
+fn download(
+  caller: SignedIn<Text>,
+  edit out: http.Stream,
+  request: Request,
+  client: Str,
+  year: Year,
+  id: Str,
+) {
+  Upload { name, file, .. } =
+    database.read(request, state => state.document(state.reader(caller, client), year, id).upload)
+  attachments.send(
+    request,
+    database.upload_folder(),
+    file,
+    "application/octet-stream",
+    name,
+    edit out,
+  )
+}
+
+fn remove_document(
+  caller: SignedIn<Text>,
+  request: Request,
+  client: Str,
+  year: Year,
+  id: Str,
+) -> Response {
+  database.write(request, caller, (state, tx) => {
+    state.remove_document(state.writer(tx, client), year, id)
+    http.empty(204)
+  })
+}

@@ -1,0 +1,62 @@
+// Reading and changing the documents in one year's folder.
+part of state
+
+// This keeps a folder small enough to be rolled forward in one change.
+pub const max_documents = 5000
+
+// An upcoming year hasn't been rolled into yet, but already takes uploads.
+pub type Status = frozen | open | upcoming
+
+// Returns none if the client has no folder for that year.
+fn Client.status_of(self, year: Year) -> Status? {
+  if year < @first_year or year > @open_year + 1 { return none }
+  if year < @open_year { :frozen } else if year == @open_year { :open } else { :upcoming }
+}
+
+pub fn Client.financial_year(self, year: Year) -> FinancialYear {
+  FinancialYear { year, first_month: @first_month }
+}
+
+pub fn Access.status_of(self, year: Year) -> Status { error.found(@client.status_of(year)) }
+
+pub fn Access.require_unfrozen(self, year: Year) {
+  if @status_of(year) == :frozen { fail error.conflict("That year is frozen.", code: "frozen") }
+}
+
+fn Access.key(self, year: Year, id: Str) -> FolderKey { (@client_id, year, id) }
+
+// The documents in a year's folder, each with its id.
+pub fn State.documents_in(self, access: Access, year: Int) -> List<(Text, Document)> {
+  @documents.all()
+    .under((access.client_id, year))
+    .to_list()
+    .map(((key, document)) => (key.2, document))
+}
+
+pub fn State.document(self, access: Access, year: Year, id: Str) -> Document {
+  error.found(@documents.get(access.key(year, id)))
+}
+
+// Returns false, and changes nothing, if the folder already has this document.
+pub fn State.add_document(
+  edit self,
+  access: Access,
+  year: Year,
+  id: Str,
+  take upload: Upload,
+) -> Bool {
+  access.require_unfrozen(year)
+  if @documents.has(access.key(year, id)) { return false }
+  if @documents.count_under((access.client_id, year)) >= max_documents {
+    fail error.conflict("That folder is full.", code: "folder_full")
+  }
+
+  @documents.insert(access.key(year, id), Document { upload })
+  true
+}
+
+pub fn State.remove_document(edit self, access: Access, year: Year, id: Str) {
+  access.require_unfrozen(year)
+  _ = @document(access, year, id)
+  @documents.remove(access.key(year, id))
+}

@@ -1,0 +1,24 @@
+// How the contents of a folder are shown to callers.
+import json { Json }
+import ./calendar { Period }
+import ./documents { Document }
+
+pub data DocumentView is Json { id: Text, name: Text, period: Period, size: Int, sha256: Text }
+
+pub fn DocumentView.new(id: Str, document: Document) -> DocumentView {
+  upload = document.upload
+  DocumentView {
+    id,
+    name: upload.name,
+    period: upload.period,
+    size: upload.file.blob.size,
+    sha256: upload.file.sha256,
+  }
+}
+
+// Puts each series together, in order of time.
+pub fn of_documents(documents: [(Text, Document)]) -> List<DocumentView> {
+  documents
+    .sorted_by(((_, document)) => (document.upload.title[..], document.upload.period))
+    .map(((id, document)) => DocumentView(id, document))
+}
