@@ -1,4 +1,5 @@
 // What's kept about a file.
+import time { Date }
 import server/attachments
 import server/http
 import ./calendar { FinancialYear, Period }
@@ -14,7 +15,8 @@ pub type FileName = Text
 // The part of a document that never changes.
 pub data Upload { name: FileName, title: Text, period: Period, file: attachments.File }
 
-pub data Document { upload: Upload }
+// A document that has an end date is a lasting one.
+pub data Document { upload: Upload, ends: Date? = none }
 
 // What an uploader says about a file.
 pub data Label is http.Query { name: FileName, period: Period? }

@@ -36,3 +36,11 @@ pub fn add_person(boss: TestClient, name: Str, role: Str) -> Person {
 pub fn add_file(person: TestClient, folder: Str, name: Str, contents: Str = "a scan") -> Reply {
   person.post("{folder}/documents?name={name.percent_encode()}", contents, :text)
 }
+
+// Uploads a document, marks it as lasting, and returns its id.
+pub fn add_lasting(staff: TestClient, folder: Str, name: Str, ends: Str) -> Text {
+  id = add_file(staff, folder, name).text_at("id")
+  lasting = json.object().put("ends", ends).finish()
+  expect staff.put("{folder}/documents/{id}/lasting", lasting).status() == 204
+  id
+}

@@ -2,7 +2,7 @@
 import json { Json }
 import time { Date }
 import server/attachments
-import server/http { Request, Response, SignedIn }
+import server/http { Request, Response, SignedIn, Staff }
 import server/rules
 import server/verbs { Verbs }
 import ./calendar { Year }
@@ -20,6 +20,8 @@ pub fn add_routes(edit router: http.Router<Text>) {
 
   router.stream("GET /clients/:client/years/:year/documents/:id", download)
   router.write("DELETE /clients/:client/years/:year/documents/:id", remove_document)
+  router.write("PUT /clients/:client/years/:year/documents/:id/lasting", mark_lasting)
+  router.write("DELETE /clients/:client/years/:year/documents/:id/lasting", unmark_lasting)
 }
 
 data FolderView is Json {
@@ -110,6 +112,35 @@ fn remove_document(
 ) -> Response {
   database.write(request, caller, (state, tx) => {
     state.remove_document(state.writer(tx, client), year, id)
+    http.empty(204)
+  })
+}
+
+data Lasting is Json { ends: Date }
+
+fn mark_lasting(
+  caller: Staff<Text>,
+  request: Request,
+  client: Str,
+  year: Year,
+  id: Str,
+  lasting: Lasting,
+) -> Response {
+  database.write(request, caller, (state, tx) => {
+    state.set_end_date(state.writer(tx, client), year, id, lasting.ends)
+    http.empty(204)
+  })
+}
+
+fn unmark_lasting(
+  caller: Staff<Text>,
+  request: Request,
+  client: Str,
+  year: Year,
+  id: Str,
+) -> Response {
+  database.write(request, caller, (state, tx) => {
+    state.set_end_date(state.writer(tx, client), year, id, none)
     http.empty(204)
   })
 }

@@ -1,5 +1,5 @@
 import server/scenarios
-import ./firm { add_client, add_file, log_in, with_server }
+import ./firm { add_client, add_file, add_lasting, add_person, log_in, with_server }
 
 with scenarios
 
@@ -53,5 +53,25 @@ test "the year after the open one takes uploads, but no other does" {
       expect add_file(boss, "{acme}/years/{year}", "Lost.pdf").status() == 404
       expect boss.get("{acme}/years/{year}").status() == 404
     }
+  })
+}
+
+test "only staff mark a document as lasting, or remove one that is" {
+  with_server(() => {
+    boss = log_in("boss")
+    acme = add_client(boss, "Acme")
+    (al, cleo) = (add_person(boss, "al", "accountant"), add_person(boss, "cleo", "client"))
+    _ = boss.put("{acme}/contacts/{cleo.id}", "")
+    folder = "{acme}/years/2026"
+    lease = "{folder}/documents/{add_lasting(al.login, folder, "Lease.pdf", "2028-06-30")}"
+
+    expect al.login.put("{lease}/lasting", `{"ends":"2027-02-29"}`).status() == 400
+    expect cleo.login.put("{lease}/lasting", `{"ends":"2030-01-01"}`).status() == 403
+    expect cleo.login.delete("{lease}/lasting").status() == 403
+    expect cleo.login.delete(lease).status() == 403
+    expect add_file(cleo.login, folder, "Lease.pdf").text_at("ends") == "2028-06-30"
+
+    expect al.login.delete("{lease}/lasting").status() == 204
+    expect cleo.login.delete(lease).status() == 204
   })
 }

@@ -57,6 +57,13 @@ pub fn State.add_document(
 
 pub fn State.remove_document(edit self, access: Access, year: Year, id: Str) {
   access.require_unfrozen(year)
-  _ = @document(access, year, id)
+  if @document(access, year, id).ends is not none { require_role(access.rank, :accountant) }
   @documents.remove(access.key(year, id))
+}
+
+// With none, the document is no longer a lasting one.
+pub fn State.set_end_date(edit self, access: Access, year: Year, id: Str, ends: time.Date?) {
+  require_role(access.rank, :accountant)
+  access.require_unfrozen(year)
+  @documents.put(access.key(year, id), Document { ..@document(access, year, id), ends })
 }

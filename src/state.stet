@@ -61,6 +61,10 @@ pub State is saved_state.Stored {
       })
 
     tx.guard_rule("a contact changes only their own client's folders", only_own_folders)
+
+    staff_keep_end_dates =
+      is_staff or documents.all_changes(before.documents, (_, was, now) => was?.ends == now?.ends)
+    tx.guard_rule("only staff decide how long a document lasts", staff_keep_end_dates)
   }
 }
 

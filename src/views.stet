@@ -1,9 +1,17 @@
 // How the contents of a folder are shown to callers.
 import json { Json }
+import time { Date }
 import ./calendar { Period }
 import ./documents { Document }
 
-pub data DocumentView is Json { id: Text, name: Text, period: Period, size: Int, sha256: Text }
+pub data DocumentView is Json {
+  id: Text,
+  name: Text,
+  period: Period,
+  size: Int,
+  sha256: Text,
+  ends: Date?,
+}
 
 pub fn DocumentView.new(id: Str, document: Document) -> DocumentView {
   upload = document.upload
@@ -13,6 +21,7 @@ pub fn DocumentView.new(id: Str, document: Document) -> DocumentView {
     period: upload.period,
     size: upload.file.blob.size,
     sha256: upload.file.sha256,
+    ends: document.ends,
   }
 }
 
