@@ -1,0 +1,124 @@
+// Recognizes documents that come every month, quarter or year, and says which to expect next.
+import json { Json }
+import ./calendar { FinancialYear, Period }
+import ./names
+
+// `slack` is how many months early or late one may be, as a renewal dated 30 March and then 2 April
+// is.
+pub table Cadence | months: Int | slack: Int {
+  monthly         | 1           | 0
+  quarterly       | 3           | 0
+  yearly          | 12          | 1
+}
+
+pub Cadence is Json
+
+// A year is often closed before its last papers arrive. So a monthly or quarterly series has only
+// stopped if it has nothing for more than this many months at the year's end.
+const grace_months = 3
+
+// A document that was uploaded to the folder for the year `filed_in`.
+pub data Filing { title: Text, period: Period, filed_in: Int }
+
+// A place for a document that's expected.
+pub data Place { title: Text, cadence: Cadence, period: Period }
+
+// What the documents of a series share. The length keeps a year's summary apart from its months.
+pub data SeriesKey { title_key: Text, month_count: Int }
+
+pub fn SeriesKey.new(title: Str, period: Period) -> SeriesKey {
+  SeriesKey { title_key: names.title_key(title), month_count: period.month_count() }
+}
+
+// The places that `new_year` needs, given what was filed before it.
+pub fn places_for(history: [Filing], new_year: FinancialYear) -> List<Place> {
+  var places = List<Place>()
+  for _, filings in history.group_by(filing => SeriesKey(filing.title, filing.period)) {
+    places.append(places_of_series(one_for_each_period(filings), new_year))
+  }
+
+  places
+}
+
+// Returns the latest filing for each period, oldest period first.
+fn one_for_each_period(filings: [Filing]) -> List<Filing> {
+  var sorted = filings.sorted_by(filing => (filing.period, -filing.filed_in, filing.title[..]))
+  sorted.dedup_by(filing => filing.period)
+  sorted
+}
+
+fn places_of_series(filings: [Filing], new_year: FinancialYear) -> List<Place> {
+  // A mistyped year, far ahead, mustn't hide the rhythm of the rest.
+  timely = filings.filter(filing => filing.period.last <= new_year.period().last)
+  rhythm = find_rhythm(timely) else return yearly_places(filings, new_year)
+  latest = timely[timely.size - 1]
+  silent_months = latest.period.last.months_until(new_year.month(0)) - 1
+  if silent_months > grace_months { return [] }
+
+  rhythm.periods_in(new_year)
+    .filter(period => not filings.any(filing => filing.period == period))
+    .map(period => Place { title: latest.title, cadence: rhythm.cadence, period })
+}
+
+// ## Monthly and quarterly series
+
+// `anchor` is the latest period that came on the beat.
+data Rhythm { cadence: Cadence, anchor: Period }
+
+// Only the last twelve months of a series count, so that it can change from one rhythm to another.
+fn find_rhythm(filings: [Filing]) -> Rhythm? {
+  latest = (try filings.last()).period
+  recent = filings.map(filing => filing.period).filter(period => period.months_until(latest) <= 12)
+  rhythms =
+    [Cadence.monthly, Cadence.quarterly].filter_map(cadence => match_rhythm(recent, cadence))
+  rhythms.max_by(rhythm => rhythm.anchor)
+}
+
+// At least half of the gaps have to be on the beat. One such gap may be chance, unless the
+// documents say themselves that they're quarters.
+fn match_rhythm(periods: [Period], cadence: Cadence) -> Rhythm? {
+  var on_beat = List<Period>()
+  for at in 1..periods.size {
+    if periods[at - 1].months_until(periods[at]) == cadence.months { on_beat.push(periods[at]) }
+  }
+
+  anchor = try on_beat.last()
+  gaps_needed = if cadence == :quarterly and anchor.month_count() == 3 { 1 } else { 2 }
+  if on_beat.size < gaps_needed or on_beat.size * 2 < periods.size - 1 { return none }
+  Rhythm { cadence, anchor }
+}
+
+// The periods on the beat that end in this year.
+fn Rhythm.periods_in(self, year: FinancialYear) -> List<Period> {
+  year.month(0)
+    .through(year.month(11))
+    .map(month => @anchor.last.months_until(month))
+    .filter(distance => distance % @cadence.months == 0)
+    .filter_map(distance => @anchor.plus_months(distance))
+}
+
+// ## Yearly series
+
+// There's no slack within a folder, or its January and its December would make a series.
+fn is_year_before(earlier: Filing, later: Filing) -> Bool {
+  slack = if earlier.filed_in == later.filed_in { 0 } else { Cadence.yearly.slack }
+  (earlier.period.months_until(later.period) - Cadence.yearly.months).abs() <= slack
+}
+
+// Each document is followed by itself, so one that comes every June and December has two places.
+fn yearly_places(filings: [Filing], new_year: FinancialYear) -> List<Place> {
+  var places = List<Place>()
+  for at, filing in filings {
+    // No two end in the same month, so those within a year of this one are close by.
+    reach = Cadence.yearly.months + Cadence.yearly.slack
+    (earlier, later) = (filings[..at].last_items(reach), filings[at + 1..].first_items(reach))
+    if filing.filed_in == new_year.year - 1
+        and earlier.any(other => is_year_before(other, filing))
+        and not later.any(other => is_year_before(filing, other))
+        and filing.period.plus_months(Cadence.yearly.months) is some(period) {
+      places.push(Place { title: filing.title, cadence: :yearly, period })
+    }
+  }
+
+  places
+}

@@ -1,0 +1,95 @@
+import time
+
+fn filed(year: calendar.Year, file_names: [Text], first_month: time.Month = 1) -> List<Filing> {
+  folder = FinancialYear { year, first_month }
+  file_names.map(file_name => {
+    reading = names.read(file_name, folder)
+    Filing { title: reading.title, period: reading.period else folder.period(), filed_in: year }
+  })
+}
+
+fn bills(year: calendar.Year, months: [Int]) -> List<Filing> {
+  filed(year, months.map(month => "Bill {year}-{month.zero_pad(2)}.pdf"))
+}
+
+// What's expected in 2027.
+fn expected(history: [Filing], first_month: time.Month = 1) -> List<Text> {
+  places_for(history, FinancialYear { year: 2027, first_month })
+    .map(place => "{place.cadence.name} {place.period}")
+}
+
+fn in_2027(cadence: Str, months: [Int]) -> List<Text> {
+  months.map(month => "{cadence} 2027-{month.zero_pad(2)}")
+}
+
+const all_year: List<Int> = [1, 2, 3, 4, 5, 6, 7, 8, 9, 10, 11, 12]
+
+test "three months running make a monthly series, whatever their order, gaps or repeats" {
+  expect expected(bills(2026, [10, 11, 12])) == in_2027("monthly", all_year)
+  expect expected(bills(2026, [11, 1, 2, 2, 3, 5, 6, 9, 8])) == in_2027("monthly", all_year)
+  expect expected(bills(2026, [11, 12, 12])) == []
+  expect expected(bills(2026, [1, 2, 5, 7, 8, 10, 12])) == []
+  expect expected([]) == []
+}
+
+test "a series that has nothing for the last four months has stopped" {
+  expect expected(bills(2026, [7, 8, 9])).size == 12
+  expect expected(bills(2026, [6, 7, 8])) == []
+  expect expected(bills(2025, all_year) + bills(2026, [1, 2, 3, 4])) == []
+  expect expected(bills(2025, [3, 6, 9, 12]) + bills(2026, [3, 6])) == []
+  expect expected(bills(2025, all_year)) == []
+}
+
+test "a quarterly series keeps its own months" {
+  expect expected(bills(2026, [4, 7, 10])) == in_2027("quarterly", [1, 4, 7, 10])
+  expect expected(bills(2026, [1, 4, 7, 10, 11])) == in_2027("quarterly", [1, 4, 7, 10])
+  expect expected(bills(2026, [7, 10])) == []
+  expect expected(filed(2026, ["VAT May-Jul", "VAT Aug-Oct"]))[0] == "quarterly 2026-11..2027-01"
+  expect expected(filed(2026, ["VAT Q2", "VAT Q3"], first_month: 4), first_month: 4) == [
+    "quarterly 2027-04..2027-06",
+    "quarterly 2027-07..2027-09",
+    "quarterly 2027-10..2027-12",
+    "quarterly 2028-01..2028-03",
+  ]
+}
+
+test "a series that has changed its rhythm keeps the new one" {
+  expect expected(bills(2025, all_year) + bills(2026, [3, 6, 9]))
+    == in_2027("quarterly", [3, 6, 9, 12])
+  expect expected(bills(2026, [3, 6, 9, 10, 11, 12])) == in_2027("monthly", all_year)
+}
+
+test "two years running make a yearly series, if the second is the year that's closing" {
+  expect expected(filed(2025, ["Stocktake"]) + filed(2026, ["STOCKTAKE"]))
+    == ["yearly 2027-01..2027-12"]
+  expect expected(filed(2025, ["Tax 2024"]) + filed(2026, ["Tax 2025"]))
+    == ["yearly 2026-01..2026-12"]
+  expect expected(filed(2026, ["Tax 2024", "Tax 2025", "Tax 2026"])) == ["yearly 2027-01..2027-12"]
+  expect expected(bills(2025, [3]) + bills(2026, [4])) == ["yearly 2027-04"]
+  expect expected(bills(2025, [6, 12]) + bills(2026, [6, 12])) == in_2027("yearly", [6, 12])
+  expect expected(filed(2026, ["Van purchase 2026"])) == []
+  expect expected(bills(2025, [3]) + bills(2026, [5])) == []
+  expect expected(bills(2024, [3]) + bills(2025, [3])) == []
+}
+
+test "a year's summary is a series apart from its months" {
+  history = bills(2026, all_year) + filed(2025, ["Bill 2025"]) + filed(2026, ["Bill 2026"])
+  expect expected(history) == in_2027("monthly", all_year) + ["yearly 2027-01..2027-12"]
+}
+
+test "what came in advance isn't asked for again, and a date far ahead is ignored" {
+  history = bills(2026, all_year) + filed(2026, ["Bill 2027-01", "Bill 2036-05"])
+  expect expected(history) == in_2027("monthly", all_year[1..])
+}
+
+test "any history gives each place once, whatever its order" (
+  earlier: List<time.Month>,
+  closing: List<time.Month>,
+  first_month: time.Month,
+) {
+  history =
+    bills(2025, earlier.map(month => Int(month))) + bills(2026, closing.map(month => Int(month)))
+  places = expected(history, first_month)
+  expect Set.of(places).size == places.size
+  expect expected(history.reversed() + history, first_month) == places
+}
