@@ -5,6 +5,7 @@ import server/http
 import ./calendar { FinancialYear, Period }
 import ./fingerprints
 import ./names
+import ./series { SeriesKey }
 
 pub type FileName = Text
   where not it.is_blank()
@@ -17,6 +18,12 @@ pub data Upload { name: FileName, title: Text, period: Period, file: attachments
 
 // A document that has an end date is a lasting one.
 pub data Document { upload: Upload, ends: Date? = none }
+
+pub fn Document.lasts_into(self, year: FinancialYear) -> Bool {
+  @ends is some(ends) and calendar.is_in_force(ends, year)
+}
+
+pub fn Document.series_key(self) -> SeriesKey { SeriesKey(@upload.title, @upload.period) }
 
 // What an uploader says about a file.
 pub data Label is http.Query { name: FileName, period: Period? }

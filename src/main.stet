@@ -14,6 +14,7 @@ import ./account_routes
 import ./client_routes
 import ./folder_routes
 import ./roles { Role }
+import ./roll_routes
 import ./state { database }
 
 const client_quota = attachments.Options { max_bytes_per_owner: 50 << 30 }
@@ -22,6 +23,7 @@ fn add_routes(edit router: http.Router<Text>) {
   account_routes.add_routes(edit router)
   client_routes.add_routes(edit router)
   folder_routes.add_routes(edit router)
+  roll_routes.add_routes(edit router)
   router.health("/healthz", () => true)
 }
 

@@ -1,5 +1,5 @@
 // The stored data, and the rules that every change has to follow.
-part access, folders
+part access, folders, rolling
 
 import error
 import time
@@ -9,7 +9,9 @@ import server/store
 import ./calendar { FinancialYear, Year }
 import ./documents { Document, Upload }
 import ./paging { PageWanted }
+import ./plans { Plan }
 import ./roles { Role }
+import ./series { Filing }
 
 pub type ClientName = Text where not it.is_blank() and it.size <= 255, "must have 1 to 255 bytes"
 
