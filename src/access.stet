@@ -9,7 +9,7 @@ pub fn require_role(rank: Int, least: Role) {
 }
 
 // Shows that the caller may work with one client's folders. Only `State.access` makes one.
-pub check Access { client_id: Text, pub readonly client: Client, rank: Int }
+pub check Access { pub readonly client_id: Text, pub readonly client: Client, rank: Int }
 
 // Someone else's client gets 404, as if it didn't exist.
 fn State.access(self, person_id: Str, rank: Int, client_id: Str) -> Access {

@@ -16,8 +16,9 @@ pub type FileName = Text
 // The part of a document that never changes.
 pub data Upload { name: FileName, title: Text, period: Period, file: attachments.File }
 
-// A document that has an end date is a lasting one.
-pub data Document { upload: Upload, ends: Date? = none }
+// A document that has an end date is a lasting one. `carried_from` is the year that a roll
+// forward copied it from. The copy shares that year's file, but has its own end date.
+pub data Document { upload: Upload, ends: Date? = none, carried_from: Int? = none }
 
 pub fn Document.lasts_into(self, year: FinancialYear) -> Bool {
   @ends is some(ends) and calendar.is_in_force(ends, year)

@@ -44,3 +44,12 @@ pub fn add_lasting(staff: TestClient, folder: Str, name: Str, ends: Str) -> Text
   expect staff.put("{folder}/documents/{id}/lasting", lasting).status() == 204
   id
 }
+
+// The body that confirms this folder's preview as it is now.
+pub fn confirmation(staff: TestClient, folder: Str) -> Text {
+  json.object().put("preview", staff.get("{folder}/roll-forward").text_at("id")).finish()
+}
+
+pub fn roll(staff: TestClient, folder: Str) -> Reply {
+  staff.post("{folder}/roll-forward", confirmation(staff, folder))
+}

@@ -40,7 +40,7 @@ fn show(caller: SignedIn<Text>, request: Request, client: Str, year: Year) -> Fo
       year,
       first_day: financial_year.first_day(),
       last_day: financial_year.last_day(),
-      status: access.status_of(year),
+      status: access.client.status_of(year),
       documents: views.of_documents(state.documents_in(access, year)),
     }
   })
@@ -63,7 +63,7 @@ fn upload(
     database,
     // This runs before the body is read, and returns whose quota the file counts against.
     (state, tx) => {
-      state.writer(tx, client).require_unfrozen(year)
+      state.writer(tx, client).client.require_unfrozen(year)
       client
     },
     (state, tx, file) => {

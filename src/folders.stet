@@ -7,20 +7,24 @@ pub const max_documents = 5000
 // An upcoming year hasn't been rolled into yet, but already takes uploads.
 pub type Status = frozen | open | upcoming
 
-// Returns none if the client has no folder for that year.
-fn Client.status_of(self, year: Year) -> Status? {
-  if year < @first_year or year > @open_year + 1 { return none }
+pub fn Client.status_of(self, year: Year) -> Status {
+  if year < @first_year or year > @open_year + 1 { fail error.not_found() }
   if year < @open_year { :frozen } else if year == @open_year { :open } else { :upcoming }
+}
+
+pub fn Client.require_unfrozen(self, year: Year) {
+  if @status_of(year) == :frozen { fail error.conflict("That year is frozen.", code: "frozen") }
+}
+
+pub fn Client.require_open(self, year: Year) {
+  @require_unfrozen(year)
+  if @status_of(year) != :open {
+    fail error.conflict("Roll the year before it forward first.", code: "not_open")
+  }
 }
 
 pub fn Client.financial_year(self, year: Year) -> FinancialYear {
   FinancialYear { year, first_month: @first_month }
-}
-
-pub fn Access.status_of(self, year: Year) -> Status { error.found(@client.status_of(year)) }
-
-pub fn Access.require_unfrozen(self, year: Year) {
-  if @status_of(year) == :frozen { fail error.conflict("That year is frozen.", code: "frozen") }
 }
 
 fn Access.key(self, year: Year, id: Str) -> FolderKey { (@client_id, year, id) }
@@ -45,7 +49,7 @@ pub fn State.add_document(
   id: Str,
   take upload: Upload,
 ) -> Bool {
-  access.require_unfrozen(year)
+  access.client.require_unfrozen(year)
   if @documents.has(access.key(year, id)) { return false }
   if @documents.count_under((access.client_id, year)) >= max_documents {
     fail error.conflict("That folder is full.", code: "folder_full")
@@ -56,7 +60,7 @@ pub fn State.add_document(
 }
 
 pub fn State.remove_document(edit self, access: Access, year: Year, id: Str) {
-  access.require_unfrozen(year)
+  access.client.require_unfrozen(year)
   if @document(access, year, id).ends is not none { require_role(access.rank, :accountant) }
   @documents.remove(access.key(year, id))
 }
@@ -64,6 +68,6 @@ pub fn State.remove_document(edit self, access: Access, year: Year, id: Str) {
 // With none, the document is no longer a lasting one.
 pub fn State.set_end_date(edit self, access: Access, year: Year, id: Str, ends: time.Date?) {
   require_role(access.rank, :accountant)
-  access.require_unfrozen(year)
+  access.client.require_unfrozen(year)
   @documents.put(access.key(year, id), Document { ..@document(access, year, id), ends })
 }

@@ -2,9 +2,10 @@
 import error
 import json { Json }
 import time { Date }
-import server/http { Request, Response, SignedIn }
+import server/http { Request, Response, SignedIn, Staff }
 import server/verbs { Verbs }
 import ./calendar { Year }
+import ./fingerprints
 import ./plans { Fate, Plan }
 import ./series { Place }
 import ./state { Access, State, database, require_role }
@@ -12,9 +13,12 @@ import ./views { DocumentView }
 
 pub fn add_routes(edit router: http.Router<Text>) {
   router.read("GET /clients/:client/years/:year/roll-forward", preview)
+  router.write("POST /clients/:client/years/:year/roll-forward", confirm)
 }
 
+// `id` is a fingerprint of the rest, so a confirmation can say which preview it's for.
 data Preview is Json {
+  id: Text = "",
   new_year: Int,
   first_day: Date,
   last_day: Date,
@@ -26,7 +30,7 @@ data Preview is Json {
 
 fn Preview.new(state: State, access: Access) -> Preview {
   (plan, new_year) = (state.plan(access), access.client.new_year())
-  Preview {
+  shown = Preview {
     new_year: new_year.year,
     first_day: new_year.first_day(),
     last_day: new_year.last_day(),
@@ -35,6 +39,8 @@ fn Preview.new(state: State, access: Access) -> Preview {
     lapses: with_fate(plan, :lapses),
     places: plan.places,
   }
+
+  Preview { ..shown, id: fingerprints.of([access.client_id, json.encode(shown)]) }
 }
 
 fn with_fate(plan: Plan, fate: Fate) -> List<DocumentView> {
@@ -42,18 +48,34 @@ fn with_fate(plan: Plan, fate: Fate) -> List<DocumentView> {
   views.of_documents(decisions.map(decision => (decision.id, decision.document)))
 }
 
-fn require_open(access: Access, year: Year) {
-  access.require_unfrozen(year)
-  if access.status_of(year) != :open {
-    fail error.conflict("Roll the year before it forward first.", code: "not_open")
-  }
-}
-
 fn preview(caller: SignedIn<Text>, request: Request, client: Str, year: Year) -> Preview {
   require_role(caller.role, :accountant)
   database.read(request, state => {
     access = state.reader(caller, client)
-    require_open(access, year)
+    access.client.require_open(year)
     Preview(state, access)
+  })
+}
+
+data Confirmation is Json { preview: Text }
+data Rolled is Json { frozen_year: Int, new_year: Int }
+
+fn confirm(
+  caller: Staff<Text>,
+  request: Request,
+  client: Str,
+  year: Year,
+  confirmation: Confirmation,
+) -> Response {
+  require_role(caller.role, :partner)
+  database.write(request, caller, (state, tx) => {
+    access = state.writer(tx, client)
+    if access.client.status_of(year) == :open
+        and Preview(state, access).id != confirmation.preview {
+      fail error.conflict("The folder has changed since that preview.", code: "stale_preview")
+    }
+
+    is_new = state.roll_forward(access, year)
+    http.json_of(if is_new { 201 } else { 200 }, Rolled { frozen_year: year, new_year: year + 1 })
   })
 }

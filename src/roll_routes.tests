@@ -1,5 +1,7 @@
 import server/scenarios { Reply, TestClient }
-import ./firm { add_client, add_file, add_lasting, log_in, with_server }
+import ./firm {
+  add_client, add_file, add_lasting, add_person, confirmation, log_in, roll, with_server,
+}
 
 with scenarios
 
@@ -35,5 +37,92 @@ test "a preview gives each document's fate, and changes nothing" {
     expect boss.get(closing).text_at("status") == "open"
     expect column(boss.get(next), "documents") == []
     expect boss.get("{next}/roll-forward").text_at("error") == "not_open"
+  })
+}
+
+test "only a partner confirms, and only the preview that's current" {
+  with_server(() => {
+    boss = log_in("boss")
+    (al, pat) =
+      (add_person(boss, "al", "accountant").login, add_person(boss, "pat", "partner").login)
+    (closing, next) = add_acme(al)
+    expect roll(al, closing).status() == 403
+
+    stale = confirmation(pat, closing)
+    _ = add_file(al, closing, "Loan.pdf")
+    expect pat.post("{closing}/roll-forward", stale).text_at("error") == "stale_preview"
+    expect pat.post("{next}/roll-forward", stale).text_at("error") == "not_open"
+    expect pat.get(closing).text_at("status") == "open"
+
+    expect roll(pat, closing).status() == 201
+    expect pat.get(closing).text_at("status") == "frozen"
+    expect pat.get(next).text_at("status") == "open"
+    expect column(pat.get(next), "documents") == ["Lease.pdf"]
+  })
+}
+
+test "a second confirmation adds nothing, and doesn't bring back what was removed" {
+  with_server(() => {
+    boss = log_in("boss")
+    (closing, next) = add_acme(boss)
+    body = confirmation(boss, closing)
+    expect boss.post("{closing}/roll-forward", body).status() == 201
+    rolled = boss.get(next)
+    expect boss.post("{closing}/roll-forward", body).status() == 200
+    expect boss.get(next).body == rolled.body
+
+    _ = boss.delete("{next}/documents/{rolled.text_at("documents.0.id")}")
+    expect boss.post("{closing}/roll-forward", body).status() == 200
+    expect column(boss.get(next), "documents") == []
+  })
+}
+
+test "a lease that was also uploaded early is in the new year once" {
+  with_server(() => {
+    boss = log_in("boss")
+    (closing, next) = add_acme(boss)
+    _ = add_lasting(boss, closing, "Loan.pdf", "2028-01-01")
+    _ = add_file(boss, next, "Lease.pdf")
+    _ = add_lasting(boss, next, "Loan.pdf", "2030-01-01")
+    _ = roll(boss, closing)
+    expect column(boss.get(next), "documents", "ends") == ["2027-01-01", "2030-01-01"]
+  })
+}
+
+test "a frozen year refuses changes, and is untouched by those in the new year" {
+  with_server(() => {
+    boss = log_in("boss")
+    (closing, next) = add_acme(boss)
+    _ = roll(boss, closing)
+    frozen = boss.get(closing).body
+    lease = "documents/{boss.get(next).text_at("documents.0.id")}"
+
+    for (folder, statuses) in [(closing, [409, 409, 409, 409]), (next, [201, 204, 204, 204])] {
+      expect statuses == [
+        add_file(boss, folder, "VAT Q2 2026.pdf").status(),
+        boss.put("{folder}/{lease}/lasting", `{"ends":"2040-01-01"}`).status(),
+        boss.delete("{folder}/{lease}/lasting").status(),
+        boss.delete("{folder}/{lease}").status(),
+      ]
+    }
+
+    scenarios.wait(48h)  // By now, any file that no row holds has been deleted.
+    expect boss.get(closing).body == frozen
+    expect boss.get("{closing}/{lease}").body == "a scan"
+  })
+}
+
+test "a lease is carried from year to year until it ends" {
+  with_server(() => {
+    boss = log_in("boss")
+    acme = add_client(boss, "Acme", first_year: 2024, first_month: 7)
+    id = add_lasting(boss, "{acme}/years/2024", "Lease.pdf", "2027-06-30")
+    for year in 2024..=2026 {
+      expect boss.get("{acme}/years/{year}/documents/{id}").body == "a scan"
+      expect column(boss.get("{acme}/years/{year}/roll-forward"), "recurs") == []
+      expect roll(boss, "{acme}/years/{year}").status() == 201
+    }
+
+    expect column(boss.get("{acme}/years/2027"), "documents") == []
   })
 }

@@ -16,6 +16,7 @@ pub fn State.plan(self, access: Access) -> Plan {
   var history = List<Filing>()
   for year in closing + 1 - years_studied..=closing {
     for (_, document) in @documents_in(access, year) {
+      if document.carried_from is not none { continue }  // A lease doesn't recur by being copied.
       history.push(Filing {
         title: document.upload.title,
         period: document.upload.period,
@@ -25,4 +26,30 @@ pub fn State.plan(self, access: Access) -> Plan {
   }
 
   Plan(@documents_in(access, closing), history, access.client.new_year())
+}
+
+// Builds the next year's folder and freezes `year`. Returns false, and changes nothing, if that
+// has already been done.
+pub fn State.roll_forward(edit self, access: Access, year: Year) -> Bool {
+  require_role(access.rank, :partner)
+  client = error.found(@clients.get(access.client_id))
+  if client.status_of(year) == :frozen { return false }
+  client.require_open(year)
+
+  new_year = client.new_year()
+  @carry_over(access.client_id, new_year)
+  @clients.put(access.client_id, Client { ..client, open_year: new_year.year })
+  true
+}
+
+fn State.carry_over(edit self, client_id: Str, new_year: FinancialYear) {
+  closing = new_year.year - 1
+  for (key, document) in @documents.all().under((client_id, closing)).to_list() {
+    new_key: FolderKey = (client_id, new_year.year, key.2)
+
+    // The same file may have been uploaded early. If staff gave it an end date there, that stands.
+    if document.lasts_into(new_year) and @documents.get(new_key)?.ends is none {
+      @documents.put(new_key, Document { ..document, carried_from: closing })
+    }
+  }
 }

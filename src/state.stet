@@ -51,6 +51,26 @@ pub State is saved_state.Stored {
     State { clients, documents, contacts } = after
     is_staff = roles.is_staff(tx.role)
 
+    frozen_stays = documents.all_changes(before.documents, (key, _, _) => after.is_unfrozen(key))
+    tx.guard_rule("nothing changes a frozen year", frozen_stays)
+
+    never_thaws = clients.all_changes(before.clients, (_, was, now) => {
+      earlier = was else return true
+      now is some(later)
+        and later.open_year >= earlier.open_year
+        and later.first_year == earlier.first_year
+        and later.first_month == earlier.first_month
+    })
+
+    tx.guard_rule("a frozen year is never thawed, moved or removed", never_thaws)
+
+    partners_freeze = tx.role >= Role.partner.rank
+      or clients.all_changes(before.clients, (_, was, now) => {
+        now?.open_year == (was?.open_year else now?.first_year)
+      })
+
+    tx.guard_rule("only a partner freezes a year", partners_freeze)
+
     staff_keep_clients = is_staff or clients.all_changes(before.clients, (_, _, _) => false)
     tx.guard_rule("only staff change the list of clients", staff_keep_clients)
 
@@ -68,6 +88,11 @@ pub State is saved_state.Stored {
       is_staff or documents.all_changes(before.documents, (_, was, now) => was?.ends == now?.ends)
     tx.guard_rule("only staff decide how long a document lasts", staff_keep_end_dates)
   }
+}
+
+fn State.is_unfrozen(self, key: FolderKey) -> Bool {
+  (client_id, year, _) = key
+  @clients.get(client_id) is some(client) and year >= client.open_year
 }
 
 pub fn State.add_client(edit self, tx: Tx, id: Str, take client: Client) {

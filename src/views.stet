@@ -11,6 +11,7 @@ pub data DocumentView is Json {
   size: Int,
   sha256: Text,
   ends: Date?,
+  carried_from: Int?,
 }
 
 pub fn DocumentView.new(id: Str, document: Document) -> DocumentView {
@@ -22,6 +23,7 @@ pub fn DocumentView.new(id: Str, document: Document) -> DocumentView {
     size: upload.file.blob.size,
     sha256: upload.file.sha256,
     ends: document.ends,
+    carried_from: document.carried_from,
   }
 }
 
