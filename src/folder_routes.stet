@@ -8,7 +8,7 @@ import server/verbs { Verbs }
 import ./calendar { Year }
 import ./documents { Label, Upload }
 import ./state { Status, database }
-import ./views { DocumentView }
+import ./views { DocumentView, PlaceView }
 
 const max_file_bytes = 256 << 20
 
@@ -22,6 +22,7 @@ pub fn add_routes(edit router: http.Router<Text>) {
   router.write("DELETE /clients/:client/years/:year/documents/:id", remove_document)
   router.write("PUT /clients/:client/years/:year/documents/:id/lasting", mark_lasting)
   router.write("DELETE /clients/:client/years/:year/documents/:id/lasting", unmark_lasting)
+  router.write("DELETE /clients/:client/years/:year/places/:id", remove_place)
 }
 
 data FolderView is Json {
@@ -30,6 +31,7 @@ data FolderView is Json {
   last_day: Date,
   status: Status,
   documents: List<DocumentView>,
+  empty_places: List<PlaceView>,
 }
 
 fn show(caller: SignedIn<Text>, request: Request, client: Str, year: Year) -> FolderView {
@@ -42,6 +44,7 @@ fn show(caller: SignedIn<Text>, request: Request, client: Str, year: Year) -> Fo
       last_day: financial_year.last_day(),
       status: access.client.status_of(year),
       documents: views.of_documents(state.documents_in(access, year)),
+      empty_places: views.of_places(client, state.empty_places_in(access, year)),
     }
   })
 }
@@ -141,6 +144,19 @@ fn unmark_lasting(
 ) -> Response {
   database.write(request, caller, (state, tx) => {
     state.set_end_date(state.writer(tx, client), year, id, none)
+    http.empty(204)
+  })
+}
+
+fn remove_place(
+  caller: Staff<Text>,
+  request: Request,
+  client: Str,
+  year: Year,
+  id: Str,
+) -> Response {
+  database.write(request, caller, (state, tx) => {
+    state.remove_place(state.writer(tx, client), year, id)
     http.empty(204)
   })
 }

@@ -1,4 +1,4 @@
-// Reading and changing the documents in one year's folder.
+// Reading and changing the documents and places in one year's folder.
 part of state
 
 // This keeps a folder small enough to be rolled forward in one change.
@@ -70,4 +70,17 @@ pub fn State.set_end_date(edit self, access: Access, year: Year, id: Str, ends: 
   require_role(access.rank, :accountant)
   access.client.require_unfrozen(year)
   @documents.put(access.key(year, id), Document { ..@document(access, year, id), ends })
+}
+
+pub fn State.empty_places_in(self, access: Access, year: Year) -> List<Place> {
+  expected = @places.all().under((access.client_id, year)).values()
+  still_empty(expected, @documents_in(access, year))
+}
+
+// This is for a document that turns out not to be coming.
+pub fn State.remove_place(edit self, access: Access, year: Year, id: Str) {
+  require_role(access.rank, :accountant)
+  access.client.require_unfrozen(year)
+  _ = error.found(@places.get(access.key(year, id)))
+  @places.remove(access.key(year, id))
 }

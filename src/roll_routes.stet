@@ -6,10 +6,10 @@ import server/http { Request, Response, SignedIn, Staff }
 import server/verbs { Verbs }
 import ./calendar { Year }
 import ./fingerprints
+import ./places
 import ./plans { Fate, Plan }
-import ./series { Place }
 import ./state { Access, State, database, require_role }
-import ./views { DocumentView }
+import ./views { DocumentView, PlaceView }
 
 pub fn add_routes(edit router: http.Router<Text>) {
   router.read("GET /clients/:client/years/:year/roll-forward", preview)
@@ -25,11 +25,14 @@ data Preview is Json {
   carries_over: List<DocumentView>,
   recurs: List<DocumentView>,
   lapses: List<DocumentView>,
-  places: List<Place>,
+  empty_places: List<PlaceView>,
+  never_received: List<PlaceView>,  // The old year's empty places, which are about to be frozen.
 }
 
 fn Preview.new(state: State, access: Access) -> Preview {
   (plan, new_year) = (state.plan(access), access.client.new_year())
+  empty_places = places.still_empty(plan.places, state.documents_in(access, new_year.year))
+  never_received = state.empty_places_in(access, access.client.open_year)
   shown = Preview {
     new_year: new_year.year,
     first_day: new_year.first_day(),
@@ -37,7 +40,8 @@ fn Preview.new(state: State, access: Access) -> Preview {
     carries_over: with_fate(plan, :carries_over),
     recurs: with_fate(plan, :recurs),
     lapses: with_fate(plan, :lapses),
-    places: plan.places,
+    empty_places: views.of_places(access.client_id, empty_places),
+    never_received: views.of_places(access.client_id, never_received),
   }
 
   Preview { ..shown, id: fingerprints.of([access.client_id, json.encode(shown)]) }

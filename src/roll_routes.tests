@@ -31,7 +31,7 @@ test "a preview gives each document's fate, and changes nothing" {
     expect column(shown, "carries_over") == ["Lease.pdf"]
     expect column(shown, "recurs") == ["VAT Q3 2026.pdf", "VAT Q4 2026.pdf"]
     expect column(shown, "lapses") == ["Parking fine.pdf", "Van hire.pdf"]
-    expect column(shown, "places", "period")
+    expect column(shown, "empty_places", "period")
       == ["2027-01..2027-03", "2027-04..2027-06", "2027-07..2027-09", "2027-10..2027-12"]
 
     expect boss.get(closing).text_at("status") == "open"
@@ -72,8 +72,10 @@ test "a second confirmation adds nothing, and doesn't bring back what was remove
     expect boss.get(next).body == rolled.body
 
     _ = boss.delete("{next}/documents/{rolled.text_at("documents.0.id")}")
+    _ = boss.delete("{next}/places/{rolled.text_at("empty_places.0.id")}")
     expect boss.post("{closing}/roll-forward", body).status() == 200
     expect column(boss.get(next), "documents") == []
+    expect boss.get(next).int_at("empty_places.size") == 3
   })
 }
 
@@ -124,5 +126,51 @@ test "a lease is carried from year to year until it ends" {
     }
 
     expect column(boss.get("{acme}/years/2027"), "documents") == []
+  })
+}
+
+test "the new folder has the places that were previewed, and uploads fill them" {
+  with_server(() => {
+    boss = log_in("boss")
+    (closing, next) = add_acme(boss)
+    early = add_file(boss, next, "vat_2027_q1.pdf").text_at("id")
+    shown = boss.get("{closing}/roll-forward")
+    _ = roll(boss, closing)
+    expect boss.get(next).json_at("empty_places") == shown.json_at("empty_places")
+
+    _ = add_file(boss, next, "VAT Jul-Sep 2027.pdf")
+    expect column(boss.get(next), "empty_places", "period")
+      == ["2027-04..2027-06", "2027-10..2027-12"]
+    _ = boss.delete("{next}/documents/{early}")
+    expect boss.get(next).text_at("empty_places.0.period") == "2027-01..2027-03"
+  })
+}
+
+test "places that were never filled are shown to the partner, and then frozen where they are" {
+  with_server(() => {
+    boss = log_in("boss")
+    (closing, next) = add_acme(boss)
+    _ = roll(boss, closing)
+    shown = boss.get("{next}/roll-forward")
+    expect shown.int_at("never_received.size") == 4 and shown.int_at("empty_places.size") == 0
+
+    _ = roll(boss, next)
+    expect boss.delete("{next}/places/{shown.text_at("never_received.0.id")}").status() == 409
+    expect boss.get(next).json_at("empty_places") == shown.json_at("never_received")
+  })
+}
+
+test "a yearly policy that's still in force carries over, and its renewal gets a place" {
+  with_server(() => {
+    boss = log_in("boss")
+    acme = add_client(boss, "Acme", first_year: 2025)
+    for year in [2025, 2026] {
+      _ = add_lasting(boss, "{acme}/years/{year}", "Policy July {year}.pdf", "{year + 1}-06-30")
+      _ = roll(boss, "{acme}/years/{year}")
+    }
+
+    folder = boss.get("{acme}/years/2027")
+    expect column(folder, "documents") == ["Policy July 2026.pdf"]
+    expect column(folder, "empty_places", "period") == ["2027-07"]
   })
 }

@@ -37,6 +37,10 @@ pub fn State.roll_forward(edit self, access: Access, year: Year) -> Bool {
   client.require_open(year)
 
   new_year = client.new_year()
+  for place in @plan(access).places {
+    @places.put(access.key(new_year.year, place_id(access.client_id, place)), place)
+  }
+
   @carry_over(access.client_id, new_year)
   @clients.put(access.client_id, Client { ..client, open_year: new_year.year })
   true

@@ -9,9 +9,10 @@ import server/store
 import ./calendar { FinancialYear, Year }
 import ./documents { Document, Upload }
 import ./paging { PageWanted }
+import ./places { place_id, still_empty }
 import ./plans { Plan }
 import ./roles { Role }
-import ./series { Filing }
+import ./series { Filing, Place }
 
 pub type ClientName = Text where not it.is_blank() and it.size <= 255, "must have 1 to 255 bytes"
 
@@ -32,6 +33,7 @@ type FolderKey = (Text, Int, Text)
 pub type State {
   clients: store.Table<Text, Client> = store.Table(),
   documents: store.Table<FolderKey, Document> = store.Table(),
+  places: store.Table<FolderKey, Place> = store.Table(),
 
   // By person and client.
   contacts: store.Table<(Text, Text), Contact, store.InMemory, ContactIndexes> = store.Table(),
@@ -48,10 +50,11 @@ pub State is saved_state.Stored {
   // This runs after every change, whichever route made it. If a rule is broken, nothing is saved.
   fn rules(before: State, after: State, edit tx: Tx) {
     // A new table won't compile until it's listed here.
-    State { clients, documents, contacts } = after
+    State { clients, documents, places, contacts } = after
     is_staff = roles.is_staff(tx.role)
 
     frozen_stays = documents.all_changes(before.documents, (key, _, _) => after.is_unfrozen(key))
+      and places.all_changes(before.places, (key, _, _) => after.is_unfrozen(key))
     tx.guard_rule("nothing changes a frozen year", frozen_stays)
 
     never_thaws = clients.all_changes(before.clients, (_, was, now) => {
@@ -76,6 +79,9 @@ pub State is saved_state.Stored {
 
     staff_keep_contacts = is_staff or contacts.all_changes(before.contacts, (_, _, _) => false)
     tx.guard_rule("only staff choose a client's contacts", staff_keep_contacts)
+
+    staff_keep_places = is_staff or places.all_changes(before.places, (_, _, _) => false)
+    tx.guard_rule("only staff change a folder's places", staff_keep_places)
 
     only_own_folders = is_staff
       or documents.all_changes(before.documents, ((client_id, _, _), _, _) => {

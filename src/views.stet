@@ -3,6 +3,8 @@ import json { Json }
 import time { Date }
 import ./calendar { Period }
 import ./documents { Document }
+import ./places
+import ./series { Cadence, Place }
 
 pub data DocumentView is Json {
   id: Text,
@@ -32,4 +34,13 @@ pub fn of_documents(documents: [(Text, Document)]) -> List<DocumentView> {
   documents
     .sorted_by(((_, document)) => (document.upload.title[..], document.upload.period))
     .map(((id, document)) => DocumentView(id, document))
+}
+
+pub data PlaceView is Json { id: Text, title: Text, cadence: Cadence, period: Period }
+
+pub fn of_places(client_id: Str, shown: [Place]) -> List<PlaceView> {
+  shown.sorted_by(place => (place.title[..], place.period)).map(place => {
+    Place { title, cadence, period } = place
+    PlaceView { id: places.place_id(client_id, place), title, cadence, period }
+  })
 }

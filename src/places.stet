@@ -1,0 +1,46 @@
+// Which of a folder's places are still empty. That's worked out from the folder's documents each
+// time, so removing a wrong upload empties its place again.
+import ./calendar { Period }
+import ./documents { Document }
+import ./fingerprints
+import ./names
+import ./series { Place }
+
+// A folder has at most one place for each title and period, since they make up its id.
+pub fn place_id(client_id: Str, place: Place) -> Text {
+  fingerprints.of([client_id, names.title_key(place.title), "{place.period}"])
+}
+
+// A document fills one place at most, and one that was carried over fills none: last year's
+// insurance policy isn't this year's renewal.
+pub fn still_empty(places: [Place], documents: [(Text, Document)]) -> List<Place> {
+  var unused = Set<(Text, Period)>()
+  for (_, document) in documents {
+    if document.carried_from is none {
+      unused.add((names.title_key(document.upload.title), document.upload.period))
+    }
+  }
+
+  without_exact_match = fill(places, edit unused, _ => 0)
+  fill(without_exact_match, edit unused, place => place.cadence.slack)
+}
+
+// Returns the places that are left.
+fn fill(places: [Place], edit unused: Set<(Text, Period)>, slack: fn(Place) -> Int) -> List<Place> {
+  var left = List<Place>()
+  for place in places {
+    title_key = names.title_key(place.title)
+    if nearby(place.period, slack(place)).first_where(period => unused.has((title_key, period)))
+        is some(period) {
+      _ = unused.swap_remove((title_key, period))
+    } else {
+      left.push(place)
+    }
+  }
+
+  left
+}
+
+fn nearby(period: Period, months: Int) -> List<Period> {
+  List.filled_by(2 * months + 1, at => at - months).filter_map(shift => period.plus_months(shift))
+}
