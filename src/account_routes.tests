@@ -35,3 +35,13 @@ test "a new password replaces the old one" {
     expect anonymous().post("/login", `{"name":"boss","password":"a better one"}`).status() == 200
   })
 }
+
+test "removing someone withdraws their invitation" {
+  with_server(() => {
+    boss = firm.log_in("boss")
+    invited = boss.post("/people", `{"name":"al","role":"accountant"}`)
+    expect boss.delete("/people/{invited.text_at("id")}").status() == 204
+    body = json.object().put("code", invited.text_at("code")).put("password", "al password")
+    expect anonymous().post("/join", body.finish()).status() == 403
+  })
+}
