@@ -4,7 +4,7 @@ import server/attachments
 import server/http
 import ./calendar { FinancialYear, Period }
 import ./fingerprints
-import ./names
+import ./names { Title }
 import ./series { SeriesKey }
 
 pub type FileName = Text
@@ -14,7 +14,7 @@ pub type FileName = Text
     "must have 1 to 255 bytes, and no slashes or control characters"
 
 // The part of a document that never changes.
-pub data Upload { name: FileName, title: Text, period: Period, file: attachments.File }
+pub data Upload { name: FileName, title: Title, period: Period, file: attachments.File }
 
 // A document that has an end date is a lasting one. `carried_from` is the year that a roll
 // forward copied it from. The copy shares that year's file, but has its own end date.

@@ -3,21 +3,24 @@
 import time { YearMonth }
 import unicode
 import ./calendar { FinancialYear, Period, Year }
+import ./fingerprints
 
-// `title` is the name without its date and its extension.
-pub data Reading { title: Text, period: Period? }
+// A name without its date and its extension. Titles that differ only in case, spacing or
+// punctuation have the same key.
+pub data Title { text: Text, key: Text }
+
+pub fn Title.new(text: Str) -> Title {
+  Title { text, key: fingerprints.of(words_of(unicode.name_key(text)).map(word => word.text)) }
+}
+
+pub data Reading { title: Title, period: Period? }
 
 // The folder that the file is in supplies whatever its name leaves out, such as a month's year.
 pub fn read(file_name: Str, folder: FinancialYear) -> Reading {
   stem = without_extension(file_name)
   name = Name { text: stem, words: words_of(stem), folder }
   (period, spans) = name.find_period()
-  Reading { title: name.without(spans), period }
-}
-
-// Titles that differ only in case, spacing or punctuation have the same key.
-pub fn title_key(title: Str) -> Text {
-  words_of(unicode.name_key(title)).map(word => word.text).join(" ")
+  Reading { title: Title(name.without(spans)), period }
 }
 
 fn without_extension(file_name: Str) -> Str {

@@ -1,6 +1,6 @@
 fn split(file_name: Str, first_month: time.Month = 1) -> Text {
   reading = read(file_name, FinancialYear { year: 2026, first_month })
-  if reading.period is some(period) { "{reading.title}: {period}" } else { reading.title }
+  if reading.period is some(period) { "{reading.title.text}: {period}" } else { reading.title.text }
 }
 
 test "a month is read in the ways that people write it" {
@@ -72,9 +72,9 @@ test "numbers and words that aren't the date stay in the title" {
   expect split("Marketing plan.pdf") == "Marketing plan"
 }
 
-expect title_key("RELEVÉ_bancaire") == title_key("Releve\u{301} Bancaire")
-expect title_key("Flat 1") != title_key("Flat 2")
+expect Title("RELEVÉ_bancaire").key == Title("Releve\u{301} Bancaire").key
+expect Title("Flat 1").key != Title("Flat 2").key
 
 test "any name can be read" (file_name: Text, folder: FinancialYear) {
-  expect read(file_name, folder).title.size <= file_name.size
+  expect read(file_name, folder).title.text.size <= file_name.size
 }

@@ -3,12 +3,11 @@
 import ./calendar { Period }
 import ./documents { Document }
 import ./fingerprints
-import ./names
 import ./series { Place }
 
 // A folder has at most one place for each title and period, since they make up its id.
 pub fn place_id(client_id: Str, place: Place) -> Text {
-  fingerprints.of([client_id, names.title_key(place.title), "{place.period}"])
+  fingerprints.of([client_id, place.title.key, "{place.period}"])
 }
 
 // A document fills one place at most, and one that was carried over fills none: last year's
@@ -17,7 +16,7 @@ pub fn still_empty(places: [Place], documents: [(Text, Document)]) -> List<Place
   var unused = Set<(Text, Period)>()
   for (_, document) in documents {
     if document.carried_from is none {
-      unused.add((names.title_key(document.upload.title), document.upload.period))
+      unused.add((document.upload.title.key, document.upload.period))
     }
   }
 
@@ -29,7 +28,7 @@ pub fn still_empty(places: [Place], documents: [(Text, Document)]) -> List<Place
 fn fill(places: [Place], edit unused: Set<(Text, Period)>, slack: fn(Place) -> Int) -> List<Place> {
   var left = List<Place>()
   for place in places {
-    title_key = names.title_key(place.title)
+    title_key = place.title.key
     if nearby(place.period, slack(place)).first_where(period => unused.has((title_key, period)))
         is some(period) {
       _ = unused.swap_remove((title_key, period))

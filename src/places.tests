@@ -1,6 +1,7 @@
 import server/attachments
 import ./calendar { FinancialYear }
 import ./documents { Label, Upload }
+import ./names { Title }
 
 fn upload(name: Str, carried_from: Int? = none) -> (Text, Document) {
   folder = FinancialYear { year: 2027, first_month: 1 }
@@ -16,7 +17,7 @@ fn upload(name: Str, carried_from: Int? = none) -> (Text, Document) {
 // Which of a policy's places for June and July these documents leave empty.
 fn left_by(cadence: series.Cadence, documents: [(Text, Document)]) -> List<Text> {
   places = ["2027-06", "2027-07"].map(month => Place {
-    title: "Policy",
+    title: Title("Policy"),
     cadence,
     period: calendar.period(month),
   })

@@ -13,7 +13,12 @@ import ./views { DocumentView, PlaceView }
 
 pub fn add_routes(edit router: http.Router<Text>) {
   router.read("GET /clients/:client/years/:year/roll-forward", preview)
-  router.write("POST /clients/:client/years/:year/roll-forward", confirm)
+
+  // Without a time limit of its own, a change is stopped after a second, which a full folder may
+  // need.
+  router.with(http.Options { time_limit: 60s }, group => {
+    group.write("POST /clients/:client/years/:year/roll-forward", confirm)
+  })
 }
 
 // `id` is a fingerprint of the rest, so a confirmation can say which preview it's for.

@@ -1,7 +1,7 @@
 // Recognizes documents that come every month, quarter or year, and says which to expect next.
 import json { Json }
 import ./calendar { FinancialYear, Period }
-import ./names
+import ./names { Title }
 
 // `slack` is how many months early or late one may be, as a renewal dated 30 March and then 2 April
 // is.
@@ -18,16 +18,16 @@ pub Cadence is Json
 const grace_months = 3
 
 // A document that was uploaded to the folder for the year `filed_in`.
-pub data Filing { title: Text, period: Period, filed_in: Int }
+pub data Filing { title: Title, period: Period, filed_in: Int }
 
 // A place for a document that's expected.
-pub data Place { title: Text, cadence: Cadence, period: Period }
+pub data Place { title: Title, cadence: Cadence, period: Period }
 
 // What the documents of a series share. The length keeps a year's summary apart from its months.
 pub data SeriesKey { title_key: Text, month_count: Int }
 
-pub fn SeriesKey.new(title: Str, period: Period) -> SeriesKey {
-  SeriesKey { title_key: names.title_key(title), month_count: period.month_count() }
+pub fn SeriesKey.new(title: Title, period: Period) -> SeriesKey {
+  SeriesKey { title_key: title.key, month_count: period.month_count() }
 }
 
 // The places that `new_year` needs, given what was filed before it.
@@ -42,7 +42,7 @@ pub fn places_for(history: [Filing], new_year: FinancialYear) -> List<Place> {
 
 // Returns the latest filing for each period, oldest period first.
 fn one_for_each_period(filings: [Filing]) -> List<Filing> {
-  var sorted = filings.sorted_by(filing => (filing.period, -filing.filed_in, filing.title[..]))
+  var sorted = filings.sorted_by(filing => (filing.period, -filing.filed_in, filing.title.text[..]))
   sorted.dedup_by(filing => filing.period)
   sorted
 }

@@ -32,15 +32,15 @@ pub fn DocumentView.new(id: Str, document: Document) -> DocumentView {
 // Puts each series together, in order of time.
 pub fn of_documents(documents: [(Text, Document)]) -> List<DocumentView> {
   documents
-    .sorted_by(((_, document)) => (document.upload.title[..], document.upload.period))
+    .sorted_by(((_, document)) => (document.upload.title.text[..], document.upload.period))
     .map(((id, document)) => DocumentView(id, document))
 }
 
 pub data PlaceView is Json { id: Text, title: Text, cadence: Cadence, period: Period }
 
 pub fn of_places(client_id: Str, shown: [Place]) -> List<PlaceView> {
-  shown.sorted_by(place => (place.title[..], place.period)).map(place => {
+  shown.sorted_by(place => (place.title.text[..], place.period)).map(place => {
     Place { title, cadence, period } = place
-    PlaceView { id: places.place_id(client_id, place), title, cadence, period }
+    PlaceView { id: places.place_id(client_id, place), title: title.text, cadence, period }
   })
 }

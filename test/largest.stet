@@ -1,0 +1,97 @@
+// Runs the built server at its limits: a full folder that needs as many places as any can, and
+// the largest file. Then it kills the server, and checks that both were saved.
+import exec
+import json
+import settings
+import tasks
+import web
+
+const max_documents = 5000
+const max_file_bytes = 256 << 20
+
+// Three documents make a monthly series of twelve places. The other two are lasting ones.
+const series_count = (max_documents - 2) / 3
+
+// Starts the server, and waits until it says that it's ready.
+fn start() -> exec.Child {
+  program = settings.program("PROGRAM") else panic("PROGRAM isn't set")
+  options = exec.Start {
+    output: :pipe,
+    settings: [
+      exec.EnvVar { name: "ADMIN_NAME", value: "boss" },
+      exec.EnvVar { name: "ADMIN_PASSWORD", value: "boss password" },
+    ],
+    overrides: exec.any_environment(),
+  }
+
+  :started(server) = exec.start(program, options) else panic("the server didn't start")
+  if Exec.stream(server, :output)?.next() is none { panic("the server didn't start") }
+  server
+}
+
+fn call(api: web.Client, method: Str, path: Url, body: Str = "") -> json.Doc {
+  request = web.Request { method, body: :bytes("application/json", body), max_body: 1 << 30 }
+  json.parse(api.request(path, request).body)
+}
+
+fn upload(api: web.Client, client: Str, name: Str, contents: Str) -> Text {
+  call(api, "POST", "/clients/{client}/years/2026/documents?name={name}", contents).at("id").text()
+}
+
+fn main() {
+  url = settings.url("URL") else panic("URL isn't set")
+  var api = web.Client { site: web.site(url), timeout: 60s }, server = start()
+  token =
+    call(api, "POST", "/login", `{"name":"boss","password":"boss password"}`).at("token").text()
+  api.auth = web.bearer_from_secret(copy token, url)
+  client = call(api, "POST", "/clients", `{"name":"Acme","first_year":2026}`).at("id").text()
+
+  lasting = [
+    upload(api, client, "Deeds.pdf", "x".repeat(max_file_bytes)),
+    upload(api, client, "Lease.pdf", "x"),
+  ]
+  for id in lasting {
+    _ = api.request("/clients/{client}/years/2026/documents/{id}/lasting", web.Request {
+      method: "PUT",
+      body: :bytes("application/json", `{"ends":"2030-01-01"}`),
+    })
+  }
+
+  padding = "é a ".repeat(46)  // This makes the names as long, and as slow to read, as they can be.
+  _ = tasks.map_index(series_count, max_tasks: 32, series => {
+    ["Oct", "Nov", "Dec"].map(
+      month => upload(api, client, "{padding}{10_000 + series} {month} 2026.pdf", "x")
+    )
+  })
+
+  extra =
+    api.send("/clients/{client}/years/2026/documents?name=Extra", web.Request { method: "POST" })
+  if extra.status() != 409 { panic("a full folder took another document") }
+
+  started = Clock.monotonic()
+  preview = call(api, "GET", "/clients/{client}/years/2026/roll-forward").at("id").text()
+  Console.print("previewed after {Clock.monotonic() - started}")
+  _ = call(
+    api,
+    "POST",
+    "/clients/{client}/years/2026/roll-forward",
+    json.object().put("preview", preview).finish(),
+  )
+  Console.print("confirmed after {Clock.monotonic() - started}")
+
+  _ = exec.stop(server, :kill, 0s)
+  server = start()
+  if call(api, "GET", "/clients/{client}/years/2026").at("documents").items().count()
+      != max_documents {
+    panic("the old folder isn't exactly full")
+  }
+
+  folder = call(api, "GET", "/clients/{client}/years/2027")
+  if folder.at("empty_places").items().count() != series_count * 12 { panic("places are missing") }
+  deeds = api.request("/clients/{client}/years/2027/documents/{lasting[0]}", web.Request {
+    max_body: max_file_bytes,
+  })
+
+  if deeds.body.size != max_file_bytes { panic("the largest file was cut short") }
+  if exec.stop(server, :term, 10s) is not :exited(0) { panic("the server didn't stop cleanly") }
+}
