@@ -2,7 +2,8 @@
 import time { Date, YearMonth }
 
 // A year has four digits. One that began in 9999 could end after the last date that there is.
-pub type Year = Int where 1000 <= it <= 9998
+pub const last_year = 9998
+pub type Year = Int where 1000 <= it <= last_year
 
 // One or more whole months. It's written as 2026-03, or as 2026-01..2026-03.
 pub data Period { first: YearMonth, last: YearMonth } where first <= last

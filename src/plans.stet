@@ -12,6 +12,12 @@ pub data Plan { decisions: List<Decision>, places: List<Place> }
 
 // `closing` is the old year's documents, each with its id. `history` covers that year too.
 pub fn Plan.new(closing: [(Text, Document)], history: [Filing], new_year: FinancialYear) -> Plan {
+  claim result.decisions.size == closing.size
+  claim every decision in result.decisions {
+    (decision.fate == :carries_over)
+      == (decision.document.ends is some(ends) and calendar.is_in_force(ends, new_year))
+  }
+
   places = series.places_for(history, new_year)
   recurring = Set.of(places.map(place => SeriesKey(place.title, place.period)))
   decisions = closing.map(((id, document)) => {

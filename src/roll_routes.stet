@@ -35,7 +35,8 @@ data Preview is Json {
 }
 
 fn Preview.new(state: State, access: Access) -> Preview {
-  (plan, new_year) = (state.plan(access), access.client.new_year())
+  new_year = access.client.new_year()
+  plan = state.plan(access, new_year)
   empty_places = places.still_empty(plan.places, state.documents_in(access, new_year.year))
   never_received = state.empty_places_in(access, access.client.open_year)
   shown = Preview {

@@ -11,8 +11,8 @@ pub fn Client.new_year(self) -> FinancialYear {
   @financial_year(year)
 }
 
-pub fn State.plan(self, access: Access) -> Plan {
-  closing = access.client.open_year
+pub fn State.plan(self, access: Access, new_year: FinancialYear) -> Plan {
+  closing = new_year.year - 1
   var history = List<Filing>()
   for year in closing + 1 - years_studied..=closing {
     for (_, document) in @documents_in(access, year) {
@@ -25,19 +25,47 @@ pub fn State.plan(self, access: Access) -> Plan {
     }
   }
 
-  Plan(@documents_in(access, closing), history, access.client.new_year())
+  Plan(@documents_in(access, closing), history, new_year)
 }
 
 // Builds the next year's folder and freezes `year`. Returns false, and changes nothing, if that
 // has already been done.
 pub fn State.roll_forward(edit self, access: Access, year: Year) -> Bool {
+  spec client_id = access.client_id
+
+  // A partner can always roll the open year forward, and that freezes it.
+  claim if (old @clients).row(client_id) is some(before)
+      and before.first_year <= year < calendar.last_year {
+    (succeeds and result) == (before.open_year == year and access.rank >= Role.partner.rank)
+  }
+
+  claim if succeeds {
+    @clients.row(client_id) is some(after) and year < after.open_year
+  }
+
+  // Once it's frozen, rolling it forward changes nothing at all.
+  claim if (old @clients).row(client_id) is some(before) and year < before.open_year {
+    identical(self, old self)
+  }
+
+  claim if succeeds and result and @clients.row(client_id) is some(after) {
+    every id: Text {
+      is_carried_rightly(
+        (old @documents).row((client_id, year, id)),
+        (old @documents).row((client_id, year + 1, id)),
+        @documents.row((client_id, year + 1, id)),
+        after.financial_year(year + 1),
+      )
+    }
+  }
+
   require_role(access.rank, :partner)
   client = error.found(@clients.get(access.client_id))
   if client.status_of(year) == :frozen { return false }
   client.require_open(year)
 
   new_year = client.new_year()
-  for place in @plan(access).places {
+  for place in @plan(access, new_year).places {
     @places.put(access.key(new_year.year, place_id(access.client_id, place)), place)
   }
 
@@ -46,9 +74,52 @@ pub fn State.roll_forward(edit self, access: Access, year: Year) -> Bool {
   true
 }
 
+// `source` is a document in the old year. `early` and `rolled` are the one with the same id in the
+// new year, before and after the roll.
+spec fn is_carried_rightly(
+  source: Document?,
+  early: Document?,
+  rolled: Document?,
+  new_year: FinancialYear,
+) -> Bool {
+  if source?.ends is some(ends) and calendar.is_in_force(ends, new_year) and early?.ends is none {
+    rolled?.upload == source?.upload and rolled?.ends == ends
+  } else {
+    rolled == early
+  }
+}
+
 fn State.carry_over(edit self, client_id: Str, new_year: FinancialYear) {
+  claim every id: Text {
+    is_carried_rightly(
+      (old @documents).row((client_id, new_year.year - 1, id)),
+      (old @documents).row((client_id, new_year.year, id)),
+      @documents.row((client_id, new_year.year, id)),
+      new_year,
+    )
+  }
+
   closing = new_year.year - 1
-  for (key, document) in @documents.all().under((client_id, closing)).to_list() {
+  keys = @documents.keys_in(:under((client_id, closing)))
+  for done, key in keys {
+    invariant every id: Text {
+      @documents.row((client_id, closing, id)) == (old @documents).row((client_id, closing, id))
+    }
+
+    invariant every id: Text {
+      is_carried_rightly(
+        if keys[..done].has((client_id, closing, id)) {
+          (old @documents).row((client_id, closing, id))
+        } else {
+          none
+        },
+        (old @documents).row((client_id, new_year.year, id)),
+        @documents.row((client_id, new_year.year, id)),
+        new_year,
+      )
+    }
+
+    document = @documents.get(key) else panic("this loop removes no documents")
     new_key: FolderKey = (client_id, new_year.year, key.2)
 
     // The same file may have been uploaded early. If staff gave it an end date there, that stands.

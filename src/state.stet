@@ -48,6 +48,7 @@ pub State is saved_state.Stored {
   keeps_files = true
 
   // This runs after every change, whichever route made it. If a rule is broken, nothing is saved.
+  // Each is also proved, for every route.
   fn rules(before: State, after: State, edit tx: Tx) {
     // A new table won't compile until it's listed here.
     State { clients, documents, places, contacts } = after
@@ -55,7 +56,8 @@ pub State is saved_state.Stored {
 
     frozen_stays = documents.all_changes(before.documents, (key, _, _) => after.is_unfrozen(key))
       and places.all_changes(before.places, (key, _, _) => after.is_unfrozen(key))
-    tx.guard_rule("nothing changes a frozen year", frozen_stays)
+    kept_frozen_stays = tx.keeps_rule("nothing changes a frozen year", frozen_stays)
+    proved require kept_frozen_stays
 
     never_thaws = clients.all_changes(before.clients, (_, was, now) => {
       earlier = was else return true
@@ -65,34 +67,45 @@ pub State is saved_state.Stored {
         and later.first_month == earlier.first_month
     })
 
-    tx.guard_rule("a frozen year is never thawed, moved or removed", never_thaws)
+    kept_never_thaws = tx.keeps_rule("a frozen year is never thawed, moved or removed", never_thaws)
+    proved require kept_never_thaws
 
     partners_freeze = tx.role >= Role.partner.rank
       or clients.all_changes(before.clients, (_, was, now) => {
         now?.open_year == (was?.open_year else now?.first_year)
       })
 
-    tx.guard_rule("only a partner freezes a year", partners_freeze)
+    kept_partners_freeze = tx.keeps_rule("only a partner freezes a year", partners_freeze)
+    proved require kept_partners_freeze
 
     staff_keep_clients = is_staff or clients.all_changes(before.clients, (_, _, _) => false)
-    tx.guard_rule("only staff change the list of clients", staff_keep_clients)
+    kept_staff_keep_clients =
+      tx.keeps_rule("only staff change the list of clients", staff_keep_clients)
+    proved require kept_staff_keep_clients
 
     staff_keep_contacts = is_staff or contacts.all_changes(before.contacts, (_, _, _) => false)
-    tx.guard_rule("only staff choose a client's contacts", staff_keep_contacts)
+    kept_staff_keep_contacts =
+      tx.keeps_rule("only staff choose a client's contacts", staff_keep_contacts)
+    proved require kept_staff_keep_contacts
 
     staff_keep_places = is_staff or places.all_changes(before.places, (_, _, _) => false)
-    tx.guard_rule("only staff change a folder's places", staff_keep_places)
+    kept_staff_keep_places = tx.keeps_rule("only staff change a folder's places", staff_keep_places)
+    proved require kept_staff_keep_places
 
     only_own_folders = is_staff
       or documents.all_changes(before.documents, ((client_id, _, _), _, _) => {
         before.contacts.has((tx.user_id, client_id))
       })
 
-    tx.guard_rule("a contact changes only their own client's folders", only_own_folders)
+    kept_only_own_folders =
+      tx.keeps_rule("a contact changes only their own client's folders", only_own_folders)
+    proved require kept_only_own_folders
 
     staff_keep_end_dates =
       is_staff or documents.all_changes(before.documents, (_, was, now) => was?.ends == now?.ends)
-    tx.guard_rule("only staff decide how long a document lasts", staff_keep_end_dates)
+    kept_staff_keep_end_dates =
+      tx.keeps_rule("only staff decide how long a document lasts", staff_keep_end_dates)
+    proved require kept_staff_keep_end_dates
   }
 }
 

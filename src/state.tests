@@ -1,0 +1,76 @@
+// These tests break each rule in `State.rules` on purpose. The routes never do, so nothing else
+// would notice if a rule were weakened or removed.
+import server/attachments
+import ./documents { Label }
+import ./names { Title }
+
+const acme = Client { name: "Acme", first_month: 1, first_year: 2025, open_year: 2027 }
+
+fn scan(ends: time.Date? = none) -> Document {
+  label = Label { name: "Scan.pdf", period: none }
+  Document { upload: Upload(label, attachments.fake_file(), acme.financial_year(2027)), ends }
+}
+
+fn rent_place() -> Place {
+  Place { title: Title("Rent"), cadence: :monthly, period: calendar.period("2027-01") }
+}
+
+// Returns the rule that Cleo, Acme's contact, would break by making this edit in this role.
+fn broken_by(role: Role, make_edit: fn(edit State)) -> Text? {
+  var before = State {}
+  for client_id in ["acme", "bolt"] { before.clients.put(client_id, acme) }
+  before.contacts.put(("cleo", "acme"), Contact {})
+  for year in [2026, 2027] {
+    before.documents.put(("acme", year, "lease"), scan(calendar.date("2030-01-01")))
+  }
+
+  var after = copy before, tx = saved_state.fake_tx("cleo", Moment.epoch(), role.rank)
+  make_edit(edit after)
+  saved_state.run_rules(before, after, edit tx)
+  tx.broken_rule.map(rule => "{rule.text()}")
+}
+
+test "nothing changes a frozen year, not even the change that freezes it" {
+  rule = "nothing changes a frozen year"
+  expect broken_by(:partner, state => state.documents.remove(("acme", 2027, "lease"))) is none
+  expect broken_by(:partner, state => state.documents.remove(("acme", 2026, "lease"))) == rule
+  expect broken_by(:partner, state => state.documents.put(("acme", 2026, "lease"), scan())) == rule
+  expect broken_by(:partner, state => state.documents.put(("acme", 2026, "new"), scan())) == rule
+  expect broken_by(:partner, state => state.places.put(("acme", 2026, "new"), rent_place())) == rule
+  expect rule == broken_by(:partner, state => {
+    state.documents.remove(("acme", 2027, "lease"))
+    state.clients.put("acme", Client { ..acme, open_year: 2028 })
+  })
+}
+
+test "a frozen year is never thawed, moved or removed" {
+  rule = "a frozen year is never thawed, moved or removed"
+  changed = each(
+    Client { ..acme, open_year: 2026 },
+    Client { ..acme, first_month: 2 },
+    Client { ..acme, first_year: 2026 },
+  )
+  expect broken_by(:partner, state => state.clients.put("acme", changed)) == rule
+  expect broken_by(:partner, state => state.clients.remove("acme")) == rule
+}
+
+test "only a partner freezes a year" {
+  rolled = Client { ..acme, open_year: 2028 }
+  expect broken_by(:partner, state => state.clients.put("acme", rolled)) is none
+  expect broken_by(:accountant, state => state.clients.put("acme", rolled))
+    == "only a partner freezes a year"
+}
+
+test "a contact changes only their own client's documents, and no lasting one" {
+  expect broken_by(:client, state => state.documents.put(("acme", 2027, "new"), scan())) is none
+  expect is_for_staff(state => state.documents.put(("bolt", 2027, "new"), scan()))
+  expect is_for_staff(state => state.documents.put(("acme", 2027, "lease"), scan()))
+  expect is_for_staff(state => state.documents.remove(("acme", 2027, "lease")))
+  expect is_for_staff(state => state.places.put(("acme", 2027, "new"), rent_place()))
+  expect is_for_staff(state => state.contacts.put(("cleo", "bolt"), Contact {}))
+  expect is_for_staff(state => state.clients.put("acme", Client { ..acme, name: "Apex" }))
+}
+
+fn is_for_staff(make_edit: fn(edit State)) -> Bool {
+  broken_by(:client, make_edit) is not none and broken_by(:accountant, make_edit) is none
+}
