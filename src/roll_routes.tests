@@ -88,6 +88,7 @@ test "a lease that was also uploaded early is in the new year once" {
     _ = add_lasting(boss, next, "Loan.pdf", "2030-01-01")
     _ = roll(boss, closing)
     expect column(boss.get(next), "documents", "ends") == ["2027-01-01", "2030-01-01"]
+    expect column(boss.get("{next}/roll-forward"), "empty_places", "title") == []
   })
 }
 

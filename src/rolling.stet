@@ -15,8 +15,10 @@ pub fn State.plan(self, access: Access, new_year: FinancialYear) -> Plan {
   closing = new_year.year - 1
   var history = List<Filing>()
   for year in closing + 1 - years_studied..=closing {
-    for (_, document) in @documents_in(access, year) {
-      if document.carried_from is not none { continue }  // A lease doesn't recur by being copied.
+    for (id, document) in @documents_in(access, year) {
+      // A lease doesn't recur by being in a second folder, whether it was carried or uploaded
+      // there.
+      if @documents.get((access.client_id, year - 1, id))?.ends is not none { continue }
       history.push(Filing {
         title: document.upload.title,
         period: document.upload.period,
