@@ -76,7 +76,5 @@ spec fn FinancialYear.has_day(self, day: Date) -> Bool {
 pub fn is_in_force(ends: Date, during: FinancialYear) -> Bool {
   claim result == any day: Date { during.has_day(day) and day <= ends }
 
-  first_day = during.first_day()
-  prove during.has_day(first_day)
-  first_day <= ends
+  during.first_day() <= ends
 }
