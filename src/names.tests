@@ -72,6 +72,36 @@ test "numbers and words that aren't the date stay in the title" {
   expect split("Marketing plan.pdf") == "Marketing plan"
 }
 
+test "a date is read in everyday numbers" {
+  expect split("Bank statement {each("28.01.26", "28-01-26")}.pdf") == "Bank statement: 2026-01"
+  expect split("Bill {each("4-3-26", "3-31-26", "2026-3-5")}.pdf") == "Bill: 2026-03"
+  expect split("Bill 31.12.25.pdf") == "Bill: 2025-12"
+  expect split("Bill 26-03-27.pdf") == "Bill: 2027-03"
+  expect split("VAT 1.10.26 to 31.12.26.pdf") == "VAT: 2026-10..2026-12"
+}
+
+test "three numbers that make no date stay in the title" {
+  numbers = each(
+    "20-03-45",
+    "13.13.26",
+    "32.1.26",
+    "0.3.26",
+    "5.0.26",
+    "005.3.26",
+    "5.3.24",
+    "5.3.28",
+    "5.3.2005",
+    "5.3.2047",
+    "26-3-5",
+    "5.3-26",
+    "5_3_26",
+    "5 3 26",
+    "5..3..26",
+  )
+  expect split("Bill {numbers}.pdf")
+    == "Bill {numbers.replace("..", " ").replace(".", " ").replace("-", " ").replace("_", " ")}"
+}
+
 expect Title("RELEVÉ_bancaire").key == Title("Releve\u{301} Bancaire").key
 expect Title("Flat 1").key != Title("Flat 2").key
 

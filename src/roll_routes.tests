@@ -175,3 +175,78 @@ test "a yearly policy that's still in force carries over, and its renewal gets a
     expect column(folder, "empty_places", "period") == ["2027-07"]
   })
 }
+
+// ## Dates in numbers
+
+// Returns the paths of 2026's folder, which has these files, and 2027's.
+fn add_client_with(staff: TestClient, file_names: [Text]) -> (Text, Text) {
+  acme = add_client(staff, "Acme")
+  for name in file_names { _ = add_file(staff, "{acme}/years/2026", name) }
+  ("{acme}/years/2026", "{acme}/years/2027")
+}
+
+fn empty_places(reply: Reply) -> List<Text> {
+  List.filled_by(reply.int_at("empty_places.size"), at => {
+    ["title", "cadence", "period"]
+      .map(field => reply.text_at("empty_places.{at}.{field}"))
+      .join(" ")
+  })
+}
+
+fn months_of(year: Year) -> List<time.YearMonth> {
+  List.filled_by(12, at => time.YearMonth { year, month: at + 1 })
+}
+
+fn monthly_places(title: Str) -> List<Text> {
+  months_of(2027).map(month => "{title} monthly {month}")
+}
+
+test "statements with two-digit years recur, and uploads dated in any way fill their places" {
+  joint = each(".", "-")
+  with_server(() => {
+    boss = log_in("boss")
+    file_names =
+      months_of(2026).map(month => "Bank statement 28{joint}{month.month.zero_pad(2)}{joint}26.pdf")
+    (closing, next) = add_client_with(boss, file_names)
+    shown = boss.get("{closing}/roll-forward")
+    expect column(shown, "recurs") == file_names
+    expect empty_places(shown) == monthly_places("Bank statement")
+
+    _ = roll(boss, closing)
+    for date in ["28-01-27", "3.2.2027", "March 2027"] {
+      _ = add_file(boss, next, "Bank statement {date}.pdf")
+    }
+
+    expect empty_places(boss.get(next)) == monthly_places("Bank statement")[3..]
+  })
+}
+
+test "bills with one-digit days and months recur" {
+  with_server(() => {
+    boss = log_in("boss")
+    file_names = ["5.9.2026", "6.10.2026", "4.11.2026"].map(date => "Phone bill {date}.pdf")
+    (closing, _) = add_client_with(boss, file_names)
+    shown = boss.get("{closing}/roll-forward")
+    expect column(shown, "recurs", "period") == ["2026-09", "2026-10", "2026-11"]
+    expect empty_places(shown) == monthly_places("Phone bill")
+  })
+}
+
+test "a flat's number isn't taken for part of the date beside it" {
+  with_server(() => {
+    boss = log_in("boss")
+    var file_names = List<Text>()
+    for (month, name) in [(10, "October"), (11, "November"), (12, "December")] {
+      file_names += [
+        "Flat 1 {name} 2026.pdf",
+        "Flat 2 {month}-2026.pdf",
+        "Flat 3 5.{month}.26.pdf",
+        "Flat 12 2026-{month}.pdf",
+      ]
+    }
+
+    (closing, _) = add_client_with(boss, file_names)
+    expect empty_places(boss.get("{closing}/roll-forward"))
+      == ["Flat 1", "Flat 12", "Flat 2", "Flat 3"].flat_map(title => monthly_places(title))
+  })
+}
