@@ -108,3 +108,88 @@ expect Title("Flat 1").key != Title("Flat 2").key
 test "any name can be read" (file_name: Text, folder: FinancialYear) {
   expect read(file_name, folder).title.text.size <= file_name.size
 }
+
+// ## Any date, in any numbers
+
+// Far enough from the calendar's ends that every year within reach has four digits.
+type FolderYear = Int where 1020 <= it <= 9978
+type YearsAway = Int where -20 <= it <= 20
+
+data DrawnDate { years_away: YearsAway, month: time.Month, day: time.Day }
+
+fn DrawnDate.near(self, year: FolderYear) -> time.Date {
+  YearMonth { year: year + @years_away, month: @month }.first_day().with_day(@day)
+}
+
+// Every way to write this date as three numbers, in this year's folder.
+fn spellings(date: time.Date, folder_year: Int) -> List<Text> {
+  var years: List<Text> = ["{date.year}"], orders = List<List<Text>>()
+  if (date.year - folder_year).abs() <= 1 { years.push("{date.year}"[2..]) }
+  for day in Set.of(["{date.day}", date.day.zero_pad(2)]) {
+    for month in Set.of(["{date.month}", date.month.zero_pad(2)]) {
+      orders.push(["{date.year}", month, day])
+      for year in years {
+        orders.push([day, month, year])
+        if date.day > 12 { orders.push([month, day, year]) }
+      }
+    }
+  }
+
+  orders.flat_map(numbers => [".", "-"].map(joint => numbers.join(joint)))
+}
+
+test "any date gives its month and leaves the title, however it's written" (
+  year: FolderYear,
+  first_month: time.Month,
+  drawn: DrawnDate,
+  flat: time.Day,
+) {
+  (folder, date) = (FinancialYear { year, first_month }, drawn.near(year))
+  for title in ["Bill", "Flat {flat}", "{flat} High St", "{year} return", "Tax {year}", "Mrs May"] {
+    right = Reading { title: Title(title), period: Period.of_month(date.year_month()) }
+    for written in spellings(date, year) {
+      for name in ["{title} {written}.pdf", "{title}_{written}", "{written} {title}.pdf"] {
+        expect (name, read(name, folder)) == (name, right)
+      }
+    }
+  }
+}
+
+// What may stand beside a date, including things that could take one of its numbers, and dates
+// that give the period in its place.
+fn neighbors(year: FolderYear) -> List<Text> {
+  [
+    "Bill",
+    "3",
+    "12",
+    "th",
+    "to",
+    "-",
+    "Q",
+    "Q1",
+    "FY",
+    "March",
+    "{year}",
+    "{year}-04",
+    "April {year}",
+    "6.4.{year}",
+    "{year}"[2..],
+  ]
+}
+
+type Picks = List<u8> where it.size <= 3
+
+test "in any name, a date is read just as if it were written like 2026-03-05" (
+  year: FolderYear,
+  first_month: time.Month,
+  drawn: DrawnDate,
+  sides: [Picks; 2],
+) {
+  (folder, date, words) = (FinancialYear { year, first_month }, drawn.near(year), neighbors(year))
+  around = sides.map(picks => picks.map(pick => words[Int(pick) % words.size]).join(" "))
+  standard = read(around.join(" {date} "), folder)
+  for written in spellings(date, year) {
+    name = around.join(" {written} ")
+    expect (name, read(name, folder)) == (name, standard)
+  }
+}
