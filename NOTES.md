@@ -14,6 +14,7 @@
 4. Only a partner freezes a year, and they get the folder that they previewed.
 5. Only the firm's staff decide how long a document lasts.
 6. A client never sees or changes another client's folders.
+7. A date of three numbers, joined by dots or by hyphens, gives the same title and period as that date written like 2026-03-05.
 
 ## Other rules
 Documents
@@ -28,6 +29,9 @@ Names
 - Month names are English. In 04-03-2026 the day comes first.
 - A year by itself, and Q1 to Q4, are the client's financial ones. A month or a quarter with no year is in the folder's year, and a name with no date covers that whole year.
 - Four digits are a year only within 20 years of the folder's, and two digits only within one.
+- A day is any number from 1 to 31, so 31.2.26 is for February.
+- A date's three numbers are no part of another date. A longer run is read as two dates if it can be, and otherwise as the date with the most digits. The 1 in Q1-26-27 is a quarter, and not a day.
+- Of two dates that make no range, the last gives the period. The other stays in the title, where 1.5.25 becomes 2025 05 01.
 
 Series and places
 - The closing year's folder and the two before it are studied. Carried documents don't count, and fill no places.

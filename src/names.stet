@@ -17,8 +17,7 @@ pub data Reading { title: Title, period: Period? }
 
 // The folder that the file is in supplies whatever its name leaves out, such as a month's year.
 pub fn read(file_name: Str, folder: FinancialYear) -> Reading {
-  stem = without_extension(file_name)
-  name = Name { text: stem, words: words_of(stem), folder }
+  name = Name(without_extension(file_name), folder).with_standard_dates()
   (period, spans) = name.find_period()
   Reading { title: Title(name.without(spans)), period }
 }
@@ -63,10 +62,16 @@ fn words_of(text: Str) -> List<Word> {
   words
 }
 
-type Name { text: Str, words: List<Word>, folder: FinancialYear }
+type Name { text: Text, words: List<Word>, folder: FinancialYear, dates: List<DateMention> = [] }
+
+fn Name.new(text: Str, folder: FinancialYear) -> Name {
+  Name { text, words: words_of(text), folder }
+}
 
 // The words from `start` up to `end`, by their positions.
 data Span { start: Int, end: Int }
+
+fn Span.overlaps(self, other: Span) -> Bool { @start < other.end and other.start < @end }
 
 // Past either end of the name this is "", which is no part of any date.
 fn Name.word(self, at: Int) -> Str {
@@ -91,6 +96,64 @@ fn Name.without(self, spans: [Span]) -> Text {
   }
 
   title
+}
+
+// ## Dates of three numbers
+
+data DateMention { span: Span, year: Year, month: time.Month, day: time.Day }
+
+// Finds the name's dates, and rewrites each like 2026-03-05, so that nothing after this can depend
+// on how one was written. Every word keeps its position.
+fn Name.with_standard_dates(self) -> Name {
+  dates = @find_dates()
+  var text = "", copied_until = 0
+  for date in dates {
+    text.add(@text[copied_until..@words[date.span.start].start])
+    text.add("{date.year}-{date.month.zero_pad(2)}-{date.day.zero_pad(2)}")
+    copied_until = @words[date.span.end - 1].end
+  }
+
+  text.add(@text[copied_until..])
+  Name { ..Name(text, @folder), dates }
+}
+
+// A longer run of numbers can be cut into dates in several ways. This prefers two dates side by
+// side, as in 5-3-2026-6-4-26, then the date with more digits, as in Flat-1-2-2026-03-05, and then
+// the one that begins with its year.
+fn Name.find_dates(self) -> List<DateMention> {
+  candidates = List.filled_by(@words.size, at => at).filter_map(at => @date_at(at))
+  ranked = candidates.sorted_by(date => {
+    Span { start, end } = date.span
+    is_paired = candidates.any(other => other.span.start == end or other.span.end == start)
+    (is_paired, @words[start..end].sum(word => word.text.size), @word(start).size == 4)
+  })
+
+  var dates = List<DateMention>()
+  for date in reverse ranked {
+    if not dates.any(other => other.span.overlaps(date.span)) { dates.push(date) }
+  }
+
+  dates.sorted_by(date => date.span.start)
+}
+
+// Reads 2026-3-5, 5.3.2026, 05-03-26 or 3.31.26. If it can, the day comes before the month.
+fn Name.date_at(self, at: Int) -> DateMention? {
+  joint = @separator_before(at + 1)
+  if joint is not ("." | "-") or @separator_before(at + 2) != joint { return none }
+
+  // In "VAT Q1-26-27", the 1 is the quarter's.
+  if is_quarter_word(@word(at - 1)) and @separator_before(at) == "" { return none }
+
+  (first, second, third) = (@word(at), @word(at + 1), @word(at + 2))
+  span = Span { start: at, end: at + 3 }
+  if @full_year(first) is some(year) { return date_of(span, year, month: second, day: third) }
+  year = try (@full_year(third) else @short_year(third))
+  date_of(span, year, month: second, day: first) else date_of(span, year, month: first, day: second)
+}
+
+fn date_of(span: Span, year: Year, month: Str, day: Str) -> DateMention? {
+  if month.size > 2 or day.size > 2 { return none }
+  DateMention { span, year, month: try number_in(month, 1, 12), day: try number_in(day, 1, 31) }
 }
 
 // ## Periods
@@ -119,9 +182,11 @@ fn Name.find_period(self) -> (Period?, List<Span>) {
 
 data QuarterMention { span: Span, number: Int }
 
+fn is_quarter_word(word: Str) -> Bool { word is "q" | "qtr" | "quarter" }
+
 fn Name.find_quarter(self) -> QuarterMention? {
   for at, word in @words {
-    if word.text is "q" | "qtr" | "quarter" and number_in(@word(at + 1), 1, 4) is some(number) {
+    if is_quarter_word(word.text) and number_in(@word(at + 1), 1, 4) is some(number) {
       return QuarterMention { span: Span { start: at, end: at + 2 }, number }
     }
   }
@@ -207,7 +272,7 @@ fn Name.compact_month_at(self, at: Int) -> MonthMention? {
   }
 }
 
-// Reads 2026-03, 2026-03-31, 03-2026, 31-03-2026 or 03-31-2026. If it can, the day comes first.
+// Reads 2026-03, 2026-03-31, 03-2026, 31_03_2026 or 03 31 2026. If it can, the day comes first.
 fn Name.numbered_month_at(self, at: Int) -> MonthMention? {
   (first, second, third) = (@word(at), @word(at + 1), @word(at + 2))
   if @full_year(first) is some(year) {
@@ -250,6 +315,8 @@ fn Name.named_month_at(self, start: Int) -> MonthMention? {
 }
 
 fn Name.month_at(self, at: Int) -> MonthMention? {
+  // A date's numbers don't begin another, so "2026-03-05 2025 return" isn't for May 2025.
+  if @dates.any(date => date.span.start < at < date.span.end) { return none }
   @compact_month_at(at) else @numbered_month_at(at) else @named_month_at(at)
 }
 

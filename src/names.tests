@@ -102,11 +102,34 @@ test "three numbers that make no date stay in the title" {
     == "Bill {numbers.replace("..", " ").replace(".", " ").replace("-", " ").replace("_", " ")}"
 }
 
+test "a date is picked out of a longer run of numbers" {
+  expect split("Flat-3-5-10-26.pdf") == "Flat 3: 2026-10"
+  expect split("Flat-12-03-26-2026.pdf") == "Flat 12: 2026-03"
+  expect split("Flat-1-2-2026-03-05.pdf") == "Flat 1 2: 2026-03"
+  expect split("Unit-12-01-2026-03-05.pdf") == "Unit 12 01: 2026-03"
+  expect split("Scan 2026-03-05-14-26.pdf") == "Scan 14 26: 2026-03"
+  expect split("Scan 2026-03-05-2015.pdf") == "Scan 2015: 2026-03"
+  expect split("Scan 05.03.2026-1-2.pdf") == "Scan 1 2: 2026-03"
+  expect split("Card {each("5-3-2026-6-4-26", "05-03-2026-06-04-2026")}")
+    == "Card: 2026-03..2026-04"
+  expect split("VAT Q1-26-27.pdf") == "VAT 26 27: 2026-01..2026-03"
+}
+
+test "a date that doesn't give the period is in the title, in one form" {
+  signed = each("1.5.25", "01-05-2025", "2025-05-01")
+  expect split("Loan {signed} interest 5.3.26.pdf") == "Loan 2025 05 01 interest: 2026-03"
+  expect split("1.1.26 1.2.26 1.3.26") == "2026 01 01 2026 02 01: 2026-03"
+}
+
+expect split("Bill {each("31.2.26", "2026-02-31")}.pdf") == "Bill: 2026-02"
+
 expect Title("RELEVÉ_bancaire").key == Title("Releve\u{301} Bancaire").key
 expect Title("Flat 1").key != Title("Flat 2").key
 
 test "any name can be read" (file_name: Text, folder: FinancialYear) {
-  expect read(file_name, folder).title.text.size <= file_name.size
+  // A date that stays in the title can grow by four bytes, from 5.3.26 to 2026 03 05.
+  most_dates = (file_name.count(".") + file_name.count("-")) / 2
+  expect read(file_name, folder).title.text.size <= file_name.size + 4 * max(most_dates - 1, 0)
 }
 
 // ## Any date, in any numbers
