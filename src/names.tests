@@ -121,6 +121,16 @@ test "a date that doesn't give the period is in the title, in one form" {
   expect split("1.1.26 1.2.26 1.3.26") == "2026 01 01 2026 02 01: 2026-03"
 }
 
+test "one underscore makes a range of two dates, and of nothing else" {
+  expect split("VAT_2026-07-01_2026-09-30.pdf") == "VAT: 2026-07..2026-09"
+  expect split("VAT 2026-07-01{each("__", " _ ", " ")}2026-09-30.pdf") == "VAT 2026 07 01: 2026-09"
+  expect split("VAT_2026_07_01_2026_09_30.pdf") == "VAT 2026 07 01: 2026-09"
+  expect split("VAT_20260701_20260930.pdf") == "VAT 20260701: 2026-09"
+  expect split("VAT_2026-07-01_2026-09.pdf") == "VAT 2026 07 01: 2026-09"
+  expect split("VAT_2026-07_2026-09-30.pdf") == "VAT 2026 07: 2026-09"
+  expect split("Mrs_May_2026-09-30.pdf") == "Mrs May: 2026-09"
+}
+
 expect split("Bill {each("31.2.26", "2026-02-31")}.pdf") == "Bill: 2026-02"
 
 expect Title("RELEVÉ_bancaire").key == Title("Releve\u{301} Bancaire").key

@@ -250,3 +250,31 @@ test "a flat's number isn't taken for part of the date beside it" {
       == ["Flat 1", "Flat 12", "Flat 2", "Flat 3"].flat_map(title => monthly_places(title))
   })
 }
+
+test "bank downloads named for their first and last days recur" {
+  with_server(() => {
+    boss = log_in("boss")
+    file_names =
+      months_of(2026).map(month => "statement_{month.first_day()}_{month.last_day()}.pdf")
+    (closing, _) = add_client_with(boss, file_names)
+    shown = boss.get("{closing}/roll-forward")
+    expect column(shown, "recurs", "period") == months_of(2026).map(month => "{month}")
+    expect empty_places(shown) == monthly_places("statement")
+  })
+}
+
+test "quarters named for their first and last days recur, however those are written" {
+  with_server(() => {
+    boss = log_in("boss")
+    (closing, _) =
+      add_client_with(boss, ["VAT_2026-07-01_2026-09-30.pdf", "VAT 1.10.26 to 31.12.26.pdf"])
+    shown = boss.get("{closing}/roll-forward")
+    expect column(shown, "recurs", "period") == ["2026-07..2026-09", "2026-10..2026-12"]
+    expect empty_places(shown) == [
+      "VAT quarterly 2027-01..2027-03",
+      "VAT quarterly 2027-04..2027-06",
+      "VAT quarterly 2027-07..2027-09",
+      "VAT quarterly 2027-10..2027-12",
+    ]
+  })
+}
