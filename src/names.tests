@@ -226,3 +226,21 @@ test "in any name, a date is read just as if it were written like 2026-03-05" (
     expect (name, read(name, folder)) == (name, standard)
   }
 }
+
+test "any two dates make a range, however they're written and joined" (
+  year: FolderYear,
+  first_month: time.Month,
+  drawn: [DrawnDate; 2],
+  pick: u8,
+) {
+  folder = FinancialYear { year, first_month }
+  dates = drawn.map(date => date.near(year)).sorted()
+  period = Period { first: dates[0].year_month(), last: dates[1].year_month() }
+  lasts = spellings(dates[1], year)
+  for at, first in spellings(dates[0], year) {
+    for joint in [" to ", "_to_", "-", " - ", "–", "..", "_"] {
+      name = "statement_{first}{joint}{lasts[(at + Int(pick)) % lasts.size]}.pdf"
+      expect (name, read(name, folder)) == (name, Reading { title: Title("statement"), period })
+    }
+  }
+}
