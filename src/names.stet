@@ -327,7 +327,7 @@ fn Name.months_at(self, start: Int) -> MonthsMention? {
   first = try @month_at(start)
   range_end = if @word(first.end) == "to" {
     @month_at(first.end + 1)
-  } else if @separator_before(first.end).trim() is "-" | "–" | ".." {
+  } else if @has_range_mark_before(first.end) {
     @month_at(first.end)
   } else {
     none
@@ -335,6 +335,14 @@ fn Name.months_at(self, start: Int) -> MonthsMention? {
 
   last = range_end else first
   MonthsMention { span: Span { start, end: last.end }, first, last }
+}
+
+// An underscore often stands for a space, as in "Mrs_May_2026-09-30", so it only joins two dates of
+// three numbers.
+fn Name.has_range_mark_before(self, at: Int) -> Bool {
+  separator = @separator_before(at)
+  if separator != "_" { return separator.trim() is "-" | "–" | ".." }
+  @dates.any(date => date.span.end == at) and @dates.any(date => date.span.start == at)
 }
 
 // Prefers months that have a year, then the last in the name, and then the longest.
