@@ -3,6 +3,7 @@
 import server/attachments
 import ./documents { Label }
 import ./names { Title }
+import ./views
 
 const acme = Client { name: "Acme", first_month: 1, first_year: 2025, open_year: 2027 }
 
@@ -73,4 +74,24 @@ test "a contact changes only their own client's documents, and no lasting one" {
 
 fn is_for_staff(make_edit: fn(edit State)) -> Bool {
   broken_by(:client, make_edit) is not none and broken_by(:accountant, make_edit) is none
+}
+
+test "a frozen year shows the titles and periods that were stored, however its names read now" {
+  year = acme.financial_year(2026)
+  upload = Upload {
+    name: "Rent 28.01.26.pdf",
+    title: Title("Rent 28 01 26"),
+    period: year.period(),
+    file: attachments.fake_file(),
+  }
+
+  place = Place { ..rent_place(), period: calendar.period("2026-01") }
+  var state = State {}
+  state.clients.put("acme", acme)
+  state.documents.put(("acme", 2026, "rent"), Document { upload })
+  state.places.put(("acme", 2026, "rent"), place)
+
+  access = state.access("pat", Role.partner.rank, "acme")
+  expect views.of_documents(state.documents_in(access, 2026))[0].period == year.period()
+  expect state.empty_places_in(access, 2026) == [place]
 }
