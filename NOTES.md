@@ -26,9 +26,8 @@ Documents
 - A late document for a frozen year goes in the open one. It counts toward its series by its period.
 
 Names
-- Month names are English. In 04-03-2026 the day comes first.
+- Month names are English.
 - A year by itself, and Q1 to Q4, are the client's financial ones. A month or a quarter with no year is in the folder's year, and a name with no date covers that whole year.
-- Four digits are a year only within 20 years of the folder's, and two digits only within one.
 - A day is any number from 1 to 31, so 31.2.26 is for February.
 - A date's three numbers are no part of another date. A longer run is read as two dates if it can be, and otherwise as the date with the most digits. The 1 in Q1-26-27 is a quarter, and not a day.
 - Of two dates that make no range, the last gives the period. The other stays in the title, where 1.5.25 becomes 2025 05 01.

@@ -133,6 +133,14 @@ test "one underscore makes a range of two dates, and of nothing else" {
 
 expect split("Bill {each("31.2.26", "2026-02-31")}.pdf") == "Bill: 2026-02"
 
+test "before a month's name, two digits are a day and one is part of the title" {
+  flat = each(12, 14)
+  expect split("Rent Flat {flat} March 2026.pdf") == "Rent Flat: 2026-03"
+  expect split("Rent Flat {flat} 2026-03.pdf") == "Rent Flat {flat}: 2026-03"
+  expect split("Statement 5 March 2026.pdf") == "Statement 5: 2026-03"
+  expect split("Statement 5.3.2026.pdf") == "Statement: 2026-03"
+}
+
 expect Title("RELEVÉ_bancaire").key == Title("Releve\u{301} Bancaire").key
 expect Title("Flat 1").key != Title("Flat 2").key
 
