@@ -1,11 +1,7 @@
 # Notes
 
 ## Open questions
-- **Does a lasting document have a start date?** The spec gives only end dates, so a document counts as in force on every day up to and including its end date. A lease that's signed early is carried along, and not lost.
-- **May a year be rolled forward before it has ended?** The spec doesn't forbid it, so that's left to the partner. Nothing thaws a year.
-- **Can a financial year begin in the middle of a month,** as on 6 April? Here it's twelve whole months, from a month that's fixed for each client.
-- **Should a yearly series survive a year with nothing in it?** Here it lapses, even if this year's document is only late. It comes back at the next roll once that's uploaded.
-- **Is one document enough for a yearly series?** Here it isn't, since "Van purchase 2026" looks just like "Tax return 2026". So load a new client's previous year too.
+- **Should a second date, which makes no range, leave the title too?** Here it stays, since it may be all that tells two series apart, as in "Loan 1.5.25 interest 5.3.26". But papers named like "Invoice 5.3.26 paid 6.4.26" then each have their own title, and lapse.
 
 ## Rules that must always hold
 1. A lasting document carries over if it's still in force on some day of the new year, and nothing else does.
@@ -17,11 +13,16 @@
 7. A date of three numbers, joined by dots or by hyphens, gives the same title and period as that date written like 2026-03-05.
 
 ## Other rules
+Years
+- A financial year is twelve whole months, from a month that's fixed for each client.
+- A partner may roll a year forward before it has ended.
+
 Documents
 - Two uploads are the same document if they have the same name, the same bytes and the same `period` parameter, if any. The second gets 200 and adds nothing. Different bytes under one name are two documents.
 - A wrong name or period is corrected by removing the document and uploading it again.
 - A contact may remove any of their client's documents that's neither lasting nor frozen.
 - A carried document has its own end date in each year. If it was also uploaded to the new year and given an end date there, that date stands.
+- A lasting document has no start date. It's in force on every day up to and including its end date.
 - For a document that never ends, use 9999-12-31.
 - A late document for a frozen year goes in the open one. It counts toward its series by its period.
 
@@ -36,6 +37,7 @@ Series and places
 - The closing year's folder and the two before it are studied. Carried documents don't count, and fill no places.
 - A series' documents have the same title, and periods of the same length.
 - A monthly or quarterly rhythm is judged on the series' last twelve months, where at least half of the gaps have to fit it. Its places are the periods that end in the new year, apart from those already filed in advance.
+- A yearly series needs two years running, including the one that's closing. So it lapses if the closing year's document is only late.
 - A yearly document may come a month early or late. Its place is twelve months after the last one, so "Tax return 2025" in 2026's folder asks for 2026's return in 2027's.
 - A lasting document can also be part of a series, as an insurance policy is. It carries over, and its renewal gets a place.
 - A place is filled only by a document in its own folder, and is empty again if that's removed. Places that are still empty are frozen with their year, and aren't moved on.
