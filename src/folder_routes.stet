@@ -38,13 +38,15 @@ fn show(caller: SignedIn<Text>, request: Request, client: Str, year: Year) -> Fo
   database.read(request, state => {
     access = state.reader(caller, client)
     financial_year = access.client.financial_year(year)
+    status = access.client.status_of(year)
+    folder = state.folder(access, year)
     FolderView {
       year,
       first_day: financial_year.first_day(),
       last_day: financial_year.last_day(),
-      status: access.client.status_of(year),
-      documents: views.of_documents(state.documents_in(access, year)),
-      empty_places: views.of_places(client, state.empty_places_in(access, year)),
+      status,
+      documents: views.of_documents(folder.documents),
+      empty_places: views.of_places(client, folder.empty_places),
     }
   })
 }

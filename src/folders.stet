@@ -72,9 +72,12 @@ pub fn State.set_end_date(edit self, access: Access, year: Year, id: Str, ends: 
   @documents.put(access.key(year, id), Document { ..@document(access, year, id), ends })
 }
 
-pub fn State.empty_places_in(self, access: Access, year: Year) -> List<Place> {
+pub data Folder { documents: List<(Text, Document)>, empty_places: List<Place> }
+
+pub fn State.folder(self, access: Access, year: Year) -> Folder {
+  documents = @documents_in(access, year)
   expected = @places.all().under((access.client_id, year)).values()
-  still_empty(expected, @documents_in(access, year))
+  Folder { empty_places: still_empty(expected, documents), documents }
 }
 
 // This is for a document that turns out not to be coming.

@@ -6,7 +6,6 @@ import server/http { Request, Response, SignedIn, Staff }
 import server/verbs { Verbs }
 import ./calendar { Year }
 import ./fingerprints
-import ./places
 import ./plans { Fate, Plan }
 import ./state { Access, State, database, require_role }
 import ./views { DocumentView, PlaceView }
@@ -37,8 +36,8 @@ data Preview is Json {
 fn Preview.new(state: State, access: Access) -> Preview {
   new_year = access.client.new_year()
   plan = state.plan(access, new_year)
-  empty_places = places.still_empty(plan.places, state.documents_in(access, new_year.year))
-  never_received = state.empty_places_in(access, access.client.open_year)
+  new_folder = state.rehearse(access, new_year, plan)
+  never_received = state.folder(access, access.client.open_year).empty_places
   shown = Preview {
     new_year: new_year.year,
     first_day: new_year.first_day(),
@@ -46,7 +45,7 @@ fn Preview.new(state: State, access: Access) -> Preview {
     carries_over: with_fate(plan, :carries_over),
     recurs: with_fate(plan, :recurs),
     lapses: with_fate(plan, :lapses),
-    empty_places: views.of_places(access.client_id, empty_places),
+    empty_places: views.of_places(access.client_id, new_folder.empty_places),
     never_received: views.of_places(access.client_id, never_received),
   }
 

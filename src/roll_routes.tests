@@ -176,6 +176,44 @@ test "a yearly policy that's still in force carries over, and its renewal gets a
   })
 }
 
+// ## Uploads that reach the new year before the roll
+
+test "last year's policy, uploaded early, leaves its renewal's place empty in the preview too" {
+  with_server(() => {
+    boss = log_in("boss")
+    acme = add_client(boss, "Acme", first_year: 2025)
+    (closing, next) = ("{acme}/years/2026", "{acme}/years/2027")
+    _ = add_file(boss, "{acme}/years/2025", "Insurance.pdf", contents: "the policy before")
+    _ = roll(boss, "{acme}/years/2025")
+    _ = add_lasting(boss, closing, "Insurance.pdf", "2027-03-31")
+    _ = add_file(boss, next, "Insurance.pdf")
+
+    shown = boss.get("{closing}/roll-forward")
+    expect empty_places(shown) == ["Insurance yearly 2027-01..2027-12"]
+    expect roll(boss, closing).status() == 201
+    expect boss.get(next).json_at("empty_places") == shown.json_at("empty_places")
+  })
+}
+
+// Which place it fills depends on their ids, so this tries several titles.
+test "an early upload that could fill either of two places fills the one that was previewed" {
+  title = each("Audit", "Licence", "Policy", "Survey")
+  with_server(() => {
+    boss = log_in("boss")
+    acme = add_client(boss, "Acme", first_year: 2025)
+    (closing, next) = ("{acme}/years/2026", "{acme}/years/2027")
+    for month in ["June", "August"] { _ = add_file(boss, "{acme}/years/2025", "{title} {month}") }
+    _ = roll(boss, "{acme}/years/2025")
+    for month in ["June", "August"] { _ = add_file(boss, closing, "{title} {month}") }
+    _ = add_file(boss, next, "{title} July")
+
+    shown = boss.get("{closing}/roll-forward")
+    expect shown.int_at("empty_places.size") == 1
+    expect roll(boss, closing).status() == 201
+    expect boss.get(next).json_at("empty_places") == shown.json_at("empty_places")
+  })
+}
+
 // ## Dates in numbers
 
 // Returns the paths of 2026's folder, which has these files, and 2027's.

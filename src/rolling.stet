@@ -67,13 +67,27 @@ pub fn State.roll_forward(edit self, access: Access, year: Year) -> Bool {
   client.require_open(year)
 
   new_year = client.new_year()
-  for place in @plan(access, new_year).places {
-    @places.put(access.key(new_year.year, place_id(access.client_id, place)), place)
-  }
-
-  @carry_over(access.client_id, new_year)
+  @build_folder(access.client_id, new_year, @plan(access, new_year).places)
   @clients.put(access.client_id, Client { ..client, open_year: new_year.year })
   true
+}
+
+// The folder that a roll forward would give. This builds it in a copy of the tables, with the
+// roll's own code, so that a preview has no rules of its own to get wrong.
+pub fn State.rehearse(self, access: Access, new_year: FinancialYear, plan: Plan) -> Folder {
+  var rehearsal = copy self
+
+  // allow(lost-edit): a preview saves nothing
+  rehearsal.build_folder(access.client_id, new_year, plan.places)
+  rehearsal.folder(access, new_year.year)
+}
+
+fn State.build_folder(edit self, client_id: Str, new_year: FinancialYear, planned: [Place]) {
+  for place in planned {
+    @places.put((client_id, new_year.year, place_id(client_id, place)), place)
+  }
+
+  @carry_over(client_id, new_year)
 }
 
 // `source` is a document in the old year. `early` and `rolled` are the one with the same id in the

@@ -93,5 +93,5 @@ test "a frozen year shows the titles and periods that were stored, however its n
 
   access = state.access("pat", Role.partner.rank, "acme")
   expect views.of_documents(state.documents_in(access, 2026))[0].period == year.period()
-  expect state.empty_places_in(access, 2026) == [place]
+  expect state.folder(access, 2026).empty_places == [place]
 }
