@@ -21,7 +21,7 @@ Documents
 - Two uploads are the same document if they have the same name, the same bytes and the same `period` parameter, if any. The second gets 200 and adds nothing. Different bytes under one name are two documents.
 - A wrong name or period is corrected by removing the document and uploading it again.
 - A contact may remove any of their client's documents that's neither lasting nor frozen.
-- A carried document has its own end date in each year. If it was also uploaded to the new year and given an end date there, that date stands.
+- A carried document has its own end date in each year. If it was also uploaded to the new year and given an end date there, that date stands, even if it has passed. It then counts as uploaded and not as carried, so it can fill a place. If it has no end date there, the carried one replaces it.
 - A lasting document has no start date. It's in force on every day up to and including its end date.
 - For a document that never ends, use 9999-12-31.
 - A late document for a frozen year goes in the open one. It counts toward its series by its period.

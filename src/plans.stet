@@ -3,31 +3,46 @@ import ./calendar { FinancialYear }
 import ./documents { Document }
 import ./series { Filing, Place, SeriesKey }
 
-// What becomes of a document in the year that's closing. One that lapses stays where it is.
-pub type Fate = carries_over | recurs | lapses
+// What becomes of a document in the year that's closing. One that lapses stays where it is. One
+// that's already there would carry over, but staff have given it an end date in the new year.
+pub type Fate = carries_over | already_there | recurs | lapses
 
+// `document` is the old year's, unless it's already there.
 pub data Decision { id: Text, document: Document, fate: Fate }
 
 pub data Plan { decisions: List<Decision>, places: List<Place> }
 
-// `closing` is the old year's documents, each with its id. `history` covers that year too.
-pub fn Plan.new(closing: [(Text, Document)], history: [Filing], new_year: FinancialYear) -> Plan {
+// `closing` is the old year's documents, each with its id, and `early` is those that the new year
+// already has. `history` covers the old year too.
+pub fn Plan.new(
+  closing: [(Text, Document)],
+  early: Map<Text, Document>,
+  history: [Filing],
+  new_year: FinancialYear,
+) -> Plan {
   claim result.decisions.size == closing.size
-  claim every decision in result.decisions {
-    (decision.fate == :carries_over)
-      == (decision.document.ends is some(ends) and calendar.is_in_force(ends, new_year))
+  claim every at, (id, document) in closing {
+    decision = result.decisions[at]
+    lasts = document.ends is some(ends) and calendar.is_in_force(ends, new_year)
+    decision.id == id
+      and (decision.fate == :carries_over) == (lasts and early.get(id)?.ends is none)
+      and (decision.fate == :already_there) == (lasts and early.get(id)?.ends is not none)
+      and some(decision.document)
+        == if decision.fate == :already_there { early.get(id) } else { some(document) }
   }
 
   places = series.places_for(history, new_year)
   recurring = Set.of(places.map(place => SeriesKey(place.title, place.period)))
   decisions = closing.map(((id, document)) => {
-    does_recur = recurring.has(document.series_key())
-    Decision { id, document, fate: fate_of(document, new_year, does_recur) }
+    if not document.lasts_into(new_year) {
+      does_recur = recurring.has(document.series_key())
+      Decision { id, document, fate: if does_recur { :recurs } else { :lapses } }
+    } else if early.get(id) is some(uploaded) and uploaded.ends is not none {
+      Decision { id, document: uploaded, fate: :already_there }
+    } else {
+      Decision { id, document, fate: :carries_over }
+    }
   })
 
   Plan { decisions, places }
-}
-
-fn fate_of(document: Document, new_year: FinancialYear, does_recur: Bool) -> Fate {
-  if document.lasts_into(new_year) { :carries_over } else if does_recur { :recurs } else { :lapses }
 }

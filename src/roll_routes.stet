@@ -27,6 +27,7 @@ data Preview is Json {
   first_day: Date,
   last_day: Date,
   carries_over: List<DocumentView>,
+  already_there: List<DocumentView>,
   recurs: List<DocumentView>,
   lapses: List<DocumentView>,
   empty_places: List<PlaceView>,
@@ -43,6 +44,7 @@ fn Preview.new(state: State, access: Access) -> Preview {
     first_day: new_year.first_day(),
     last_day: new_year.last_day(),
     carries_over: with_fate(plan, :carries_over),
+    already_there: with_fate(plan, :already_there),
     recurs: with_fate(plan, :recurs),
     lapses: with_fate(plan, :lapses),
     empty_places: views.of_places(access.client_id, new_folder.empty_places),

@@ -195,6 +195,23 @@ test "last year's policy, uploaded early, leaves its renewal's place empty in th
   })
 }
 
+test "a lease that has an end date in the new year keeps it, and isn't previewed as carried" {
+  ends = each("2026-06-30", "2035-01-01")
+  with_server(() => {
+    boss = log_in("boss")
+    acme = add_client(boss, "Acme")
+    (closing, next) = ("{acme}/years/2026", "{acme}/years/2027")
+    _ = add_lasting(boss, closing, "Lease.pdf", "2030-01-01")
+    _ = add_lasting(boss, next, "Lease.pdf", ends)
+
+    shown = boss.get("{closing}/roll-forward")
+    expect ["carries_over", "recurs", "lapses"].all(fate => column(shown, fate).is_empty())
+    expect column(shown, "already_there", "ends") == [ends]
+    expect roll(boss, closing).status() == 201
+    expect boss.get(next).json_at("documents") == shown.json_at("already_there")
+  })
+}
+
 // Which place it fills depends on their ids, so this tries several titles.
 test "an early upload that could fill either of two places fills the one that was previewed" {
   title = each("Audit", "Licence", "Policy", "Survey")

@@ -27,7 +27,8 @@ pub fn State.plan(self, access: Access, new_year: FinancialYear) -> Plan {
     }
   }
 
-  Plan(@documents_in(access, closing), history, new_year)
+  early = Map.of_pairs(@documents_in(access, new_year.year))
+  Plan(@documents_in(access, closing), early, history, new_year)
 }
 
 // Builds the next year's folder and freezes `year`. Returns false, and changes nothing, if that
