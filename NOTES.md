@@ -16,6 +16,7 @@
 Years
 - A financial year is twelve whole months, from a month that's fixed for each client.
 - A partner may roll a year forward before it has ended.
+- A preview shows what was uploaded to the new year early. So an upload to either year puts it out of date.
 
 Documents
 - Two uploads are the same document if they have the same name, the same bytes and the same `period` parameter, if any. The second gets 200 and adds nothing. Different bytes under one name are two documents.

@@ -30,6 +30,7 @@ data Preview is Json {
   already_there: List<DocumentView>,
   recurs: List<DocumentView>,
   lapses: List<DocumentView>,
+  documents: List<DocumentView>,  // All that the new folder will have, including early uploads.
   empty_places: List<PlaceView>,
   never_received: List<PlaceView>,  // The old year's empty places, which are about to be frozen.
 }
@@ -47,6 +48,7 @@ fn Preview.new(state: State, access: Access) -> Preview {
     already_there: with_fate(plan, :already_there),
     recurs: with_fate(plan, :recurs),
     lapses: with_fate(plan, :lapses),
+    documents: views.of_documents(new_folder.documents),
     empty_places: views.of_places(access.client_id, new_folder.empty_places),
     never_received: views.of_places(access.client_id, never_received),
   }

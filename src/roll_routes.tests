@@ -231,6 +231,25 @@ test "an early upload that could fill either of two places fills the one that wa
   })
 }
 
+test "a preview is out of date once the new year's documents change" {
+  change = each("upload", "remove", "mark")
+  with_server(() => {
+    boss = log_in("boss")
+    (closing, next) = add_acme(boss)
+    receipt = "{next}/documents/{add_file(boss, next, "Receipt.pdf").text_at("id")}"
+    stale = confirmation(boss, closing)
+    _ = match change {
+      "upload" => add_file(boss, next, "Loan.pdf")
+      "remove" => boss.delete(receipt)
+      else => boss.put("{receipt}/lasting", `{"ends":"2030-01-01"}`)
+    }
+
+    before = boss.get(next).body
+    expect boss.post("{closing}/roll-forward", stale).text_at("error") == "stale_preview"
+    expect boss.get(next).body == before
+  })
+}
+
 // ## Dates in numbers
 
 // Returns the paths of 2026's folder, which has these files, and 2027's.

@@ -1,0 +1,116 @@
+// Rolls drawn folders forward through the real server, beside a plain model of their documents.
+import json { Json }
+import server/scenarios { Reply, TestClient }
+import ./firm { add_client, add_file, confirmation, log_in, with_server }
+
+with scenarios
+
+// There are few papers, so that the same one is often in two years, and they often make a series.
+const papers: List<(Text, Text)> = [
+  ("Insurance.pdf", "one"),
+  ("Insurance.pdf", "two"),
+  ("Audit June.pdf", "one"),
+  ("Audit June.pdf", "two"),
+  ("Audit July.pdf", "one"),
+  ("Audit August.pdf", "one"),
+  ("VAT Q3.pdf", "one"),
+  ("VAT Q4.pdf", "one"),
+]
+
+// What's done with one paper in one year. The end dates lie on each side of the years' edges.
+table Handling       | ends: Str {
+  left_out           | ""
+  uploaded           | ""
+  ends_in_2025       | "2025-12-31"
+  ends_on_2026_start | "2026-01-01"
+  ends_in_2026       | "2026-12-31"
+  ends_on_2027_start | "2027-01-01"
+  never_ends         | "9999-12-31"
+}
+
+data Kept is Json { id: Text, ends: Text? = none, carried_from: Int? = none }
+
+// Returns the model of the folder afterward.
+fn file_papers(
+  staff: TestClient,
+  folder: Str,
+  handlings: [Handling],
+  take model: Map<Text, Kept>,
+) -> Map<Text, Kept> {
+  for at, (name, contents) in papers {
+    handling = handlings[at]
+    if handling == :left_out { continue }
+    id = add_file(staff, folder, name, contents).text_at("id")
+    edit kept = model.get_or_insert(id, Kept { id })
+    if handling == :uploaded { continue }
+    lasting = json.object().put("ends", handling.ends).finish()
+    expect staff.put("{folder}/documents/{id}/lasting", lasting).status() == 204
+    kept.ends = handling.ends
+  }
+
+  model
+}
+
+fn listed(reply: Reply, list: Str) -> Map<Text, Kept> {
+  documents = json.decode<List<Kept>>(reply.json_at(list))
+  expect Set.of(documents.map(kept => kept.id)).size == documents.size
+  Map.of(documents, kept => (kept.id, kept))
+}
+
+// Rolls `year` forward, and returns the model of the new folder.
+fn roll_beside_model(
+  staff: TestClient,
+  client: Str,
+  year: Int,
+  closing: Map<Text, Kept>,
+  take next: Map<Text, Kept>,
+) -> Map<Text, Kept> {
+  var carried = Map<Text, Kept>(), already_there = Map<Text, Kept>(), left = Set<Text>()
+  for id, kept in closing {
+    if (kept.ends else "") < "{year + 1}-01-01" {
+      left.add(id)
+    } else if next.get(id) is some(early) and early.ends is not none {
+      already_there[id] = early
+    } else {
+      carried[id] = kept
+      next[id] = Kept { ..kept, carried_from: year }
+    }
+  }
+
+  path = "{client}/years/{year}"
+  shown = staff.get("{path}/roll-forward")
+  expect listed(shown, "carries_over") == carried
+    and listed(shown, "already_there") == already_there
+  expect (listed(shown, "recurs").keys() + listed(shown, "lapses").keys()).sorted()
+    == left.keys().sorted()
+
+  body = confirmation(staff, path)
+  for status in [201, 200] {
+    expect staff.post("{path}/roll-forward", body).status() == status
+    (frozen, folder) = (staff.get(path), staff.get("{client}/years/{year + 1}"))
+    expect listed(frozen, "documents") == closing and listed(folder, "documents") == next
+    expect frozen.json_at("empty_places") == shown.json_at("never_received")
+    for list in ["documents", "empty_places"] { expect folder.json_at(list) == shown.json_at(list) }
+  }
+
+  next
+}
+
+test "whatever was filed, a partner gets the folder that was previewed" (
+  first: [Handling; 8],
+  second: [Handling; 8],
+  early: [Handling; 8],
+) {
+  with_server(() => {
+    boss = log_in("boss")
+    acme = add_client(boss, "Acme", first_year: 2025)
+    in_2025 = file_papers(boss, "{acme}/years/2025", first, Map())
+    rolled = roll_beside_model(boss, acme, 2025, in_2025, Map())
+    frozen = boss.get("{acme}/years/2025").body
+
+    in_2026 = file_papers(boss, "{acme}/years/2026", second, rolled)
+    in_2027 = file_papers(boss, "{acme}/years/2027", early, Map())
+    _ = roll_beside_model(boss, acme, 2026, in_2026, in_2027)
+    expect boss.get("{acme}/years/2025").body == frozen
+  })
+}
