@@ -7,7 +7,7 @@ import server/rules
 import server/verbs { Verbs }
 import ./calendar { Year }
 import ./documents { Label, Upload }
-import ./state { Status, database }
+import ./state { Access, State, Status, database }
 import ./views { DocumentView, PlaceView }
 
 const max_file_bytes = 256 << 20
@@ -25,7 +25,7 @@ pub fn add_routes(edit router: http.Router<Text>) {
   router.write("DELETE /clients/:client/years/:year/places/:id", remove_place)
 }
 
-data FolderView is Json {
+pub data FolderView is Json {
   year: Int,
   first_day: Date,
   last_day: Date,
@@ -34,21 +34,30 @@ data FolderView is Json {
   empty_places: List<PlaceView>,
 }
 
+pub fn FolderView.new(state: State, access: Access, year: Year) -> FolderView {
+  claim succeeds == (access.client.first_year <= year <= access.client.open_year + 1)
+  claim if succeeds {
+    (dates, folder) = (access.client.financial_year(year), state.folder(access, year))
+    (result.year, result.first_day, result.last_day) == (year, dates.first_day(), dates.last_day())
+      and result.documents == views.of_documents(folder.documents)
+      and result.empty_places == views.of_places(access.client_id, folder.empty_places)
+  }
+
+  financial_year = access.client.financial_year(year)
+  status = access.client.status_of(year)
+  folder = state.folder(access, year)
+  FolderView {
+    year,
+    first_day: financial_year.first_day(),
+    last_day: financial_year.last_day(),
+    status,
+    documents: views.of_documents(folder.documents),
+    empty_places: views.of_places(access.client_id, folder.empty_places),
+  }
+}
+
 fn show(caller: SignedIn<Text>, request: Request, client: Str, year: Year) -> FolderView {
-  database.read(request, state => {
-    access = state.reader(caller, client)
-    financial_year = access.client.financial_year(year)
-    status = access.client.status_of(year)
-    folder = state.folder(access, year)
-    FolderView {
-      year,
-      first_day: financial_year.first_day(),
-      last_day: financial_year.last_day(),
-      status,
-      documents: views.of_documents(folder.documents),
-      empty_places: views.of_places(client, folder.empty_places),
-    }
-  })
+  database.read(request, state => FolderView(state, state.reader(caller, client), year))
 }
 
 fn upload(

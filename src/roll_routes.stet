@@ -3,11 +3,14 @@ import error
 import json { Json }
 import time { Date }
 import server/http { Request, Response, SignedIn, Staff }
+import server/saved_state { Tx }
 import server/verbs { Verbs }
 import ./calendar { Year }
 import ./fingerprints
+import ./folder_routes { FolderView }
 import ./plans { Fate, Plan }
-import ./state { Access, State, database, require_role }
+import ./roles { Role }
+import ./state { Access, Client, State, database, require_role }
 import ./views { DocumentView, PlaceView }
 
 pub fn add_routes(edit router: http.Router<Text>) {
@@ -36,6 +39,19 @@ data Preview is Json {
 }
 
 fn Preview.new(state: State, access: Access) -> Preview {
+  claim if succeeds {
+    result.id == fingerprints.of([access.client_id, json.encode(Preview { ..result, id: "" })])
+  }
+
+  claim if succeeds {
+    year = access.client.new_year()
+    folder = state.rehearse(access, year, state.plan(access, year))
+    (result.new_year, result.first_day, result.last_day)
+        == (year.year, year.first_day(), year.last_day())
+      and result.documents == views.of_documents(folder.documents)
+      and result.empty_places == views.of_places(access.client_id, folder.empty_places)
+  }
+
   new_year = access.client.new_year()
   plan = state.plan(access, new_year)
   new_folder = state.rehearse(access, new_year, plan)
@@ -82,13 +98,59 @@ fn confirm(
 ) -> Response {
   require_role(caller.role, :partner)
   database.write(request, caller, (state, tx) => {
-    access = state.writer(tx, client)
-    if access.client.status_of(year) == :open
-        and Preview(state, access).id != confirmation.preview {
-      fail error.conflict("The folder has changed since that preview.", code: "stale_preview")
-    }
-
-    is_new = state.roll_forward(access, year)
+    is_new = roll_as_previewed(edit state, tx, client, year, confirmation.preview)
     http.json_of(if is_new { 201 } else { 200 }, Rolled { frozen_year: year, new_year: year + 1 })
   })
+}
+
+// Returns false if the year has already been rolled forward.
+pub fn roll_as_previewed(
+  edit state: State,
+  tx: Tx,
+  client: Str,
+  year: Year,
+  preview_id: Str,
+) -> Bool {
+  // The new folder is shown just as the preview with that id showed it.
+  claim if succeeds and result {
+    shown = Preview(old state, (old state).writer(tx, client))
+    folder = FolderView(state, state.writer(tx, client), year + 1)
+    shown.id == preview_id
+      and (folder.year, folder.first_day, folder.last_day)
+        == (shown.new_year, shown.first_day, shown.last_day)
+      and folder.documents == shown.documents
+      and folder.empty_places == shown.empty_places
+  }
+
+  // A partner who sends the id of the current preview is never refused.
+  claim if (old state).writer(tx, client) returns access {
+    if tx.role >= Role.partner.rank
+        and access.client.first_year <= year == access.client.open_year {
+      if Preview(old state, access) returns shown {
+        (succeeds and result) == (shown.id == preview_id)
+      }
+    }
+  }
+
+  claim if fails or not result { identical(state, old state) }
+
+  access = state.writer(tx, client)
+  if access.client.status_of(year) == :open and Preview(state, access).id != preview_id {
+    fail error.conflict("The folder has changed since that preview.", code: "stale_preview")
+  }
+
+  if not state.roll_forward(access, year) { return false }
+
+  // The preview and the roll both give the folder that was rehearsed.
+  prove Preview(old state, access).id == preview_id and access.client.new_year().year == year + 1
+  prove identical(
+    state.folder(access, year + 1),
+    (old state).rehearse(
+      access,
+      access.client.new_year(),
+      (old state).plan(access, access.client.new_year()),
+    ),
+  )
+  prove state.writer(tx, client).client == Client { ..access.client, open_year: year + 1 }
+  true
 }

@@ -62,6 +62,15 @@ pub fn State.roll_forward(edit self, access: Access, year: Year) -> Bool {
     }
   }
 
+  // The new folder is the one that a rehearsal gave.
+  claim if succeeds and result and (old @clients).row(client_id) is some(before) {
+    new_year = before.financial_year(year + 1)
+    identical(
+      @folder(access, year + 1),
+      (old self).rehearse(access, new_year, (old self).plan(access, new_year)),
+    )
+  }
+
   require_role(access.rank, :partner)
   client = error.found(@clients.get(access.client_id))
   if client.status_of(year) == :frozen { return false }
