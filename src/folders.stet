@@ -31,6 +31,13 @@ fn Access.key(self, year: Year, id: Str) -> FolderKey { (@client_id, year, id) }
 
 // The documents in a year's folder, each with its id.
 pub fn State.documents_in(self, access: Access, year: Int) -> List<(Text, Document)> {
+  claim every (id, document) in result { @documents.row((access.client_id, year, id)) == document }
+  claim every id: Text {
+    if @documents.row((access.client_id, year, id)) is not none {
+      any (listed, _) in result { listed == id }
+    }
+  }
+
   @documents.all()
     .under((access.client_id, year))
     .to_list()

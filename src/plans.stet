@@ -10,6 +10,22 @@ pub type Fate = carries_over | already_there | recurs | lapses
 // `document` is the old year's, unless it's already there.
 pub data Decision { id: Text, document: Document, fate: Fate }
 
+// `closing` is a document in the old year, and `early` is the one with the same id in the new year.
+pub spec fn Decision.is_right(
+  self,
+  closing: Document,
+  early: Document?,
+  new_year: FinancialYear,
+) -> Bool {
+  if not (closing.ends is some(ends) and calendar.is_in_force(ends, new_year)) {
+    @fate is :recurs | :lapses and @document == closing
+  } else if early?.ends is none {
+    @fate == :carries_over and @document == closing
+  } else {
+    @fate == :already_there and early == @document
+  }
+}
+
 pub data Plan { decisions: List<Decision>, places: List<Place> }
 
 // `closing` is the old year's documents, each with its id, and `early` is those that the new year
@@ -22,13 +38,8 @@ pub fn Plan.new(
 ) -> Plan {
   claim result.decisions.size == closing.size
   claim every at, (id, document) in closing {
-    decision = result.decisions[at]
-    lasts = document.ends is some(ends) and calendar.is_in_force(ends, new_year)
-    decision.id == id
-      and (decision.fate == :carries_over) == (lasts and early.get(id)?.ends is none)
-      and (decision.fate == :already_there) == (lasts and early.get(id)?.ends is not none)
-      and some(decision.document)
-        == if decision.fate == :already_there { early.get(id) } else { some(document) }
+    result.decisions[at].id == id
+      and result.decisions[at].is_right(document, early.get(id), new_year)
   }
 
   places = series.places_for(history, new_year)

@@ -12,6 +12,22 @@ pub fn Client.new_year(self) -> FinancialYear {
 }
 
 pub fn State.plan(self, access: Access, new_year: FinancialYear) -> Plan {
+  // Each of the old year's documents is given a fate.
+  claim every id: Text {
+    if @documents.row((access.client_id, new_year.year - 1, id)) is not none {
+      any decision in result.decisions { decision.id == id }
+    }
+  }
+
+  claim every decision in result.decisions {
+    @documents.row((access.client_id, new_year.year - 1, decision.id)) is some(document)
+      and decision.is_right(
+        document,
+        @documents.row((access.client_id, new_year.year, decision.id)),
+        new_year,
+      )
+  }
+
   closing = new_year.year - 1
   var history = List<Filing>()
   for year in closing + 1 - years_studied..=closing {
@@ -62,6 +78,19 @@ pub fn State.roll_forward(edit self, access: Access, year: Year) -> Bool {
     }
   }
 
+  // Each document meets the fate that was planned for it.
+  claim if succeeds and result and (old @clients).row(client_id) is some(before) {
+    plan = (old self).plan(access, before.financial_year(year + 1))
+    every decision in plan.decisions {
+      key = (client_id, year + 1, decision.id)
+      @documents.row(key) == match decision.fate {
+        :carries_over => Document { ..decision.document, carried_from: year }
+        :already_there => decision.document
+        :recurs | :lapses => (old @documents).row(key)
+      }
+    }
+  }
+
   // The new folder is the one that a rehearsal gave.
   claim if succeeds and result and (old @clients).row(client_id) is some(before) {
     new_year = before.financial_year(year + 1)
@@ -109,7 +138,9 @@ spec fn is_carried_rightly(
   new_year: FinancialYear,
 ) -> Bool {
   if source?.ends is some(ends) and calendar.is_in_force(ends, new_year) and early?.ends is none {
-    rolled?.upload == source?.upload and rolled?.ends == ends
+    rolled?.upload == source?.upload
+      and rolled?.ends == ends
+      and rolled?.carried_from == new_year.year - 1
   } else {
     rolled == early
   }
