@@ -5,7 +5,7 @@
 
 ## Rules that must always hold
 1. A lasting document carries over if it's still in force on some day of the new year, and nothing else does.
-2. Rolling forward twice never duplicates a file or an empty place.
+2. Rolling forward twice never duplicates a file or an empty place. The new folder gets each planned place once, and no other.
 3. Nothing changes a frozen year, whatever is done in the new one.
 4. Only a partner freezes a year, and they get the folder that they previewed.
 5. Only the firm's staff decide how long a document lasts.

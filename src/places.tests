@@ -1,3 +1,4 @@
+import time
 import server/attachments
 import ./calendar { FinancialYear }
 import ./documents { Label, Upload }
@@ -40,4 +41,28 @@ test "a yearly document may be a month out, but fills only one place" {
 
 test "a document that was carried over fills no place" {
   expect left_by(:yearly, [upload("Policy June", carried_from: 2026)]).size == 2
+}
+
+type Spelling = rent | shouted_rent | vat
+type Length = Int where 1 <= it <= 12
+type Count = Int where 1 <= it <= 6
+type Start = Int where 0 <= it < 48
+
+// Some documents with one title, whose periods begin `gap` months apart.
+data Run { spelling: Spelling, start: Start, length: Length, gap: series.Cadence, count: Count }
+
+// A roll forward panics if two of its places have the same id.
+test "no history plans two places with the same id" (runs: List<Run>, first_month: time.Month) {
+  var history = List<series.Filing>()
+  for run in runs {
+    title = Title(["Rent", "RENT!", "VAT"][Int(run.spelling)])
+    first = calendar.period("2024-01..2024-{run.length.zero_pad(2)}")
+    for at in 0..run.count {
+      period = first.plus_months(run.start + at * run.gap.months) else panic("it's on the calendar")
+      history.push(series.Filing { title, period, filed_in: min(period.first.year, 2026) })
+    }
+  }
+
+  planned = series.places_for(history, FinancialYear { year: 2027, first_month })
+  expect Set.of(planned.map(place => place_id("acme", place))).size == planned.size
 }

@@ -91,13 +91,35 @@ pub fn State.roll_forward(edit self, access: Access, year: Year) -> Bool {
     }
   }
 
+  // The new folder gets each planned place, once, and no other.
+  claim if succeeds
+      and result
+      and (old self).is_valid()
+      and (old @clients).row(client_id) is some(before) {
+    planned = (old self).plan(access, before.financial_year(year + 1)).places
+    (every place in planned {
+      @places.row((client_id, year + 1, place_id(client_id, place))) == place
+    })
+      and (every id: Text {
+        if @places.row((client_id, year + 1, id)) is some(made) { planned.has(made) }
+      })
+      and @asks_for_nothing_twice(client_id, year + 1)
+  }
+
+  // No other folder changes.
+  claim every key: FolderKey {
+    if (key.0, key.1) != (client_id, year + 1) {
+      @documents.row(key) == (old @documents).row(key)
+        and @places.row(key) == (old @places).row(key)
+    }
+  }
+
   // The new folder is the one that a rehearsal gave.
   claim if succeeds and result and (old @clients).row(client_id) is some(before) {
     new_year = before.financial_year(year + 1)
-    identical(
-      @folder(access, year + 1),
-      (old self).rehearse(access, new_year, (old self).plan(access, new_year)),
-    )
+    if (old self).rehearse(access, new_year, (old self).plan(access, new_year)) returns rehearsed {
+      identical(@folder(access, year + 1), rehearsed)
+    }
   }
 
   require_role(access.rank, :partner)
@@ -122,11 +144,37 @@ pub fn State.rehearse(self, access: Access, new_year: FinancialYear, plan: Plan)
 }
 
 fn State.build_folder(edit self, client_id: Str, new_year: FinancialYear, planned: [Place]) {
-  for place in planned {
-    @places.put((client_id, new_year.year, place_id(client_id, place)), place)
+  @add_places(client_id, new_year.year, planned)
+  @carry_over(client_id, new_year)
+}
+
+// This is worded without `place_id`, so that it doesn't share its mistakes.
+spec fn State.asks_for_nothing_twice(self, client_id: Str, year: Int) -> Bool {
+  every id: Text, other_id: Text {
+    if @places.row((client_id, year, id)) is some(place)
+        and @places.row((client_id, year, other_id)) is some(other)
+        and (place.title.key, place.period) == (other.title.key, other.period) {
+      id == other_id
+    }
+  }
+}
+
+// If two places had the same id, `insert` would panic, where `put` would lose one of them.
+fn State.add_places(edit self, client_id: Str, year: Int, planned: [Place]) {
+  claim every place in planned {
+    @places.row((client_id, year, place_id(client_id, place))) == place
   }
 
-  @carry_over(client_id, new_year)
+  claim every key: FolderKey {
+    @places.row(key) == (old @places).row(key)
+      or @places.row(key) is some(made)
+        and planned.has(made)
+        and key == (client_id, year, place_id(client_id, made))
+  }
+
+  for place in planned {
+    @places.insert((client_id, year, place_id(client_id, place)), place)
+  }
 }
 
 // `source` is a document in the old year. `early` and `rolled` are the one with the same id in the
@@ -147,6 +195,12 @@ spec fn is_carried_rightly(
 }
 
 fn State.carry_over(edit self, client_id: Str, new_year: FinancialYear) {
+  claim every key: FolderKey {
+    if (key.0, key.1) != (client_id, new_year.year) {
+      @documents.row(key) == (old @documents).row(key)
+    }
+  }
+
   claim every id: Text {
     is_carried_rightly(
       (old @documents).row((client_id, new_year.year - 1, id)),
@@ -159,8 +213,10 @@ fn State.carry_over(edit self, client_id: Str, new_year: FinancialYear) {
   closing = new_year.year - 1
   keys = @documents.keys_in(:under((client_id, closing)))
   for done, key in keys {
-    invariant every id: Text {
-      @documents.row((client_id, closing, id)) == (old @documents).row((client_id, closing, id))
+    invariant every other: FolderKey {
+      if (other.0, other.1) != (client_id, new_year.year) {
+        @documents.row(other) == (old @documents).row(other)
+      }
     }
 
     invariant every id: Text {

@@ -106,7 +106,30 @@ pub State is saved_state.Stored {
     kept_staff_keep_end_dates =
       tx.keeps_rule("only staff decide how long a document lasts", staff_keep_end_dates)
     proved require kept_staff_keep_end_dates
+
+    places_wait =
+      places.all_changes(before.places, (key, _, now) => now is none or after.has_opened(key))
+    kept_places_wait = tx.keeps_rule("a year has no places until it's rolled into", places_wait)
+    proved require kept_places_wait
+
+    if not tx.skips_proof {
+      proved require if before.is_valid() { after.is_valid() }
+    }
   }
+}
+
+// A roll forward relies on finding no places in the new year.
+pub spec fn State.is_valid(self) -> Bool {
+  every key: FolderKey {
+    if @places.row(key) is not none { @has_opened(key) }
+  }
+}
+
+pub proof fn new_state_is_valid() { claim State {}.is_valid() }
+
+fn State.has_opened(self, key: FolderKey) -> Bool {
+  (client_id, year, _) = key
+  @clients.get(client_id) is some(client) and year <= client.open_year
 }
 
 fn State.is_unfrozen(self, key: FolderKey) -> Bool {

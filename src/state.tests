@@ -62,6 +62,16 @@ test "only a partner freezes a year" {
     == "only a partner freezes a year"
 }
 
+test "a year has no places until it's rolled into" {
+  key: FolderKey = ("acme", 2028, "new")
+  expect broken_by(:partner, state => state.places.put(key, rent_place()))
+    == "a year has no places until it's rolled into"
+  expect broken_by(:partner, state => {
+    state.places.put(key, rent_place())
+    state.clients.put("acme", Client { ..acme, open_year: 2028 })
+  }) is none
+}
+
 test "a contact changes only their own client's documents, and no lasting one" {
   expect broken_by(:client, state => state.documents.put(("acme", 2027, "new"), scan())) is none
   expect is_for_staff(state => state.documents.put(("bolt", 2027, "new"), scan()))
