@@ -3,6 +3,7 @@ import tasks
 import server/access_test { Customer }
 import server/request_search
 import server/scenarios { TestClient }
+import server/two_worlds
 import ./firm {
   add_client, add_file, add_lasting, add_person, confirmation, log_in, roll, with_server,
 }
@@ -54,6 +55,47 @@ test "each route keeps clients apart" {
     :shared_input("POST /join", "code"),
     :outlives_removal("POST /join"),
   ])
+}
+
+// These refuse a contact before they read anything, as the test above shows. Trying them in two
+// worlds too is more than one test has room for.
+const staff_writes: [Str] = [
+  "POST /people",
+  "DELETE /people/:id",
+  "POST /clients",
+  "PUT /clients/:client/contacts/:id",
+  "DELETE /clients/:client/contacts/:id",
+  "PUT /clients/:client/years/:year/documents/:id/lasting",
+  "DELETE /clients/:client/years/:year/documents/:id/lasting",
+  "DELETE /clients/:client/years/:year/places/:id",
+  "POST /clients/:client/years/:year/roll-forward",
+]
+
+// Cleo uploads the same paper as Bolt has, in case a reply says that it's already stored. Every id
+// and word in the scene is then tried in every input, so keep it small.
+test "a contact can't tell that another client exists, or what its folders hold" {
+  set_time_limit(5m)
+  two_worlds.run(with_server, worlds => {
+    boss = log_in("boss")
+    (acme, cleo) = (add_client(boss, "Acme"), add_person(boss, "cleo", "client"))
+    _ = boss.put("{acme}/contacts/{cleo.id}", "")
+
+    // A server's first upload takes longer, which would put the two worlds' clocks out of step.
+    _ = add_file(cleo.login, "{acme}/years/2026", "Lease", contents: "another")
+
+    found = worlds.secretly(owner: boss, outsiders: [cleo.login], () => {
+      bolt = add_client(boss, "Bolt")
+      _ = add_lasting(boss, "{bolt}/years/2026", "Lease", "2030-01-01")
+      _ = roll(boss, "{bolt}/years/2026")
+      boss.get(bolt)
+    })
+
+    for client in [acme, "/clients/{found.text_at("id")}"] {
+      for year in [2026, 2027] { _ = add_file(cleo.login, "{client}/years/{year}", "Lease") }
+    }
+
+    worlds.also_get(["/clients?limit=1"])
+  }, except: staff_writes)
 }
 
 test "no sequence of requests breaks a rule" (seed: request_search.Seed) {
