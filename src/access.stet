@@ -39,17 +39,21 @@ pub fn State.clients_of(
   caller: http.SignedIn<Text>,
   wanted: PageWanted,
 ) -> store.Page<(Text, Client)> {
-  if roles.is_staff(caller.role) {
-    return @clients.all().page<(Text, Client)>(
-      wanted.from,
-      wanted.limit,
-      (id, client) => (id, client),
-    )
+  if roles.is_staff(caller.role) { return @every_client(wanted) }
+  ids = @client_ids_of(caller.id, wanted)
+  store.Page { items: ids.items.map(id => (id, @reader(caller, id).client)), next: ids.next }
+}
+
+fn State.every_client(self, wanted: PageWanted) -> store.Page<(Text, Client)> {
+  @clients.all().page<(Text, Client)>(wanted.from, wanted.limit, (id, client) => (id, client))
+}
+
+fn State.client_ids_of(self, person_id: Str, wanted: PageWanted) -> store.Page<Text> {
+  claim if succeeds {
+    every id in result.items { @contacts.has((person_id, id)) }
   }
 
-  @contacts.all().under(caller.id).page<(Text, Client)>(wanted.from, wanted.limit, ((_, id), _) => {
-    (id, @reader(caller, id).client)
-  })
+  @contacts.all().under(person_id).page<Text>(wanted.from, wanted.limit, ((_, id), _) => id)
 }
 
 // The ids of the people who have been made this client's contacts.

@@ -6,7 +6,7 @@ import server/http { Created, Reply, Request, Response, SignedIn, Staff }
 import server/verbs { Verbs }
 import ./calendar { Year }
 import ./paging { Listing, PageWanted }
-import ./state { Client, ClientName, database }
+import ./state { Client, ClientName, State, database }
 
 pub fn add_routes(edit router: http.Router<Text>) {
   router.write("POST /clients", create)
@@ -17,7 +17,13 @@ pub fn add_routes(edit router: http.Router<Text>) {
   router.write("DELETE /clients/:client/contacts/:id", remove_contact)
 }
 
-data ClientView is Json { id: Text, name: Text, first_month: Int, first_year: Int, open_year: Int }
+pub data ClientView is Json {
+  id: Text,
+  name: Text,
+  first_month: Int,
+  first_year: Int,
+  open_year: Int,
+}
 
 fn ClientView.new(id: Str, client: Client) -> ClientView {
   Client { name, first_month, first_year, open_year } = client
@@ -37,20 +43,34 @@ fn create(caller: Staff<Text>, request: Request, new: NewClient) -> Response {
 }
 
 fn list(caller: SignedIn<Text>, request: Request, wanted: PageWanted) -> Listing<ClientView> {
-  page = database.read(request, state => state.clients_of(caller, wanted))
+  database.read(request, state => clients_for(state, caller, wanted))
+}
+
+pub fn clients_for(
+  state: State,
+  caller: SignedIn<Text>,
+  wanted: PageWanted,
+) -> Listing<ClientView> {
+  page = state.clients_of(caller, wanted)
   Listing { items: page.items.map(((id, client)) => ClientView(id, client)), next: page.next }
 }
 
 fn show(caller: SignedIn<Text>, request: Request, client: Str) -> ClientView {
-  database.read(request, state => ClientView(client, state.reader(caller, client).client))
+  database.read(request, state => client_for(state, caller, client))
 }
 
-data ContactsView is Json { people: List<Text> }
+pub fn client_for(state: State, caller: SignedIn<Text>, client: Str) -> ClientView {
+  ClientView(client, state.reader(caller, client).client)
+}
+
+pub data ContactsView is Json { people: List<Text> }
 
 fn list_contacts(caller: SignedIn<Text>, request: Request, client: Str) -> ContactsView {
-  database.read(request, state => ContactsView {
-    people: state.contacts_of(state.reader(caller, client)),
-  })
+  database.read(request, state => contacts_for(state, caller, client))
+}
+
+pub fn contacts_for(state: State, caller: SignedIn<Text>, client: Str) -> ContactsView {
+  ContactsView { people: state.contacts_of(state.reader(caller, client)) }
 }
 
 fn add_contact(caller: Staff<Text>, request: Request, client: Str, id: Str) -> Response {

@@ -42,6 +42,29 @@ test "someone outside the firm sees a client only while they're its contact" {
   })
 }
 
+test "a contact's pages list just their clients, whoever else is made a contact" {
+  with_server(() => {
+    boss = log_in("boss")
+    people = ["bo", "cleo", "di"].map(name => add_person(boss, name, "client"))
+    clients = ["Acme", "Bolt", "Cork"].map(name => add_client(boss, name))
+    cleo = people[1]
+    for client in [clients[0], clients[2]] { _ = boss.put("{client}/contacts/{cleo.id}", "") }
+
+    first = cleo.login.get("/clients?limit=1")
+    second_path = "/clients?limit=1&from={first.text_at("next")}"
+    second = cleo.login.get(second_path)
+    expect [first, second].map(page => page.text_at("items.0.name")) == ["Acme", "Cork"]
+    expect second.json_at("next") == "null"
+
+    for client in clients {
+      for person in [people[0], people[2]] { _ = boss.put("{client}/contacts/{person.id}", "") }
+    }
+
+    expect cleo.login.get("/clients?limit=1").body == first.body
+    expect cleo.login.get(second_path).body == second.body
+  })
+}
+
 test "someone who is removed is no longer a contact" {
   with_server(() => {
     boss = log_in("boss")

@@ -57,7 +57,11 @@ pub fn FolderView.new(state: State, access: Access, year: Year) -> FolderView {
 }
 
 fn show(caller: SignedIn<Text>, request: Request, client: Str, year: Year) -> FolderView {
-  database.read(request, state => FolderView(state, state.reader(caller, client), year))
+  database.read(request, state => folder_for(state, caller, client, year))
+}
+
+pub fn folder_for(state: State, caller: SignedIn<Text>, client: Str, year: Year) -> FolderView {
+  FolderView(state, state.reader(caller, client), year)
 }
 
 fn upload(
@@ -106,7 +110,7 @@ fn download(
   id: Str,
 ) {
   Upload { name, file, .. } =
-    database.read(request, state => state.document(state.reader(caller, client), year, id).upload)
+    database.read(request, state => download_for(state, caller, client, year, id))
   attachments.send(
     request,
     database.upload_folder(),
@@ -115,6 +119,16 @@ fn download(
     name,
     edit out,
   )
+}
+
+pub fn download_for(
+  state: State,
+  caller: SignedIn<Text>,
+  client: Str,
+  year: Year,
+  id: Str,
+) -> Upload {
+  state.document(state.reader(caller, client), year, id).upload
 }
 
 fn remove_document(

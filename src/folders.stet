@@ -29,6 +29,14 @@ pub fn Client.financial_year(self, year: Year) -> FinancialYear {
 
 fn Access.key(self, year: Year, id: Str) -> FolderKey { (@client_id, year, id) }
 
+fn rows_in<V: Copy + Owned>(
+  rows: store.Table<FolderKey, V>,
+  client_id: Str,
+  year: Int,
+) -> List<(FolderKey, V)> {
+  rows.all().under((client_id, year)).to_list()
+}
+
 // The documents in a year's folder, each with its id.
 pub fn State.documents_in(self, access: Access, year: Int) -> List<(Text, Document)> {
   claim every (id, document) in result { @documents.row((access.client_id, year, id)) == document }
@@ -38,10 +46,7 @@ pub fn State.documents_in(self, access: Access, year: Int) -> List<(Text, Docume
     }
   }
 
-  @documents.all()
-    .under((access.client_id, year))
-    .to_list()
-    .map(((key, document)) => (key.2, document))
+  rows_in(@documents, access.client_id, year).map(((key, document)) => (key.2, document))
 }
 
 pub fn State.document(self, access: Access, year: Year, id: Str) -> Document {
@@ -83,7 +88,7 @@ pub data Folder { documents: List<(Text, Document)>, empty_places: List<Place> }
 
 pub fn State.folder(self, access: Access, year: Year) -> Folder {
   documents = @documents_in(access, year)
-  expected = @places.all().under((access.client_id, year)).values()
+  expected = rows_in(@places, access.client_id, year).map(((_, place)) => place)
   Folder { empty_places: still_empty(expected, documents), documents }
 }
 

@@ -13,6 +13,7 @@ import server/saved_state
 import ./account_routes
 import ./client_routes
 import ./folder_routes
+import ./privacy
 import ./roles { Role }
 import ./roll_routes
 import ./state { database }

@@ -24,7 +24,7 @@ pub fn add_routes(edit router: http.Router<Text>) {
 }
 
 // `id` is a fingerprint of the rest, so a confirmation can say which preview it's for.
-data Preview is Json {
+pub data Preview is Json {
   id: Text = "",
   new_year: Int,
   first_day: Date,
@@ -78,12 +78,14 @@ fn with_fate(plan: Plan, fate: Fate) -> List<DocumentView> {
 }
 
 fn preview(caller: SignedIn<Text>, request: Request, client: Str, year: Year) -> Preview {
+  database.read(request, state => preview_for(state, caller, client, year))
+}
+
+pub fn preview_for(state: State, caller: SignedIn<Text>, client: Str, year: Year) -> Preview {
   require_role(caller.role, :accountant)
-  database.read(request, state => {
-    access = state.reader(caller, client)
-    access.client.require_open(year)
-    Preview(state, access)
-  })
+  access = state.reader(caller, client)
+  access.client.require_open(year)
+  Preview(state, access)
 }
 
 data Confirmation is Json { preview: Text }

@@ -1,0 +1,71 @@
+// Proves that a contact learns nothing of any client but their own. Each proof takes two States
+// that differ in whatever else, and shows that a request gets the same reply or refusal from both.
+// Nothing calls this code.
+import error
+import server/http { SignedIn }
+import ./calendar { Year }
+import ./client_routes { client_for, clients_for, contacts_for }
+import ./folder_routes { download_for, folder_for }
+import ./paging { PageWanted }
+import ./roll_routes { preview_for }
+import ./state { State }
+
+type Outcome<T> = replied(T) | refused(error.Error)
+
+fn outcome<T>(reply: fn() -> T fails error.Error) -> Outcome<T> {
+  :replied(reply() catch refusal { return :refused(refusal) })
+}
+
+// This doesn't call `roles.is_staff`, or a mistake there would change the rule along with the code.
+spec fn is_outside_firm(rank: Int) -> Bool { rank <= 0 }
+
+pub proof fn reads_tell_nothing(
+  one: State,
+  other: State,
+  caller: SignedIn<Text>,
+  client: Str,
+  year: Year,
+  id: Str,
+) {
+  require is_outside_firm(caller.role), one.looks_same_to(caller.id, other)
+
+  claim identical(
+    outcome(() => client_for(one, caller, client)),
+    outcome(() => client_for(other, caller, client)),
+  )
+  claim identical(
+    outcome(() => contacts_for(one, caller, client)),
+    outcome(() => contacts_for(other, caller, client)),
+  )
+  claim identical(
+    outcome(() => folder_for(one, caller, client, year)),
+    outcome(() => folder_for(other, caller, client, year)),
+  )
+  claim identical(
+    outcome(() => download_for(one, caller, client, year, id)),
+    outcome(() => download_for(other, caller, client, year, id)),
+  )
+  claim identical(
+    outcome(() => preview_for(one, caller, client, year)),
+    outcome(() => preview_for(other, caller, client, year)),
+  )
+
+  if one.reader(caller, client) returns access { state.folders_agree(one, other, access, year) }
+}
+
+// The store doesn't say which rows are on which page, so this can't let other people's rows among
+// the contacts differ.
+pub proof fn client_list_tells_nothing(
+  one: State,
+  other: State,
+  caller: SignedIn<Text>,
+  wanted: PageWanted,
+) {
+  require is_outside_firm(caller.role), one.looks_same_to(caller.id, other)
+  require one.has_same_contacts(other)
+
+  claim identical(
+    outcome(() => clients_for(one, caller, wanted)),
+    outcome(() => clients_for(other, caller, wanted)),
+  )
+}

@@ -1,0 +1,70 @@
+// What it means for two States to hold the same about a client, and that the rest then makes no
+// difference to that client's folders. privacy.stet builds on this.
+part of state
+
+// The two may differ in any way about other clients, and about other people.
+pub spec fn State.looks_same_to(self, person_id: Str, other: State) -> Bool {
+  every client_id: Text {
+    is_contact = @contacts.has((person_id, client_id))
+    is_contact == other.contacts.has((person_id, client_id))
+      and if is_contact { @agrees_on(client_id, other) }
+  }
+}
+
+pub spec fn State.has_same_contacts(self, other: State) -> Bool {
+  identical(@contacts, other.contacts)
+}
+
+pub spec fn State.agrees_on(self, client_id: Str, other: State) -> Bool {
+  @clients.row(client_id) == other.clients.row(client_id)
+    and rows_agree_on(client_id, @documents, other.documents)
+    and rows_agree_on(client_id, @places, other.places)
+}
+
+spec fn rows_agree_on<V: Copy + Owned>(
+  client_id: Str,
+  one: store.Table<FolderKey, V>,
+  other: store.Table<FolderKey, V>,
+) -> Bool {
+  every key: FolderKey {
+    if key.0 == client_id { identical(one.row(key), other.row(key)) }
+  }
+}
+
+// Two walks that find the same rows give the same list, since both are in the order of the keys.
+proof fn walks_agree<V: Copy + Owned>(
+  one: store.Table<FolderKey, V>,
+  other: store.Table<FolderKey, V>,
+  client_id: Str,
+  year: Int,
+) {
+  require rows_agree_on(client_id, one, other)
+  claim identical(rows_in(one, client_id, year), rows_in(other, client_id, year))
+
+  (found, other_found) = (rows_in(one, client_id, year), rows_in(other, client_id, year))
+  prove every (key, row) in found {
+    key.0 == client_id and key.1 == year and identical(other.row(key), some(row))
+  }
+
+  prove every (key, row) in other_found {
+    key.0 == client_id and key.1 == year and identical(one.row(key), some(row))
+  }
+
+  prove every (key, _) in found {
+    any (other_key, _) in other_found { other_key == key }
+  }
+
+  prove every (other_key, _) in other_found {
+    any (key, _) in found { key == other_key }
+  }
+
+  same_members_sorted(found, other_found, (earlier, later) => earlier.0 < later.0)
+}
+
+pub proof fn folders_agree(one: State, other: State, access: Access, year: Year) {
+  require one.agrees_on(access.client_id, other)
+  claim identical(one.folder(access, year), other.folder(access, year))
+
+  walks_agree(one.documents, other.documents, access.client_id, year)
+  walks_agree(one.places, other.places, access.client_id, year)
+}
