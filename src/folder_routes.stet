@@ -4,6 +4,7 @@ import time { Date }
 import server/attachments
 import server/http { Request, Response, SignedIn, Staff }
 import server/rules
+import server/saved_state { Tx }
 import server/verbs { Verbs }
 import ./calendar { Year }
 import ./documents { Label, Upload }
@@ -79,26 +80,30 @@ fn upload(
     max_file_bytes,
     edit out,
     database,
-    // This runs before the body is read, and returns whose quota the file counts against.
-    (state, tx) => {
-      state.writer(tx, client).client.require_unfrozen(year)
-      client
-    },
-    (state, tx, file) => {
-      access = state.writer(tx, client)
-      id = label.id_for(client, file)
-      is_new = state.add_document(
-        access,
-        year,
-        id,
-        Upload(label, file, access.client.financial_year(year)),
-      )
-      http.json_of(
-        if is_new { 201 } else { 200 },
-        DocumentView(id, state.document(access, year, id)),
-      )
-    },
+    (state, tx) => permit_upload(state, tx, client, year),
+    (state, tx, file) => save_upload(edit state, tx, client, year, label, file),
   )
+}
+
+// This runs before the body is read, and returns whose quota the file counts against.
+pub fn permit_upload(state: State, tx: Tx, client: Str, year: Year) -> Text {
+  state.writer(tx, client).client.require_unfrozen(year)
+  client
+}
+
+pub fn save_upload(
+  edit state: State,
+  tx: Tx,
+  client: Str,
+  year: Year,
+  label: Label,
+  file: attachments.File,
+) -> Response {
+  access = state.writer(tx, client)
+  id = label.id_for(client, file)
+  is_new =
+    state.add_document(access, year, id, Upload(label, file, access.client.financial_year(year)))
+  http.json_of(if is_new { 201 } else { 200 }, DocumentView(id, state.document(access, year, id)))
 }
 
 fn download(
@@ -138,10 +143,12 @@ fn remove_document(
   year: Year,
   id: Str,
 ) -> Response {
-  database.write(request, caller, (state, tx) => {
-    state.remove_document(state.writer(tx, client), year, id)
-    http.empty(204)
-  })
+  database.write(request, caller, (state, tx) => save_removal(edit state, tx, client, year, id))
+}
+
+pub fn save_removal(edit state: State, tx: Tx, client: Str, year: Year, id: Str) -> Response {
+  state.remove_document(state.writer(tx, client), year, id)
+  http.empty(204)
 }
 
 data Lasting is Json { ends: Date }

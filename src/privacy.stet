@@ -2,10 +2,13 @@
 // that differ in whatever else, and shows that a request gets the same reply or refusal from both.
 // Nothing calls this code.
 import error
+import server/attachments
 import server/http { SignedIn }
+import server/saved_state { Tx }
 import ./calendar { Year }
 import ./client_routes { client_for, clients_for, contacts_for }
-import ./folder_routes { download_for, folder_for }
+import ./documents { Label }
+import ./folder_routes { download_for, folder_for, permit_upload, save_removal, save_upload }
 import ./paging { PageWanted }
 import ./roll_routes { preview_for }
 import ./state { State }
@@ -67,5 +70,56 @@ pub proof fn client_list_tells_nothing(
   claim identical(
     outcome(() => clients_for(one, caller, wanted)),
     outcome(() => clients_for(other, caller, wanted)),
+  )
+}
+
+// ## Writes
+
+// The two States also look the same afterward, so no series of requests can tell them apart.
+pub fn an_upload_tells_nothing(
+  edit one: State,
+  edit other: State,
+  tx: Tx,
+  client: Str,
+  year: Year,
+  label: Label,
+  file: attachments.File,
+) -> ProofOnly<Bool> fails nothing {
+  claim result
+
+  spec looked_same = is_outside_firm(tx.role) and one.looks_same_to(tx.user_id, other)
+  state.counts_agree(one, other, client, year)
+  permits = (
+    outcome(() => permit_upload(one, tx, client, year)),
+    outcome(() => permit_upload(other, tx, client, year)),
+  )
+  reply = outcome(() => save_upload(edit one, tx, client, year, label, file))
+  other_reply = outcome(() => save_upload(edit other, tx, client, year, label, file))
+  proof_only(
+    if looked_same {
+      identical(permits.0, permits.1)
+        and identical(reply, other_reply)
+        and one.looks_same_to(tx.user_id, other)
+    }
+  )
+}
+
+pub fn a_removal_tells_nothing(
+  edit one: State,
+  edit other: State,
+  tx: Tx,
+  client: Str,
+  year: Year,
+  id: Str,
+) -> ProofOnly<Bool> fails nothing {
+  claim result
+
+  spec looked_same = is_outside_firm(tx.role) and one.looks_same_to(tx.user_id, other)
+  reply = outcome(() => save_removal(edit one, tx, client, year, id))
+  other_reply = outcome(() => save_removal(edit other, tx, client, year, id))
+  proof_only(
+    if looked_same {
+      identical(reply, other_reply) and one.looks_same_to(tx.user_id, other)
+    }
   )
 }

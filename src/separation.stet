@@ -61,6 +61,21 @@ proof fn walks_agree<V: Copy + Owned>(
   same_members_sorted(found, other_found, (earlier, later) => earlier.0 < later.0)
 }
 
+// An upload is refused by this count. A lemma couldn't suppose that the two walks return, so this
+// is an ordinary function, though only proofs call it.
+pub fn counts_agree(one: State, other: State, client_id: Str, year: Year) {
+  claim if one.agrees_on(client_id, other) {
+    one.documents.count_under((client_id, year)) == other.documents.count_under((client_id, year))
+  }
+
+  _ = (rows_in(one.documents, client_id, year), rows_in(other.documents, client_id, year))
+  prove if one.agrees_on(client_id, other) {
+    rows_in(one.documents, client_id, year).size == rows_in(other.documents, client_id, year).size
+  } by {
+    walks_agree(one.documents, other.documents, client_id, year)
+  }
+}
+
 pub proof fn folders_agree(one: State, other: State, access: Access, year: Year) {
   require one.agrees_on(access.client_id, other)
   claim identical(one.folder(access, year), other.folder(access, year))
