@@ -24,6 +24,11 @@ claim never uses state.State.roll_forward except [roll_routes.roll_as_previewed]
 const client_quota = attachments.Options { max_bytes_per_owner: 50 << 30 }
 
 fn add_routes(edit router: http.Router<Text>) {
+  // A new route is for staff alone, until privacy.stet accounts for it.
+  claim before http.Router.adds(_, route, _) {
+    route.entry is :staff or privacy.accounts_for(route.text)
+  }
+
   account_routes.add_routes(edit router)
   client_routes.add_routes(edit router)
   folder_routes.add_routes(edit router)

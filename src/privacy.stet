@@ -13,6 +13,19 @@ import ./paging { PageWanted }
 import ./roll_routes { preview_for }
 import ./state { State }
 
+// The routes that someone outside the firm can reach. Before you add one, prove it below.
+pub spec fn accounts_for(route: Str) -> Bool {
+  is_proved = route is "GET /clients" | "GET /clients/:client" | "GET /clients/:client/contacts"
+    | "GET /clients/:client/years/:year" | "GET /clients/:client/years/:year/documents/:id"
+    | "GET /clients/:client/years/:year/roll-forward"
+    | "POST /clients/:client/years/:year/documents"
+    | "DELETE /clients/:client/years/:year/documents/:id"
+
+  reads_no_client =
+    route is "POST /join" | "POST /login" | "POST /logout" | "PUT /password" | "GET /healthz"
+  is_proved or reads_no_client
+}
+
 type Outcome<T> = replied(T) | refused(error.Error)
 
 fn outcome<T>(reply: fn() -> T fails error.Error) -> Outcome<T> {
