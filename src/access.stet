@@ -63,6 +63,8 @@ pub fn State.contacts_of(self, access: Access) -> List<Text> {
 }
 
 pub fn State.set_contact(edit self, access: Access, person_id: Str, is_contact: Bool) {
+  claim @keeps_other_clients(access.client_id, old self)
+
   require_role(access.rank, :accountant)
   key: (Text, Text) = (person_id, access.client_id)
   if is_contact { @contacts.put(key, Contact {}) } else { @contacts.remove(key) }

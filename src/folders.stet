@@ -61,6 +61,8 @@ pub fn State.add_document(
   id: Str,
   take upload: Upload,
 ) -> Bool {
+  claim @keeps_other_clients(access.client_id, old self)
+
   access.client.require_unfrozen(year)
   if @documents.has(access.key(year, id)) { return false }
   if @documents.count_under((access.client_id, year)) >= max_documents {
@@ -72,6 +74,8 @@ pub fn State.add_document(
 }
 
 pub fn State.remove_document(edit self, access: Access, year: Year, id: Str) {
+  claim @keeps_other_clients(access.client_id, old self)
+
   access.client.require_unfrozen(year)
   if @document(access, year, id).ends is not none { require_role(access.rank, :accountant) }
   @documents.remove(access.key(year, id))
@@ -79,6 +83,8 @@ pub fn State.remove_document(edit self, access: Access, year: Year, id: Str) {
 
 // With none, the document is no longer a lasting one.
 pub fn State.set_end_date(edit self, access: Access, year: Year, id: Str, ends: time.Date?) {
+  claim @keeps_other_clients(access.client_id, old self)
+
   require_role(access.rank, :accountant)
   access.client.require_unfrozen(year)
   @documents.put(access.key(year, id), Document { ..@document(access, year, id), ends })
@@ -94,6 +100,8 @@ pub fn State.folder(self, access: Access, year: Year) -> Folder {
 
 // This is for a document that turns out not to be coming.
 pub fn State.remove_place(edit self, access: Access, year: Year, id: Str) {
+  claim @keeps_other_clients(access.client_id, old self)
+
   require_role(access.rank, :accountant)
   access.client.require_unfrozen(year)
   _ = error.found(@places.get(access.key(year, id)))

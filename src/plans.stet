@@ -28,6 +28,18 @@ pub spec fn Decision.is_right(
 
 pub data Plan { decisions: List<Decision>, places: List<Place> }
 
+// A lease doesn't recur by being in a second folder, whether it was carried or uploaded there.
+pub fn filings_in(
+  year: Int,
+  documents: [(Text, Document)],
+  year_before: [(Text, Document)],
+) -> List<Filing> {
+  lasting = Set.of(year_before.filter_map(((id, document)) => document.ends.map(_ => id)))
+  documents.filter(((id, _)) => not lasting.has(id)).map(((_, document)) => {
+    Filing { title: document.upload.title, period: document.upload.period, filed_in: year }
+  })
+}
+
 // `closing` is the old year's documents, each with its id, and `early` is those that the new year
 // already has. `history` covers the old year too.
 pub fn Plan.new(

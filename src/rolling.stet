@@ -1,8 +1,9 @@
 // Rolling a client's open year forward.
 part of state
 
-// Two years show a yearly series, and a third allows for a document that was filed a year late.
-const years_studied = 3
+// The years that are studied, counted from the new one. Two show a yearly series, and a third
+// allows for a document that was filed a year late.
+const years_back: List<Int> = [3, 2, 1]
 
 // The year after the open one.
 pub fn Client.new_year(self) -> FinancialYear {
@@ -28,23 +29,18 @@ pub fn State.plan(self, access: Access, new_year: FinancialYear) -> Plan {
       )
   }
 
-  closing = new_year.year - 1
-  var history = List<Filing>()
-  for year in closing + 1 - years_studied..=closing {
-    for (id, document) in @documents_in(access, year) {
-      // A lease doesn't recur by being in a second folder, whether it was carried or uploaded
-      // there.
-      if @documents.get((access.client_id, year - 1, id))?.ends is not none { continue }
-      history.push(Filing {
-        title: document.upload.title,
-        period: document.upload.period,
-        filed_in: year,
-      })
-    }
-  }
+  history = years_back.map(back => {
+    year = new_year.year - back
+    filings_in(year, @documents_in(access, year), @documents_in(access, year - 1))
+  })
 
   early = Map.of_pairs(@documents_in(access, new_year.year))
-  Plan(@documents_in(access, closing), early, history, new_year)
+  Plan(
+    @documents_in(access, new_year.year - 1),
+    early,
+    history.flat_map(filings => filings),
+    new_year,
+  )
 }
 
 // Builds the next year's folder and freezes `year`. Returns false, and changes nothing, if that
@@ -107,6 +103,7 @@ pub fn State.roll_forward(edit self, access: Access, year: Year) -> Bool {
   }
 
   // No other folder changes.
+  claim @keeps_other_clients(client_id, old self)
   claim every key: FolderKey {
     if (key.0, key.1) != (client_id, year + 1) {
       @documents.row(key) == (old @documents).row(key)

@@ -21,6 +21,16 @@ pub spec fn State.agrees_on(self, client_id: Str, other: State) -> Bool {
     and rows_agree_on(client_id, @places, other.places)
 }
 
+// Whoever isn't a contact of the client that changed sees just what they saw before.
+pub spec fn State.keeps_other_clients(self, changed_id: Str, before: State) -> Bool {
+  every person_id: Text {
+    if not @contacts.has((person_id, changed_id))
+        and not before.contacts.has((person_id, changed_id)) {
+      @looks_same_to(person_id, before)
+    }
+  }
+}
+
 spec fn rows_agree_on<V: Copy + Owned>(
   client_id: Str,
   one: store.Table<FolderKey, V>,
@@ -82,4 +92,19 @@ pub proof fn folders_agree(one: State, other: State, access: Access, year: Year)
 
   walks_agree(one.documents, other.documents, access.client_id, year)
   walks_agree(one.places, other.places, access.client_id, year)
+}
+
+// So a roll forward can't put anything that it learned from another client in the new folder.
+pub proof fn plans_agree(one: State, other: State, access: Access, new_year: FinancialYear) {
+  require one.agrees_on(access.client_id, other)
+  claim identical(one.plan(access, new_year), other.plan(access, new_year))
+
+  prove every year: Int {
+    identical(
+      rows_in(one.documents, access.client_id, year),
+      rows_in(other.documents, access.client_id, year),
+    )
+  } by {
+    walks_agree(one.documents, other.documents, access.client_id, year)
+  }
 }

@@ -10,7 +10,7 @@ import ./calendar { FinancialYear, Year }
 import ./documents { Document, Upload }
 import ./paging { PageWanted }
 import ./places { place_id, still_empty }
-import ./plans { Plan }
+import ./plans { Plan, filings_in }
 import ./roles { Role }
 import ./series { Filing, Place }
 
@@ -138,6 +138,8 @@ fn State.is_unfrozen(self, key: FolderKey) -> Bool {
 }
 
 pub fn State.add_client(edit self, tx: Tx, id: Str, take client: Client) {
+  claim @keeps_other_clients(id, old self)
+
   require_role(tx.role, :accountant)
   @clients.insert(id, client)
 }
