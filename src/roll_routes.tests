@@ -176,6 +176,18 @@ test "a yearly policy that's still in force carries over, and its renewal gets a
   })
 }
 
+test "the closing year and the two before it are studied, and no other" {
+  (first_year, expected) = each((2024, 1), (2023, 0))
+  with_server(() => {
+    boss = log_in("boss")
+    acme = add_client(boss, "Acme", first_year)
+    _ = add_file(boss, "{acme}/years/{first_year}", "Tax return 2024.pdf")
+    for year in first_year..2026 { _ = roll(boss, "{acme}/years/{year}") }
+    _ = add_file(boss, "{acme}/years/2026", "Tax return 2025.pdf")
+    expect boss.get("{acme}/years/2026/roll-forward").int_at("empty_places.size") == expected
+  })
+}
+
 // ## Uploads that reach the new year before the roll
 
 test "last year's policy, uploaded early, leaves its renewal's place empty in the preview too" {
