@@ -24,6 +24,8 @@ pub fn Client.require_open(self, year: Year) {
 }
 
 pub fn Client.financial_year(self, year: Year) -> FinancialYear {
+  claim result.year == year and result.first_month == @first_month  // The roll's claims use this.
+
   FinancialYear { year, first_month: @first_month }
 }
 

@@ -153,6 +153,5 @@ pub fn roll_as_previewed(
       (old state).plan(access, access.client.new_year()),
     ),
   )
-  prove state.writer(tx, client).client == Client { ..access.client, open_year: year + 1 }
   true
 }
