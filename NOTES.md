@@ -2,21 +2,22 @@
 
 ## Open questions
 - **Should a second date, which makes no range, leave the title too?** Here it stays, since it may be all that tells two series apart, as in "Loan 1.5.25 interest 5.3.26". But papers named like "Invoice 5.3.26 paid 6.4.26" then each have their own title, and lapse.
+- **Should last year's policy fill its renewal's place, if it's uploaded to the new year and given an end date there before the roll?** Here it does, since the roll leaves that copy alone. Without the date, it counts as carried, and the place stays empty.
 
 ## Rules that must always hold
-1. A lasting document carries over if it's still in force on some day of the new year, and nothing else does.
+1. A lasting document carries over if it's still in force on some day of the new year, and nothing else does. If it's already there with an end date, that copy stands in for it.
 2. Rolling forward twice never duplicates a file or an empty place. The new folder gets each planned place once, and no other.
 3. Nothing changes a frozen year, whatever is done in the new one.
 4. Only a partner freezes a year, and they get the folder that they previewed.
 5. Only the firm's staff decide how long a document lasts.
-6. A client never sees or changes another client's folders.
+6. A client never sees, learns anything of or changes another client's folders.
 7. A date of three numbers, joined by dots or by hyphens, gives the same title and period as that date written like 2026-03-05.
 
 ## Other rules
 Years
 - A financial year is twelve whole months, from a month that's fixed for each client.
 - A partner may roll a year forward before it has ended.
-- A preview shows what was uploaded to the new year early. So an upload to either year puts it out of date.
+- A preview shows what was uploaded to the new year early. So an upload to the old year or the new one puts it out of date.
 
 Documents
 - Two uploads are the same document if they have the same name, the same bytes and the same `period` parameter, if any. The second gets 200 and adds nothing. Different bytes under one name are two documents.
