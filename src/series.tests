@@ -82,6 +82,14 @@ test "what came in advance isn't asked for again, and a date far ahead is ignore
   expect expected(history) == in_2027("monthly", all_year[1..])
 }
 
+test "a series still recurs if its last paper is dated a year too late" {
+  history = bills(2026, all_year[..11]) + filed(2026, ["Bill 2027-12"])
+  expect expected(history) == in_2027("monthly", all_year[..11])
+  expect expected(bills(2025, all_year) + history) == in_2027("monthly", all_year[..11])
+  expect expected(filed(2026, ["VAT Q1 2026", "VAT Q2 2026", "VAT Q3 2026", "VAT Q4 2027"]))
+    == ["quarterly 2027-01..2027-03", "quarterly 2027-04..2027-06", "quarterly 2027-07..2027-09"]
+}
+
 test "any history gives each place once, whatever its order" (
   earlier: List<time.Month>,
   closing: List<time.Month>,
