@@ -90,6 +90,35 @@ test "a series still recurs if its last paper is dated a year too late" {
     == ["quarterly 2027-01..2027-03", "quarterly 2027-04..2027-06", "quarterly 2027-07..2027-09"]
 }
 
+type PaperCount = Int where 3 <= it <= 12
+type SilentMonths = Int where 0 <= it <= 3
+
+// A paper of `length` months in 2026's folder, which ends this long after that year does.
+fn paper(first_month: time.Month, length: Int, months_after: Int) -> Filing {
+  year = FinancialYear { year: 2026, first_month }
+  at_year_end = Period { first: year.month(12 - length), last: year.month(11) }
+  period = at_year_end.plus_months(months_after) else panic("it's on the calendar")
+  Filing { title: Title("Bill"), period, filed_in: 2026 }
+}
+
+test "a paper that's dated ahead costs a steady series no place but its own" (
+  first_month: time.Month,
+  count: PaperCount,
+  silent: SilentMonths,
+) {
+  new_year = FinancialYear { year: 2027, first_month }
+  for (gap, length) in [(1, 1), (3, 1), (3, 3)] {
+    steady = List.filled_by(count, at => paper(first_month, length, -silent - at * gap))
+    due = places_for(steady, new_year)
+    expect due.size == 12 / gap
+    for ahead in 1..=36 {
+      stray = paper(first_month, length, ahead)
+      expect (ahead, places_for(steady + [stray], new_year))
+        == (ahead, due.filter(place => place.period != stray.period))
+    }
+  }
+}
+
 test "any history gives each place once, whatever its order" (
   earlier: List<time.Month>,
   closing: List<time.Month>,
