@@ -38,7 +38,7 @@ Names
 Series and places
 - The closing year's folder and the two before it are studied. Carried documents don't count, and fill no places.
 - A series' documents have the same title, and periods of the same length.
-- A monthly or quarterly rhythm is judged on the series' last twelve months, where at least half of the gaps have to fit it. Its places are the periods that end in the new year, apart from those already filed in advance.
+- A monthly or quarterly rhythm is judged on the series' last twelve months, where at least half of the gaps have to fit it. Documents that are dated after the closing year are left out of that if they'd hide the rhythm, as a mistyped year can. Its places are the periods that end in the new year, apart from those already filed in advance.
 - A yearly series needs two years running, including the one that's closing. So it lapses if the closing year's document is only late.
 - A yearly document may come a month early or late. Its place is twelve months after the last one, so "Tax return 2025" in 2026's folder asks for 2026's return in 2027's.
 - A lasting document can also be part of a series, as an insurance policy is. It carries over, and its renewal gets a place.

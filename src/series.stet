@@ -48,8 +48,7 @@ fn one_for_each_period(filings: [Filing]) -> List<Filing> {
 }
 
 fn places_of_series(filings: [Filing], new_year: FinancialYear) -> List<Place> {
-  // A mistyped year, far ahead, mustn't hide the rhythm of the rest.
-  timely = filings.filter(filing => filing.period.last <= new_year.period().last)
+  timely = without_strays(filings, new_year)
   rhythm = find_rhythm(timely) else return yearly_places(filings, new_year)
   latest = timely[timely.size - 1]
   silent_months = latest.period.last.months_until(new_year.month(0)) - 1
@@ -64,6 +63,19 @@ fn places_of_series(filings: [Filing], new_year: FinancialYear) -> List<Place> {
 
 // `anchor` is the latest period that came on the beat.
 data Rhythm { cadence: Cadence, anchor: Period }
+
+// A mistyped year mustn't hide the rhythm of the rest. So this leaves out what's dated after the
+// new year, and then the latest of what's dated in it, until there's a rhythm.
+fn without_strays(filings: [Filing], new_year: FinancialYear) -> List<Filing> {
+  var timely = filings.filter(filing => filing.period.last <= new_year.period().last)
+  while timely.last() is some(latest)
+      and latest.period.last >= new_year.month(0)
+      and find_rhythm(timely) is none {
+    _ = timely.pop()
+  }
+
+  timely
+}
 
 // Only the last twelve months of a series count, so that it can change from one rhythm to another.
 fn find_rhythm(filings: [Filing]) -> Rhythm? {
