@@ -72,6 +72,11 @@ test "two years running make a yearly series, if the second is the year that's c
   expect expected(bills(2024, [3]) + bills(2025, [3])) == []
 }
 
+test "a late document counts toward a yearly series by its period" {
+  expect expected(filed(2026, ["Policy March 2025", "Policy April 2026"])) == ["yearly 2027-04"]
+  expect expected(filed(2025, ["Repair Jan 2025"]) + filed(2026, ["Repair Dec 2025"])) == []
+}
+
 test "a year's summary is a series apart from its months" {
   history = bills(2026, all_year) + filed(2025, ["Bill 2025"]) + filed(2026, ["Bill 2026"])
   expect expected(history) == in_2027("monthly", all_year) + ["yearly 2027-01..2027-12"]
