@@ -124,6 +124,21 @@ test "a paper that's dated ahead costs a steady series no place but its own" (
   }
 }
 
+type MonthsAgo = Int where 0 <= it < 24
+
+test "filing one of last year's papers late changes no place" (
+  first_month: time.Month,
+  others: List<MonthsAgo>,
+) {
+  new_year = FinancialYear { year: 2027, first_month }
+  history = others.map(ago => Filing { ..paper(first_month, 1, -ago), filed_in: 2026 - ago / 12 })
+  for ago in 12..24 {
+    late = paper(first_month, 1, -ago)
+    expect places_for(history + [late], new_year)
+      == places_for(history + [Filing { ..late, filed_in: 2025 }], new_year)
+  }
+}
+
 test "any history gives each place once, whatever its order" (
   earlier: List<time.Month>,
   closing: List<time.Month>,
