@@ -40,7 +40,7 @@ Series and places
 - A series' documents have the same title, and periods of the same length.
 - A monthly or quarterly rhythm is judged on the series' last twelve months, where at least half of the gaps have to fit it. Documents that are dated after the closing year are left out of that if they'd hide the rhythm, as a mistyped year can. Its places are the periods that end in the new year, apart from those already filed in advance.
 - A yearly series needs two years running, including the one that's closing. So it lapses if the closing year's document is only late.
-- A yearly document may come a month early or late. Its place is twelve months after the last one, so "Tax return 2025" in 2026's folder asks for 2026's return in 2027's.
+- A yearly document may come a month early or late, but two in one financial year aren't two years running. Its place is twelve months after the last one, so "Tax return 2025" in 2026's folder asks for 2026's return in 2027's.
 - A lasting document can also be part of a series, as an insurance policy is. It carries over, and its renewal gets a place.
 - A yearly document that's a month from each of two places fills one of them, and not always the earlier.
 - A place is filled only by a document in its own folder, and is empty again if that's removed. Places that are still empty are frozen with their year, and aren't moved on.

@@ -64,6 +64,11 @@ pub fn FinancialYear.quarter(self, number: Int) -> Period {
   Period { first: @month(number * 3 - 3), last: @month(number * 3 - 1) }
 }
 
+// This is 0 for one of the year's own months, and -1 for one of the year before.
+pub fn FinancialYear.years_until(self, month: YearMonth) -> Int {
+  @month(0).months_until(month).floor_div(12)
+}
+
 pub fn FinancialYear.first_day(self) -> Date { @month(0).first_day() }
 pub fn FinancialYear.last_day(self) -> Date { @month(11).last_day() }
 

@@ -111,10 +111,12 @@ fn Rhythm.periods_in(self, year: FinancialYear) -> List<Period> {
 
 // ## Yearly series
 
-// There's no slack within a folder, or its January and its December would make a series.
-fn is_year_before(earlier: Filing, later: Filing) -> Bool {
-  slack = if earlier.filed_in == later.filed_in { 0 } else { Cadence.yearly.slack }
-  (earlier.period.months_until(later.period) - Cadence.yearly.months).abs() <= slack
+// There's no slack within a financial year, or its January and its December would make a series.
+// That goes by their periods, since either may have been filed in another year's folder.
+fn is_year_before(earlier: Period, later: Period, new_year: FinancialYear) -> Bool {
+  is_same_year = new_year.years_until(earlier.last) == new_year.years_until(later.last)
+  slack = if is_same_year { 0 } else { Cadence.yearly.slack }
+  (earlier.months_until(later) - Cadence.yearly.months).abs() <= slack
 }
 
 // Each document is followed by itself, so one that comes every June and December has two places.
@@ -125,8 +127,8 @@ fn yearly_places(filings: [Filing], new_year: FinancialYear) -> List<Place> {
     reach = Cadence.yearly.months + Cadence.yearly.slack
     (earlier, later) = (filings[..at].last_items(reach), filings[at + 1..].first_items(reach))
     if filing.filed_in == new_year.year - 1
-        and earlier.any(other => is_year_before(other, filing))
-        and not later.any(other => is_year_before(filing, other))
+        and earlier.any(other => is_year_before(other.period, filing.period, new_year))
+        and not later.any(other => is_year_before(filing.period, other.period, new_year))
         and filing.period.plus_months(Cadence.yearly.months) is some(period) {
       places.push(Place { title: filing.title, cadence: :yearly, period })
     }
