@@ -176,6 +176,28 @@ test "a yearly policy that's still in force carries over, and its renewal gets a
   })
 }
 
+test "yearly papers that each come a month late fill all their places" {
+  with_server(() => {
+    boss = log_in("boss")
+    acme = add_client(boss, "Acme", first_year: 2025)
+    for year in [2025, 2026] {
+      for month in ["April", "June", "August", "October"] {
+        _ = add_file(boss, "{acme}/years/{year}", "Audit {month}")
+      }
+
+      _ = roll(boss, "{acme}/years/{year}")
+    }
+
+    next = "{acme}/years/2027"
+    expect boss.get(next).int_at("empty_places.size") == 4
+    for month in ["May", "July", "September", "November"] {
+      _ = add_file(boss, next, "Audit {month}")
+    }
+
+    expect empty_places(boss.get(next)) == []
+  })
+}
+
 test "the closing year and the two before it are studied, and no other" {
   (first_year, expected) = each((2024, 1), (2023, 0))
   with_server(() => {
