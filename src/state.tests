@@ -105,3 +105,41 @@ test "a frozen year shows the titles and periods that were stored, however its n
   expect views.of_documents(state.documents_in(access, 2026))[0].period == year.period()
   expect state.folder(access, 2026).empty_places == [place]
 }
+
+// ## Filling the places that were stored
+
+fn audit_place(months_after_january: Int) -> Place {
+  period = calendar.period("2026-01").plus_months(months_after_january)
+  Place {
+    title: Title("Audit"),
+    cadence: :yearly,
+    period: period else panic("it's on the calendar"),
+  }
+}
+
+fn audit(months_after_january: Int) -> Document {
+  label = Label { name: "Audit.pdf", period: audit_place(months_after_january).period }
+  Document { upload: Upload(label, attachments.fake_file(), acme.financial_year(2026)) }
+}
+
+type Gap = Int where 2 <= it <= 3
+type Delay = Int where -1 <= it <= 1
+
+// A paper that's due `gap` months after the one before, and comes `delay` months after that.
+data Arrival { gap: Gap, delay: Delay }
+
+test "no yearly place is empty if each has its own paper, within a month" (
+  client_id: Text,
+  arrivals: [Arrival; 5],
+) {
+  var state = State {}, due = 0, came = -1
+  state.clients.put(client_id, acme)
+  for arrival in arrivals {
+    due += arrival.gap
+    came = max(due + arrival.delay, came + 1)  // Two for one month would count as one paper.
+    state.add_places(client_id, 2026, [audit_place(due)])
+    state.documents.put((client_id, 2026, "{came}"), audit(came))
+  }
+
+  expect state.folder(state.access("pat", Role.partner.rank, client_id), 2026).empty_places == []
+}
