@@ -42,7 +42,8 @@ Series and places
 - A yearly series needs two years running, including the one that's closing. So it lapses if the closing year's document is only late.
 - A yearly document may come a month early or late, but two in one financial year aren't two years running. Its place is twelve months after the last one, so "Tax return 2025" in 2026's folder asks for 2026's return in 2027's.
 - A lasting document can also be part of a series, as an insurance policy is. It carries over, and its renewal gets a place.
-- A yearly document that's a month from each of two places fills one of them, and not always the earlier.
+- A yearly document that's a month from each of two places fills the earlier, if that's still empty. Where their ids don't begin with a month, as in a folder that an older release built, it may fill either.
+- Documents with the same title and period fill only one place between them.
 - A place is filled only by a document in its own folder, and is empty again if that's removed. Places that are still empty are frozen with their year, and aren't moved on.
 
 People

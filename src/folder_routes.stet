@@ -41,7 +41,7 @@ pub fn FolderView.new(state: State, access: Access, year: Year) -> FolderView {
     (dates, folder) = (access.client.financial_year(year), state.folder(access, year))
     (result.year, result.first_day, result.last_day) == (year, dates.first_day(), dates.last_day())
       and result.documents == views.of_documents(folder.documents)
-      and result.empty_places == views.of_places(access.client_id, folder.empty_places)
+      and result.empty_places == views.of_places(folder.empty_places)
   }
 
   financial_year = access.client.financial_year(year)
@@ -53,7 +53,7 @@ pub fn FolderView.new(state: State, access: Access, year: Year) -> FolderView {
     last_day: financial_year.last_day(),
     status,
     documents: views.of_documents(folder.documents),
-    empty_places: views.of_places(access.client_id, folder.empty_places),
+    empty_places: views.of_places(folder.empty_places),
   }
 }
 

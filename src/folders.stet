@@ -92,11 +92,11 @@ pub fn State.set_end_date(edit self, access: Access, year: Year, id: Str, ends: 
   @documents.put(access.key(year, id), Document { ..@document(access, year, id), ends })
 }
 
-pub data Folder { documents: List<(Text, Document)>, empty_places: List<Place> }
+pub data Folder { documents: List<(Text, Document)>, empty_places: List<(Text, Place)> }
 
 pub fn State.folder(self, access: Access, year: Year) -> Folder {
   documents = @documents_in(access, year)
-  expected = rows_in(@places, access.client_id, year).map(((_, place)) => place)
+  expected = rows_in(@places, access.client_id, year).map(((key, place)) => (key.2, place))
   Folder { empty_places: still_empty(expected, documents), documents }
 }
 

@@ -5,14 +5,19 @@ import ./documents { Document }
 import ./fingerprints
 import ./series { Place }
 
-// A folder has at most one place for each title and period, since they make up its id.
+// A folder has at most one place for each title and period, since they make up its id. That begins
+// with the period, so that a folder's places are stored, and so filled, oldest first.
 pub fn place_id(client_id: Str, place: Place) -> Text {
-  fingerprints.of([client_id, place.title.key, "{place.period}"])
+  fingerprint = fingerprints.of([client_id, place.title.key, "{place.period}"])
+  "{place.period.first}-{fingerprint}"
 }
 
 // A document fills one place at most, and one that was carried over fills none: last year's
 // insurance policy isn't this year's renewal.
-pub fn still_empty(places: [Place], documents: [(Text, Document)]) -> List<Place> {
+//
+// `places` are filled in the order of their ids. Don't sort them by period here: some stored ids
+// are only fingerprints, and their frozen years have to go on showing what they did.
+pub fn still_empty(places: [(Text, Place)], documents: [(Text, Document)]) -> List<(Text, Place)> {
   var unused = Set<(Text, Period)>()
   for (_, document) in documents {
     if document.carried_from is none {
@@ -25,15 +30,19 @@ pub fn still_empty(places: [Place], documents: [(Text, Document)]) -> List<Place
 }
 
 // Returns the places that are left.
-fn fill(places: [Place], edit unused: Set<(Text, Period)>, slack: fn(Place) -> Int) -> List<Place> {
-  var left = List<Place>()
-  for place in places {
+fn fill(
+  places: [(Text, Place)],
+  edit unused: Set<(Text, Period)>,
+  slack: fn(Place) -> Int,
+) -> List<(Text, Place)> {
+  var left = List<(Text, Place)>()
+  for (id, place) in places {
     title_key = place.title.key
     if nearby(place.period, slack(place)).first_where(period => unused.has((title_key, period)))
         is some(period) {
       _ = unused.swap_remove((title_key, period))
     } else {
-      left.push(place)
+      left.push((id, place))
     }
   }
 

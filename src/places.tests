@@ -23,7 +23,8 @@ fn left_by(cadence: series.Cadence, documents: [(Text, Document)]) -> List<Text>
     period: calendar.period(month),
   })
 
-  still_empty(places, documents).map(place => "{place.period}")
+  still_empty(places.map(place => (place_id("acme", place), place)), documents)
+    .map(((_, place)) => "{place.period}")
 }
 
 test "a place is filled by its own title and period, however they're written" {

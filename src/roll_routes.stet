@@ -49,7 +49,7 @@ fn Preview.new(state: State, access: Access) -> Preview {
     (result.new_year, result.first_day, result.last_day)
         == (year.year, year.first_day(), year.last_day())
       and result.documents == views.of_documents(folder.documents)
-      and result.empty_places == views.of_places(access.client_id, folder.empty_places)
+      and result.empty_places == views.of_places(folder.empty_places)
   }
 
   new_year = access.client.new_year()
@@ -65,8 +65,8 @@ fn Preview.new(state: State, access: Access) -> Preview {
     recurs: with_fate(plan, :recurs),
     lapses: with_fate(plan, :lapses),
     documents: views.of_documents(new_folder.documents),
-    empty_places: views.of_places(access.client_id, new_folder.empty_places),
-    never_received: views.of_places(access.client_id, never_received),
+    empty_places: views.of_places(new_folder.empty_places),
+    never_received: views.of_places(never_received),
   }
 
   Preview { ..shown, id: fingerprints.of([access.client_id, json.encode(shown)]) }

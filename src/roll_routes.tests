@@ -246,7 +246,7 @@ test "a lease that has an end date in the new year keeps it, and isn't previewed
   })
 }
 
-// Which place it fills depends on their ids, so this tries several titles.
+// A place's id depends on its title, so this tries several.
 test "an early upload that could fill either of two places fills the one that was previewed" {
   title = each("Audit", "Licence", "Policy", "Survey")
   with_server(() => {
@@ -259,7 +259,7 @@ test "an early upload that could fill either of two places fills the one that wa
     _ = add_file(boss, next, "{title} July")
 
     shown = boss.get("{closing}/roll-forward")
-    expect shown.int_at("empty_places.size") == 1
+    expect empty_places(shown) == ["{title} yearly 2027-08"]
     expect roll(boss, closing).status() == 201
     expect boss.get(next).json_at("empty_places") == shown.json_at("empty_places")
   })

@@ -103,7 +103,7 @@ test "a frozen year shows the titles and periods that were stored, however its n
 
   access = state.access("pat", Role.partner.rank, "acme")
   expect views.of_documents(state.documents_in(access, 2026))[0].period == year.period()
-  expect state.folder(access, 2026).empty_places == [place]
+  expect state.folder(access, 2026).empty_places == [("rent", place)]
 }
 
 // ## Filling the places that were stored
@@ -142,4 +142,16 @@ test "no yearly place is empty if each has its own paper, within a month" (
   }
 
   expect state.folder(state.access("pat", Role.partner.rank, client_id), 2026).empty_places == []
+}
+
+test "a frozen year's places keep their stored ids, and are filled in that order" {
+  var state = State {}
+  state.clients.put("acme", acme)
+  state.places.put(("acme", 2026, "0a"), audit_place(7))
+  state.places.put(("acme", 2026, "f1"), audit_place(5))
+  state.documents.put(("acme", 2026, "july"), audit(6))
+
+  folder = state.folder(state.access("pat", Role.partner.rank, "acme"), 2026)
+  expect views.of_places(folder.empty_places).map(place => "{place.id} {place.period}")
+    == ["f1 2026-06"]
 }

@@ -3,7 +3,6 @@ import json { Json }
 import time { Date }
 import ./calendar { Period }
 import ./documents { Document }
-import ./places
 import ./series { Cadence, Place }
 
 pub data DocumentView is Json {
@@ -38,9 +37,9 @@ pub fn of_documents(documents: [(Text, Document)]) -> List<DocumentView> {
 
 pub data PlaceView is Json { id: Text, title: Text, cadence: Cadence, period: Period }
 
-pub fn of_places(client_id: Str, shown: [Place]) -> List<PlaceView> {
-  shown.sorted_by(place => (place.title.text[..], place.period)).map(place => {
+pub fn of_places(shown: [(Text, Place)]) -> List<PlaceView> {
+  shown.sorted_by(((_, place)) => (place.title.text[..], place.period)).map(((id, place)) => {
     Place { title, cadence, period } = place
-    PlaceView { id: places.place_id(client_id, place), title: title.text, cadence, period }
+    PlaceView { id, title: title.text, cadence, period }
   })
 }
