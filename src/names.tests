@@ -131,6 +131,19 @@ test "one underscore makes a range of two dates, and of nothing else" {
   expect split("Mrs_May_2026-09-30.pdf") == "Mrs May: 2026-09"
 }
 
+test "a date isn't lost to what only looks like the end of a range" {
+  expect split("Payslip 31.10.26 - Jan Kowalski.pdf") == "Payslip Jan Kowalski: 2026-10"
+  expect split("2026-03-31 - May Ltd invoice.pdf") == "May Ltd invoice: 2026-03"
+  expect split("Invoice 2026-10 to May Ltd.pdf") == "Invoice to May Ltd: 2026-10"
+  expect split("Payslip October 2026 - April Jones.pdf") == "Payslip April Jones: 2026-10"
+  expect split("Invoice 5.4.26 - 6.3.26.pdf") == "Invoice 2026 04 05: 2026-03"
+}
+
+test "a range's last month needs no year" {
+  expect split("VAT {each("Jan 2026 - Mar", "2026-01-01 to 31 March")}") == "VAT: 2026-01..2026-03"
+  expect split("Card Dec 26 - Jan 24", first_month: 4) == "Card: 2026-12..2027-01"
+}
+
 expect split("Bill {each("31.2.26", "2026-02-31")}.pdf") == "Bill: 2026-02"
 
 test "before a month's name, two digits are a day and one is part of the title" {
