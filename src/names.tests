@@ -248,6 +248,8 @@ test "in any name, a date is read just as if it were written like 2026-03-05" (
   }
 }
 
+const range_joints: List<Text> = [" to ", "_to_", "-", " - ", "–", "..", "_"]
+
 test "any two dates make a range, however they're written and joined" (
   year: FolderYear,
   first_month: time.Month,
@@ -259,9 +261,35 @@ test "any two dates make a range, however they're written and joined" (
   period = Period { first: dates[0].year_month(), last: dates[1].year_month() }
   lasts = spellings(dates[1], year)
   for at, first in spellings(dates[0], year) {
-    for joint in [" to ", "_to_", "-", " - ", "–", "..", "_"] {
+    for joint in range_joints {
       name = "statement_{first}{joint}{lasts[(at + Int(pick)) % lasts.size]}.pdf"
       expect (name, read(name, folder)) == (name, Reading { title: Title("statement"), period })
+    }
+  }
+}
+
+test "no date makes a range with someone's name, or with an earlier month's date" (
+  year: FolderYear,
+  first_month: time.Month,
+  drawn: [DrawnDate; 2],
+) {
+  folder = FinancialYear { year, first_month }
+  dates = drawn.map(date => date.near(year)).sorted()
+  months = dates.map(date => Period.of_month(date.year_month()))
+  for joint in range_joints {
+    for month in month_names {
+      for person in ["{month}", "{month[..3]} Smith"] {
+        name = "Payslip {dates[1]}{joint}{person}.pdf"
+        reading = read(name, folder)
+        expect (name, reading.period) == (name, some(months[1]))
+        expect reading.title.key == Title("Payslip{joint}{person}").key
+      }
+    }
+
+    if months[0] < months[1] {
+      reading = read("Invoice {dates[1]}{joint}{dates[0]}.pdf", folder)
+      expect reading.period == months[0]
+      expect reading.title.key == Title("Invoice {dates[1]}{joint}").key
     }
   }
 }
