@@ -34,6 +34,7 @@ Names
 - A day is any number from 1 to 31, so 31.2.26 is for February.
 - A date's three numbers are no part of another date. A longer run is read as two dates if it can be, and otherwise as the date with the most digits. The 1 in Q1-26-27 is a quarter, and not a day.
 - Of two dates that make no range, the last gives the period. The other stays in the title, where 1.5.25 becomes 2025 05 01.
+- A date in numbers makes no range with a month's name by itself, as in "31.3.26 - May Ltd".
 
 Series and places
 - The closing year's folder and the two before it are studied. Carried documents don't count, and fill no places.

@@ -161,22 +161,18 @@ fn date_of(span: Span, year: Year, month: Str, day: Str) -> DateMention? {
 // Returns the period, and the words that gave it. A month with no year beside it counts for less
 // than a quarter, since it may be someone's name, as in "May Ltd VAT Q1".
 fn Name.find_period(self) -> (Period?, List<Span>) {
-  (months, quarter) = (@find_months(), @find_quarter())
+  year = @find_year()
+  financial_year = FinancialYear { ..@folder, year: year?.number else @folder.year }
+  first_month = if year?.is_financial == false { 1 } else { @folder.first_month }
+  months = @find_months(FinancialYear { ..financial_year, first_month })
+  quarter = @find_quarter()
+
   var spans = List<Span>()
   if quarter is some(found) { spans.push(found.span) }
-  if months is some(found) and found.last.year is not none {
-    return (found.period(@folder), spans + [found.span])
-  }
-
-  year = @find_year()
+  if months is some(found) and found.has_year { return (found.period, spans + [found.span]) }
   if year is some(found) { spans.push(found.span) }
-  financial_year = FinancialYear { ..@folder, year: year?.number else @folder.year }
   if quarter is some(found) { return (financial_year.quarter(found.number), spans) }
-  if months is some(found) {
-    first_month = if year?.is_financial == false { 1 } else { @folder.first_month }
-    return (found.period(FinancialYear { ..financial_year, first_month }), spans + [found.span])
-  }
-
+  if months is some(found) { return (found.period, spans + [found.span]) }
   (year.map(_ => financial_year.period()), spans)
 }
 
@@ -321,20 +317,40 @@ fn Name.month_at(self, at: Int) -> MonthMention? {
 }
 
 // One month, or a range such as Jan-Mar 2026.
-data MonthsMention { span: Span, first: MonthMention, last: MonthMention }
+data MonthsMention { span: Span, period: Period, has_year: Bool }
 
-fn Name.months_at(self, start: Int) -> MonthsMention? {
+fn Name.months_at(self, start: Int, default_year: FinancialYear) -> MonthsMention? {
   first = try @month_at(start)
-  range_end = if @word(first.end) == "to" {
-    @month_at(first.end + 1)
-  } else if @has_range_mark_before(first.end) {
-    @month_at(first.end)
-  } else {
-    none
-  }
+  last = @range_end(start, first) else first
+  months_between(start, first, last, default_year)
+    else months_between(start, first, first, default_year)
+}
 
-  last = range_end else first
-  MonthsMention { span: Span { start, end: last.end }, first, last }
+// Returns none if they run backward.
+fn months_between(
+  start: Int,
+  first: MonthMention,
+  last: MonthMention,
+  default_year: FinancialYear,
+) -> MonthsMention? {
+  last_month = last.resolve(default_year.period().last)
+  MonthsMention {
+    span: Span { start, end: last.end },
+    period: try Period.between(first.resolve(last_month), last_month),
+    has_year: last.year is not none,
+  }
+}
+
+// The month that's joined to `first`, which begins at `start`.
+fn Name.range_end(self, start: Int, first: MonthMention) -> MonthMention? {
+  has_to = @word(first.end) == "to"
+  if not has_to and not @has_range_mark_before(first.end) { return none }
+  at = if has_to { first.end + 1 } else { first.end }
+  last = try @month_at(at)
+
+  // After numbers, a month's name by itself is someone's name, as in "31.3.26 - May Ltd".
+  is_lone_name = last.year is none and last.end == at + 1
+  if is_lone_name and @named_month_at(start) is none { none } else { last }
 }
 
 // An underscore often stands for a space, as in "Mrs_May_2026-09-30", so it only joins two dates of
@@ -346,14 +362,9 @@ fn Name.has_range_mark_before(self, at: Int) -> Bool {
 }
 
 // Prefers months that have a year, then the last in the name, and then the longest.
-fn Name.find_months(self) -> MonthsMention? {
-  mentions = List.filled_by(@words.size, at => at).filter_map(at => @months_at(at))
-  mentions.max_by(months => (months.last.year is not none, months.span.end, -months.span.start))
-}
-
-fn MonthsMention.period(self, default_year: FinancialYear) -> Period? {
-  last = @last.resolve(default_year.period().last)
-  Period.between(@first.resolve(last), last)
+fn Name.find_months(self, default_year: FinancialYear) -> MonthsMention? {
+  mentions = List.filled_by(@words.size, at => at).filter_map(at => @months_at(at, default_year))
+  mentions.max_by(months => (months.has_year, months.span.end, -months.span.start))
 }
 
 // A month with no year is the latest such month that isn't after `limit`.
