@@ -45,3 +45,12 @@ test "removing someone withdraws their invitation" {
     expect anonymous().post("/join", body.finish()).status() == 403
   })
 }
+
+test "nobody is invited into the account of a namesake who hasn't joined" {
+  with_server(() => {
+    boss = firm.log_in("boss")
+    (acme, john) = (firm.add_client(boss, "Acme"), `{"name":"john","role":"client"}`)
+    _ = boss.put("{acme}/contacts/{boss.post("/people", john).text_at("id")}", "")
+    expect boss.post("/people", john).status() == 409
+  })
+}
