@@ -54,3 +54,35 @@ test "nobody is invited into the account of a namesake who hasn't joined" {
     expect boss.post("/people", john).status() == 409
   })
 }
+
+test "an invitation never takes over an account, however it's named and whatever its state" {
+  progress = each("invited", "expired", "joined")
+  with_server(() => {
+    boss = firm.log_in("boss")
+    for spellings in [
+      ["zoë lee", "ZOË LEE", "zoe\u{308} lee"],
+      ["zoe@example.com", "Zoe@Example.com", " zoe@example.com "],
+    ] {
+      first = boss.post("/people", json.encode(Invitation { name: spellings[0], role: :client }))
+      body = json.object().put("code", first.text_at("code")).put("password", "her password")
+      if progress == "joined" {
+        expect anonymous().post("/join", body.finish()).status() == 204
+      }
+
+      if progress == "expired" { scenarios.wait(24h * 8) }
+
+      people = boss.get("/people").body
+      for name in spellings {
+        for role in Role.all {
+          expect boss.post("/people", json.encode(Invitation { name, role })).status() == 409
+        }
+      }
+
+      expect boss.get("/people").body == people
+
+      _ = boss.delete("/people/{first.text_at("id")}")
+      again = boss.post("/people", json.encode(Invitation { name: spellings[0], role: :client }))
+      expect again.text_at("id") != first.text_at("id")
+    }
+  })
+}
