@@ -49,5 +49,6 @@ Series and places
 
 People
 - Every accountant and partner can use every client's folders.
-- An invitation works once, for a week. A role isn't changed, and a forgotten password isn't reset: remove the person and invite them again, which loses no documents.
+- An invitation works once, for a week. It isn't renewed, a role isn't changed, and a forgotten password isn't reset: remove the person, invite them again, and make them a contact again. That loses no documents.
+- A name is taken from when it's invited until that person is removed, whether or not they join. Inviting it again gets 409.
 - A managing partner can't be removed. If one's password is lost, start the server with a new `ADMIN_NAME`.

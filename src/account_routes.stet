@@ -1,4 +1,5 @@
 // The routes for people's accounts. Nobody joins by themselves: the managing partner invites them.
+import error
 import json { Json }
 import server/account { Password }
 import server/auth
@@ -45,6 +46,11 @@ data Invitation is Json { name: Text, role: Role }
 fn invite(caller: Staff<Text>, request: Request, invitation: Invitation) -> Response {
   require_role(caller.role, :managing_partner)
   database.write(request, caller, (_, tx) => {
+    // The library would reuse the account of a namesake who hasn't joined, with all its clients.
+    if tx.members.by_name(invitation.name) is not none {
+      fail error.conflict("Someone already has that name.", code: "taken")
+    }
+
     (code, permission) = (auth.new_token(), members.as_staff(caller))
     var member = password_reset.invite_by_hand(edit tx, invitation.name, code, permission, database)
     member.role = invitation.role.rank
