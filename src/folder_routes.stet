@@ -65,6 +65,27 @@ pub fn folder_for(state: State, caller: SignedIn<Text>, client: Str, year: Year)
   FolderView(state, state.reader(caller, client), year)
 }
 
+// `State.rules` keeps a frozen year's rows as they are. So nothing that's done later, in any other
+// year, changes what it shows.
+pub proof fn folder_shows_only_its_own_year(
+  before: State,
+  after: State,
+  caller: SignedIn<Text>,
+  client: Str,
+  year: Year,
+) {
+  require before.agrees_on_year(client, year, after)
+  claim if folder_for(before, caller, client, year) returns was {
+    if folder_for(after, caller, client, year) returns now {
+      now.documents == was.documents and now.empty_places == was.empty_places
+    }
+  }
+
+  if before.reader(caller, client) returns access {
+    state.folders_agree(before, after, access, year)
+  }
+}
+
 fn upload(
   caller: SignedIn<Text>,
   edit out: http.Stream,

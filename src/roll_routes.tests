@@ -156,6 +156,8 @@ test "places that were never filled are shown to the partner, and then frozen wh
     expect shown.int_at("never_received.size") == 4 and shown.int_at("empty_places.size") == 0
 
     _ = roll(boss, next)
+    late = add_file(boss, next.replace("/years/2027", "/years/2028"), "VAT Q4 2027.pdf")
+    expect late.status() == 201
     expect boss.delete("{next}/places/{shown.text_at("never_received.0.id")}").status() == 409
     expect boss.get(next).json_at("empty_places") == shown.json_at("never_received")
   })

@@ -21,6 +21,12 @@ pub spec fn State.agrees_on(self, client_id: Str, other: State) -> Bool {
     and rows_agree_on(client_id, @places, other.places)
 }
 
+// The two may differ in any way about the client's other years.
+pub spec fn State.agrees_on_year(self, client_id: Str, year: Int, other: State) -> Bool {
+  rows_agree_on_year(client_id, year, @documents, other.documents)
+    and rows_agree_on_year(client_id, year, @places, other.places)
+}
+
 // Whoever isn't a contact of the client that changed sees just what they saw before.
 pub spec fn State.keeps_other_clients(self, changed_id: Str, before: State) -> Bool {
   every person_id: Text {
@@ -41,6 +47,17 @@ spec fn rows_agree_on<V: Copy + Owned>(
   }
 }
 
+spec fn rows_agree_on_year<V: Copy + Owned>(
+  client_id: Str,
+  year: Int,
+  one: store.Table<FolderKey, V>,
+  other: store.Table<FolderKey, V>,
+) -> Bool {
+  every key: FolderKey {
+    if key.0 == client_id and key.1 == year { identical(one.row(key), other.row(key)) }
+  }
+}
+
 // Two walks that find the same rows give the same list, since both are in the order of the keys.
 proof fn walks_agree<V: Copy + Owned>(
   one: store.Table<FolderKey, V>,
@@ -48,7 +65,7 @@ proof fn walks_agree<V: Copy + Owned>(
   client_id: Str,
   year: Int,
 ) {
-  require rows_agree_on(client_id, one, other)
+  require rows_agree_on_year(client_id, year, one, other)
   claim identical(rows_in(one, client_id, year), rows_in(other, client_id, year))
 
   (found, other_found) = (rows_in(one, client_id, year), rows_in(other, client_id, year))
@@ -87,7 +104,7 @@ pub fn counts_agree(one: State, other: State, client_id: Str, year: Year) {
 }
 
 pub proof fn folders_agree(one: State, other: State, access: Access, year: Year) {
-  require one.agrees_on(access.client_id, other)
+  require one.agrees_on_year(access.client_id, year, other)
   claim identical(one.folder(access, year), other.folder(access, year))
 
   walks_agree(one.documents, other.documents, access.client_id, year)
