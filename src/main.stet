@@ -18,7 +18,7 @@ import ./roles { Role }
 import ./roll_routes
 import ./state { database }
 
-// No route can freeze a year without naming its preview.
+// No route can call the roll without naming its preview.
 claim never uses state.State.roll_forward except [roll_routes.roll_as_previewed]
 
 const client_quota = attachments.Options { max_bytes_per_owner: 50 << 30 }

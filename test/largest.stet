@@ -1,5 +1,5 @@
-// Runs the built server at its limits: a full folder that needs as many places as any can, and
-// the largest file. Then it kills the server, and checks that both were saved.
+// Runs the built server at its limits: a full folder that needs as many places as one year's
+// documents can, and the largest file. Then it kills the server, and checks that both were saved.
 import exec
 import json
 import settings
