@@ -1,8 +1,12 @@
 # Notes
 
 ## Open questions
+- **Should a managing partner be removable?** Here nobody can remove one, or withdraw an invitation to be one. So one who leaves, or whose password is stolen, keeps every client's folders for good. They could be allowed to remove each other, but then a thief could remove the rest.
 - **Should a second date, which makes no range, leave the title too?** Here it stays, since it may be all that tells two series apart, as in "Loan 1.5.25 interest 5.3.26". But papers named like "Invoice 5.3.26 paid 6.4.26" then each have their own title, and lapse.
-- **Should last year's policy fill its renewal's place, if it's uploaded to the new year and given an end date there before the roll?** Here it does, since the roll leaves that copy alone. Without the date, it counts as carried, and the place stays empty.
+- **Should last year's policy fill its renewal's place, if the same file is uploaded to the new year?** Here it does, if its name has no date and it isn't carried: because it has ended, or was given an end date there before the roll. Nobody is then asked for the renewal, and unless it comes anyway, the series lapses at the next roll. The place could stay empty instead.
+- **Should a seasonal series recur?** Here, bills for June, July and August of every year look like a monthly series that has stopped, and lapse. Each could get a yearly place instead, but then so would the last months of a series that really has stopped.
+- **Should more names be read as dates?** "VAT Q3 26" has the title "VAT 26", so "VAT Q1 27" doesn't fill its place. "Bank 10-2026" is for October, but "Bank 1-2027" has no month. "Payroll March 2026-27" is for March 2026, even in a year from April. Reading more would take some flats' and accounts' numbers for dates, as "Quote Q0003" is already taken for a quarter.
+- **Should a partner be told that their year was rolled from another preview?** Here, confirming a frozen year gets 200 whatever id is sent. To give 409, the confirmed id would have to be stored.
 
 ## Rules that must always hold
 1. A lasting document carries over if it's still in force on some day of the new year, and nothing else does. If it's already there with an end date, that copy stands in for it.
@@ -23,8 +27,9 @@ Documents
 - Two uploads are the same document if they have the same name, the same bytes and the same `period` parameter, if any. The second gets 200 and adds nothing. Different bytes under one name are two documents.
 - A wrong name or period is corrected by removing the document and uploading it again.
 - A contact may remove any of their client's documents that's neither lasting nor frozen.
-- A carried document has its own end date in each year. If it was also uploaded to the new year and given an end date there, that date stands, even if it has passed. It then counts as uploaded and not as carried, so it can fill a place. If it has no end date there, the carried one replaces it.
+- A carried document has its own end date in each year. If it was also uploaded to the new year and given an end date there, that date stands, even if it has passed. It then isn't shown as carried, and can fill a place. If it has no end date there, the carried one replaces it.
 - A lasting document has no start date. It's in force on every day up to and including its end date.
+- Frozen years' files count toward a client's quota for good.
 - For a document that never ends, use 9999-12-31.
 - A late document for a frozen year goes in the open one. It counts toward its series by its period.
 
@@ -37,7 +42,7 @@ Names
 - A date in numbers makes no range with a month's name by itself, as in "31.3.26 - May Ltd".
 
 Series and places
-- The closing year's folder and the two before it are studied. Carried documents don't count, and fill no places.
+- The closing year's folder and the two before it are studied. A document doesn't count if the year before has it as a lasting one. Carried documents fill no places.
 - A series' documents have the same title, and periods of the same length.
 - A monthly or quarterly rhythm is judged on the series' last twelve months, where at least half of the gaps have to fit it. Documents that are dated after the closing year are left out of that if they'd hide the rhythm, as a mistyped year can. Its places are the periods that end in the new year, apart from those already filed in advance.
 - A yearly series needs two years running, including the one that's closing. So it lapses if the closing year's document is only late.
@@ -51,4 +56,4 @@ People
 - Every accountant and partner can use every client's folders.
 - An invitation works once, for a week. It isn't renewed, a role isn't changed, and a forgotten password isn't reset: remove the person, invite them again, and make them a contact again. That loses no documents.
 - A name is taken from when it's invited until that person is removed, whether or not they join. Inviting it again gets 409.
-- A managing partner can't be removed. If one's password is lost, start the server with a new `ADMIN_NAME`.
+- A managing partner can't be removed. If one's password is lost, start the server with a new `ADMIN_NAME`. The old account still works.
