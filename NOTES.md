@@ -1,21 +1,14 @@
 # Notes
 
-## Open questions
-- **Should a managing partner be removable?** Here nobody can remove one, or withdraw an invitation to be one. So one who leaves, or whose password is stolen, keeps every client's folders for good. They could be allowed to remove each other, but then a thief could remove the rest.
-- **Should a second date, which makes no range, leave the title too?** Here it stays, since it may be all that tells two series apart, as in "Loan 1.5.25 interest 5.3.26". But papers named like "Invoice 5.3.26 paid 6.4.26" then each have their own title, and lapse.
-- **Should last year's policy fill its renewal's place, if the same file is uploaded to the new year?** Here it does, if its name has no date and it isn't carried: because it has ended, or was given an end date there before the roll. Nobody is then asked for the renewal, and unless it comes anyway, the series lapses at the next roll. The place could stay empty instead.
-- **Should a seasonal series recur?** Here, bills for June, July and August of every year look like a monthly series that has stopped, and lapse. Each could get a yearly place instead, but then so would the last months of a series that really has stopped.
-- **Should more names be read as dates?** "VAT Q3 26" has the title "VAT 26", so "VAT Q1 27" doesn't fill its place. "Bank 10-2026" is for October, but "Bank 1-2027" has no month. "Payroll March 2026-27" is for March 2026, even in a year from April. Reading more would take some flats' and accounts' numbers for dates, as "Quote Q0003" is already taken for a quarter.
-- **Should a partner be told that their year was rolled from another preview?** Here, confirming a frozen year gets 200 whatever id is sent. To give 409, the confirmed id would have to be stored.
-
 ## Rules that must always hold
 1. A lasting document carries over if it's still in force on some day of the new year, and nothing else does. If it's already there with an end date, that copy stands in for it.
 2. Rolling forward twice never duplicates a file or an empty place. The new folder gets each planned place once, and no other.
-3. Nothing changes a frozen year, whatever is done in the new one.
+3. Nothing changes a frozen year, whatever is done in the new one. A year that an older release froze shows just what it did.
 4. Only a partner freezes a year, and they get the folder that they previewed.
 5. Only the firm's staff decide how long a document lasts.
 6. A client never sees, learns anything of or changes another client's folders.
 7. A date of three numbers, joined by dots or by hyphens, gives the same title and period as that date written like 2026-03-05.
+8. A managing partner is removed only by the one whom `ADMIN_NAME` names, so one always remains.
 
 ## Other rules
 Years
@@ -45,6 +38,7 @@ Series and places
 - The closing year's folder and the two before it are studied. A document doesn't count if the year before has it as a lasting one. Carried documents fill no places.
 - A series' documents have the same title, and periods of the same length.
 - A monthly or quarterly rhythm is judged on the series' last twelve months, where at least half of the gaps have to fit it. Documents that are dated after the closing year are left out of that if they'd hide the rhythm, as a mistyped year can. Its places are the periods that end in the new year, apart from those already filed in advance.
+- A series with a monthly rhythm, stopped or not, is seasonal if its periods end in the same one to eight months of the closing year as of the year before, whichever folders they're in. It recurs, with a `monthly` place for just those months, apart from any filed in advance.
 - A yearly series needs two years running, including the one that's closing. So it lapses if the closing year's document is only late.
 - A yearly document may come a month early or late, but two in one financial year aren't two years running. Its place is twelve months after the last one, so "Tax return 2025" in 2026's folder asks for 2026's return in 2027's.
 - A lasting document can also be part of a series, as an insurance policy is. It carries over, and its renewal gets a place.
@@ -56,4 +50,5 @@ People
 - Every accountant and partner can use every client's folders.
 - An invitation works once, for a week. It isn't renewed, a role isn't changed, and a forgotten password isn't reset: remove the person, invite them again, and make them a contact again. That loses no documents.
 - A name is taken from when it's invited until that person is removed, whether or not they join. Inviting it again gets 409.
-- A managing partner can't be removed. If one's password is lost, start the server with a new `ADMIN_NAME`. The old account still works.
+- The managing partner whom `ADMIN_NAME` names when the server starts may remove any other, joined or only invited. If it's missing, or names nobody or someone in a lower role, nobody may, even if that name is invited afterward.
+- Nobody may remove themselves.
