@@ -1,5 +1,8 @@
 # Notes
 
+## Open questions
+- **Should a managing partner's invitations end when they're removed?** Here they don't, since that removal is to work like any other. So a leaver who kept a code can join with it for up to a week, in that invitation's role, unless that person is removed too. To end them, who sent each would have to be stored.
+
 ## Rules that must always hold
 1. A lasting document carries over if it's still in force on some day of the new year, and nothing else does. If it's already there with an end date, that copy stands in for it.
 2. Rolling forward twice never duplicates a file or an empty place. The new folder gets each planned place once, and no other.
@@ -51,4 +54,4 @@ People
 - An invitation works once, for a week. It isn't renewed, a role isn't changed, and a forgotten password isn't reset: remove the person, invite them again, and make them a contact again. That loses no documents.
 - A name is taken from when it's invited until that person is removed, whether or not they join. Inviting it again gets 409.
 - The managing partner whom `ADMIN_NAME` names when the server starts may remove any other, joined or only invited. If it's missing, or names nobody or someone in a lower role, nobody may, even if that name is invited afterward.
-- Nobody may remove themselves.
+- `ADMIN_NAME` adds an account only once for each name, so it doesn't bring back one that it added before.

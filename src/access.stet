@@ -70,6 +70,29 @@ pub fn State.set_contact(edit self, access: Access, person_id: Str, is_contact: 
   if is_contact { @contacts.put(key, Contact {}) } else { @contacts.remove(key) }
 }
 
+// Whoever ADMIN_NAME named when the server started. This holds their id, so that nobody can take
+// their place by inviting someone of that name.
+pub data Admin { id: Text? }
+
+pub fn remove_account(edit tx: Tx, id: Str, admin: Admin) {
+  // Whoever removes someone is a managing partner, and stays. Only the admin removes another.
+  claim before members.remove_account(_, removed, _, _) {
+    caller = old tx
+    caller.role >= Role.managing_partner.rank
+      and removed != caller.user_id
+      and caller.members.get(removed) is some(person)
+      and (person.role <= Role.partner.rank or admin.id == caller.user_id)
+  }
+
+  require_role(tx.role, :managing_partner)
+  is_peer = error.found(tx.members.get(id)).role >= Role.managing_partner.rank
+  if id == tx.user_id or (is_peer and admin.id != tx.user_id) {
+    fail error.forbidden("You can't remove that managing partner.", code: "outranked")
+  }
+
+  members.remove_account(edit tx, id, members.allowed_by_app(), database)
+}
+
 // What a person uploaded belongs to the client, so it stays when they go.
 pub fn State.forget_person(edit self, tx: Tx, person_id: Str) {
   require_role(tx.role, :managing_partner)

@@ -1,6 +1,7 @@
 // The routes for people's accounts. Nobody joins by themselves: the managing partner invites them.
 import error
 import json { Json }
+import settings
 import server/account { Password }
 import server/auth
 import server/http { Anyone, NoLimit, Request, Response, SignedIn, Staff }
@@ -9,7 +10,7 @@ import server/password_reset
 import server/verbs { Verbs }
 import ./paging { Listing, PageWanted }
 import ./roles { Role }
-import ./state { database, require_role }
+import ./state { Admin, database, remove_account, require_role }
 
 pub fn add_routes(edit router: http.Router<Text>) {
   router.read("GET /people", list)
@@ -62,7 +63,7 @@ fn invite(caller: Staff<Text>, request: Request, invitation: Invitation) -> Resp
 fn remove(caller: Staff<Text>, request: Request, id: Str) -> Response {
   database.write(request, caller, (state, tx) => {
     state.forget_person(tx, id)
-    members.remove_account(edit tx, id, members.as_staff(caller), database)
+    remove_account(edit tx, id, settings.Given<Admin>.get())
     http.empty(204)
   })
 }

@@ -16,10 +16,14 @@ import ./folder_routes
 import ./privacy
 import ./roles { Role }
 import ./roll_routes
-import ./state { database }
+import ./state { Admin, database }
 
 // No route can call the roll without naming its preview.
 claim never uses state.State.roll_forward except [roll_routes.roll_as_previewed]
+
+// Nor can one remove an account without the check of who may.
+claim never uses members.remove_account except [state.remove_account]
+claim never uses members.delete_account
 
 const client_quota = attachments.Options { max_bytes_per_owner: 50 << 30 }
 
@@ -40,6 +44,11 @@ fn sign_in(request: http.SignInRequest) -> auth.SignIn<Text> {
   members.identify_caller(request, database.members())
 }
 
+fn find_admin() -> Admin {
+  name = settings.text("ADMIN_NAME") else return Admin { id: none }
+  Admin { id: database.members().by_name(name)?.id }
+}
+
 pub fn main() {
   system.private_file_modes()  // so that this machine's other users can't read what it saves
   host = settings.host("HOST") else "127.0.0.1"
@@ -54,16 +63,18 @@ pub fn main() {
   http_config.validate(host)
   with saved_state.Store = database.open(saved_state.Options { files: client_quota }) {
     members.add_admin_from_env("ADMIN_NAME", "ADMIN_PASSWORD", database, Role.managing_partner.rank)
-    cores.each(config.core_count(port), _ => {
-      http.serve(
-        host,
-        port,
-        http_config,
-        sign_in,
-        http.coded_errors,
-        add_routes,
-        store: database.upkeep(),
-      )
-    })
+    with settings.Given = settings.give(find_admin()) {
+      cores.each(config.core_count(port), _ => {
+        http.serve(
+          host,
+          port,
+          http_config,
+          sign_in,
+          http.coded_errors,
+          add_routes,
+          store: database.upkeep(),
+        )
+      })
+    }
   }
 }

@@ -4,6 +4,7 @@ part access, folders, rolling, separation
 import error
 import time
 import server/http
+import server/members
 import server/saved_state { Tx }
 import server/store
 import ./calendar { FinancialYear, Year }
