@@ -286,6 +286,48 @@ test "a preview is out of date once the new year's documents change" {
   })
 }
 
+// ## Last year's lasting documents, sent again
+
+const renewal: List<Text> = ["Policy yearly 2027-01..2027-12"]
+
+// Returns the paths of 2026's folder, whose policy is the second of a series, and 2027's.
+fn add_insured(staff: TestClient, ends: Str) -> (Text, Text) {
+  acme = add_client(staff, "Acme", first_year: 2025)
+  _ = add_file(staff, "{acme}/years/2025", "Policy.pdf", contents: "the policy before")
+  _ = roll(staff, "{acme}/years/2025")
+  _ = add_lasting(staff, "{acme}/years/2026", "Policy.pdf", ends)
+  ("{acme}/years/2026", "{acme}/years/2027")
+}
+
+test "last year's policy, sent again after the roll, doesn't pass for its renewal" {
+  with_server(() => {
+    boss = log_in("boss")
+    (closing, next) = add_insured(boss, ends: "2026-12-31")
+    _ = roll(boss, closing)
+    expect add_file(boss, next, "Policy.pdf").status() == 201
+    expect column(boss.get(next), "documents") == ["Policy.pdf"]
+    expect empty_places(boss.get(next)) == renewal
+    scenarios.start([])
+    expect empty_places(boss.get(next)) == renewal
+
+    _ = add_file(boss, next, "Policy.pdf", contents: "the renewal")
+    expect empty_places(boss.get(next)) == []
+  })
+}
+
+test "last year's policy, already there with an end date, doesn't pass for its renewal" {
+  with_server(() => {
+    boss = log_in("boss")
+    (closing, next) = add_insured(boss, ends: "2027-03-31")
+    _ = add_lasting(boss, next, "Policy.pdf", "2027-03-31")
+    shown = boss.get("{closing}/roll-forward")
+    expect column(shown, "already_there") == ["Policy.pdf"]
+    expect empty_places(shown) == renewal
+    expect roll(boss, closing).status() == 201
+    expect empty_places(boss.get(next)) == renewal
+  })
+}
+
 // ## Dates in numbers
 
 // Returns the paths of 2026's folder, which has these files, and 2027's.
