@@ -1,7 +1,7 @@
 // Rolls drawn folders forward through the real server, beside a plain model of their documents.
 import json { Json }
 import server/scenarios { Reply, TestClient }
-import ./firm { add_client, add_file, confirmation, log_in, with_server }
+import ./firm { add_client, add_file, confirmation, log_in, roll, with_server }
 
 with scenarios
 
@@ -112,5 +112,71 @@ test "whatever was filed, a partner gets the folder that was previewed" (
     in_2027 = file_papers(boss, "{acme}/years/2027", early, Map())
     _ = roll_beside_model(boss, acme, 2026, in_2026, in_2027)
     expect boss.get("{acme}/years/2025").body == frozen
+  })
+}
+
+// ## Last year's papers, sent again
+
+data Wanted is Json { title: Text, period: Text }
+
+// Returns what 2027 is waiting for in the preview, after the roll, and after the `late` papers.
+// With `are_fresh`, its papers have new bytes, and those that were lasting in 2026 aren't sent.
+fn wanted_in_2027(
+  staff: TestClient,
+  closing: [Handling],
+  early: [Handling],
+  late: [Handling],
+  are_fresh: Bool,
+) -> List<List<Wanted>> {
+  years = "{add_client(staff, "Acme", first_year: 2025)}/years"
+  for (name, _) in papers { _ = add_file(staff, "{years}/2025", name, "the one before") }
+  _ = roll(staff, "{years}/2025")
+
+  // These come first, so that 2026's end dates aren't known yet.
+  send_again(staff, "{years}/2027", closing, early, are_fresh)
+  _ = file_papers(staff, "{years}/2026", closing, Map())
+  shown = staff.get("{years}/2026/roll-forward")
+  expect roll(staff, "{years}/2026").status() == 201
+  rolled = staff.get("{years}/2027")
+
+  // With the carried ones gone, those can be sent again too.
+  for id, kept in listed(rolled, "documents") {
+    if kept.carried_from is not none { _ = staff.delete("{years}/2027/documents/{id}") }
+  }
+
+  send_again(staff, "{years}/2027", closing, late, are_fresh)
+  [shown, rolled, staff.get("{years}/2027")].map(
+    reply => json.decode<List<Wanted>>(reply.json_at("empty_places"))
+  )
+}
+
+fn send_again(
+  staff: TestClient,
+  folder: Str,
+  closing: [Handling],
+  handlings: [Handling],
+  are_fresh: Bool,
+) {
+  if not are_fresh {
+    _ = file_papers(staff, folder, handlings, Map())
+    return
+  }
+
+  for at, (name, _) in papers {
+    if handlings[at] != :left_out and closing[at].ends == "" {
+      _ = add_file(staff, folder, name, "fresh")
+    }
+  }
+}
+
+test "last year's lasting papers fill no place, and its others fill what new ones would" (
+  closing: [Handling; 8],
+  early: [Handling; 8],
+  late: [Handling; 8],
+) {
+  with_server(() => {
+    boss = log_in("boss")
+    expect wanted_in_2027(boss, closing, early, late, are_fresh: false)
+      == wanted_in_2027(boss, closing, early, late, are_fresh: true)
   })
 }
