@@ -2,6 +2,8 @@
 
 ## Open questions
 - **Should a managing partner's invitations end when they're removed?** Here they don't, since that removal is to work like any other. So a leaver who kept a code can join with it for up to a week, in that invitation's role, unless that person is removed too. To end them, who sent each would have to be stored.
+- **Should a copy from before this release fill only the place that it filled then?** Here, one that was in an open year goes on counting like any other document. So if it sits beside the real renewal, and that's removed, the place stays filled.
+- **Should last year's policy be recognized under another name?** Here it's then another document, and fills the place. Going by the bytes alone would also turn away a standard form that's the same every year.
 
 ## Rules that must always hold
 1. A lasting document carries over if it's still in force on some day of the new year, and nothing else does. If it's already there with an end date, that copy stands in for it.
@@ -12,6 +14,7 @@
 6. A client never sees, learns anything of or changes another client's folders.
 7. A date of three numbers, joined by dots or by hyphens, gives the same title and period as that date written like 2026-03-05.
 8. A managing partner is removed only by the one whom `ADMIN_NAME` names, so one always remains.
+9. Sending last year's lasting document again never fills a place, in the preview or in the folder.
 
 ## Other rules
 Years
@@ -23,7 +26,7 @@ Documents
 - Two uploads are the same document if they have the same name, the same bytes and the same `period` parameter, if any. The second gets 200 and adds nothing. Different bytes under one name are two documents.
 - A wrong name or period is corrected by removing the document and uploading it again.
 - A contact may remove any of their client's documents that's neither lasting nor frozen.
-- A carried document has its own end date in each year. If it was also uploaded to the new year and given an end date there, that date stands, even if it has passed. It then isn't shown as carried, and can fill a place. If it has no end date there, the carried one replaces it.
+- A carried document has its own end date in each year. If it was also uploaded to the new year and given an end date there, that date stands, even if it has passed. It then isn't shown as carried. If it has no end date there, the carried one replaces it.
 - A lasting document has no start date. It's in force on every day up to and including its end date.
 - Frozen years' files count toward a client's quota for good.
 - For a document that never ends, use 9999-12-31.
@@ -38,7 +41,8 @@ Names
 - A date in numbers makes no range with a month's name by itself, as in "31.3.26 - May Ltd".
 
 Series and places
-- The closing year's folder and the two before it are studied. A document doesn't count if the year before has it as a lasting one. Carried documents fill no places.
+- The closing year's folder and the two before it are studied. A document doesn't count if the year before has it as a lasting one.
+- Nor does such a document fill a place, whether it was carried or uploaded, before or after the roll, and whatever its end dates. The exception is a copy that an older release left in an open or frozen year, which fills places as it did.
 - A series' documents have the same title, and periods of the same length.
 - A monthly or quarterly rhythm is judged on the series' last twelve months, where at least half of the gaps have to fit it. Documents that are dated after the closing year are left out of that if they'd hide the rhythm, as a mistyped year can. Its places are the periods that end in the new year, apart from those already filed in advance.
 - A series with a monthly rhythm, stopped or not, is seasonal if its periods end in the same one to eight months of the closing year as of the year before, whichever folders they're in. It recurs, with a `monthly` place for just those months, apart from any filed in advance.

@@ -18,7 +18,18 @@ pub data Upload { name: FileName, title: Title, period: Period, file: attachment
 
 // A document that has an end date is a lasting one. `carried_from` is the year that a roll
 // forward copied it from. The copy shares that year's file, but has its own end date.
-pub data Document { upload: Upload, ends: Date? = none, carried_from: Int? = none }
+pub data Document {
+  upload: Upload,
+  ends: Date? = none,
+  carried_from: Int? = none,
+
+  // It was uploaded again, though the year before has it as a lasting one. That's decided once that
+  // year is frozen. It's stored, so that the places that an older release filled stay filled.
+  is_resent: Bool = false,
+}
+
+// Last year's insurance policy isn't this year's renewal, however it got here.
+pub fn Document.can_fill_place(self) -> Bool { @carried_from is none and not @is_resent }
 
 pub fn Document.lasts_into(self, year: FinancialYear) -> Bool {
   @ends is some(ends) and calendar.is_in_force(ends, year)

@@ -71,8 +71,15 @@ pub fn State.add_document(
     fail error.conflict("That folder is full.", code: "folder_full")
   }
 
-  @documents.insert(access.key(year, id), Document { upload })
+  // An early upload is judged by the roll, since the open year's end dates may still change.
+  is_resent = year == access.client.open_year and @was_lasting_last_year(access.key(year, id))
+  @documents.insert(access.key(year, id), Document { upload, is_resent })
   true
+}
+
+fn State.was_lasting_last_year(self, key: FolderKey) -> Bool {
+  (client_id, year, id) = key
+  @documents.get((client_id, year - 1, id))?.ends is not none
 }
 
 pub fn State.remove_document(edit self, access: Access, year: Year, id: Str) {

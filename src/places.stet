@@ -12,15 +12,23 @@ pub fn place_id(client_id: Str, place: Place) -> Text {
   "{place.period.first}-{fingerprint}"
 }
 
-// A document fills one place at most, and one that was carried over fills none: last year's
-// insurance policy isn't this year's renewal.
+// A document fills one place at most.
 //
 // `places` are filled in the order of their ids. Don't sort them by period here: some stored ids
 // are only fingerprints, and their frozen years have to go on showing what they did.
 pub fn still_empty(places: [(Text, Place)], documents: [(Text, Document)]) -> List<(Text, Place)> {
+  // A place stays empty unless its title is on a document that was neither carried nor sent again.
+  claim every (id, place) in places {
+    result.has((id, place)) or any (_, document) in documents {
+      document.upload.title.key == place.title.key
+        and document.carried_from is none
+        and not document.is_resent
+    }
+  }
+
   var unused = Set<(Text, Period)>()
   for (_, document) in documents {
-    if document.carried_from is none {
+    if document.can_fill_place() {
       unused.add((document.upload.title.key, document.upload.period))
     }
   }
@@ -35,6 +43,11 @@ fn fill(
   edit unused: Set<(Text, Period)>,
   slack: fn(Place) -> Int,
 ) -> List<(Text, Place)> {
+  claim (old unused).has_all(unused)
+  claim every (id, place) in places {
+    result.has((id, place)) or any period: Period { (old unused).has((place.title.key, period)) }
+  }
+
   var left = List<(Text, Place)>()
   for (id, place) in places {
     title_key = place.title.key

@@ -328,6 +328,17 @@ test "last year's policy, already there with an end date, doesn't pass for its r
   })
 }
 
+test "an early copy fills a place if last year's is no longer lasting by the roll" {
+  with_server(() => {
+    boss = log_in("boss")
+    (closing, next) = add_insured(boss, ends: "2026-12-31")
+    id = add_file(boss, next, "Policy.pdf").text_at("id")
+    expect boss.delete("{closing}/documents/{id}/lasting").status() == 204
+    expect roll(boss, closing).status() == 201
+    expect empty_places(boss.get(next)) == []
+  })
+}
+
 // ## Dates in numbers
 
 // Returns the paths of 2026's folder, which has these files, and 2027's.

@@ -74,6 +74,16 @@ pub fn State.roll_forward(edit self, access: Access, year: Year) -> Bool {
     }
   }
 
+  // None of the old year's lasting documents can fill a place in the new one.
+  claim if succeeds and result {
+    every id: Text {
+      if @documents.row((client_id, year, id))?.ends is not none
+          and @documents.row((client_id, year + 1, id)) is some(again) {
+        not again.can_fill_place()
+      }
+    }
+  }
+
   // Each document meets the fate that was planned for it.
   claim if succeeds and result and (old @clients).row(client_id) is some(before) {
     plan = (old self).plan(access, before.financial_year(year + 1))
@@ -81,8 +91,10 @@ pub fn State.roll_forward(edit self, access: Access, year: Year) -> Bool {
       key = (client_id, year + 1, decision.id)
       @documents.row(key) == match decision.fate {
         :carries_over => Document { ..decision.document, carried_from: year }
-        :already_there => decision.document
-        :recurs | :lapses => (old @documents).row(key)
+        :already_there => Document { ..decision.document, is_resent: true }
+        :recurs | :lapses => (old @documents).row(key).map(early => {
+          Document { ..early, is_resent: early.is_resent or decision.document.ends is not none }
+        })
       }
     }
   }
@@ -183,9 +195,9 @@ spec fn is_carried_rightly(
   new_year: FinancialYear,
 ) -> Bool {
   if source?.ends is some(ends) and calendar.is_in_force(ends, new_year) and early?.ends is none {
-    rolled?.upload == source?.upload
-      and rolled?.ends == ends
-      and rolled?.carried_from == new_year.year - 1
+    source is some(carried) and rolled == Document { ..carried, carried_from: new_year.year - 1 }
+  } else if source?.ends is not none and early is some(resent) {
+    rolled == Document { ..resent, is_resent: true }
   } else {
     rolled == early
   }
@@ -233,8 +245,11 @@ fn State.carry_over(edit self, client_id: Str, new_year: FinancialYear) {
     new_key: FolderKey = (client_id, new_year.year, key.2)
 
     // The same file may have been uploaded early. If staff gave it an end date there, that stands.
-    if document.lasts_into(new_year) and @documents.get(new_key)?.ends is none {
+    early = @documents.get(new_key)
+    if document.lasts_into(new_year) and early?.ends is none {
       @documents.put(new_key, Document { ..document, carried_from: closing })
+    } else if document.ends is not none and early is some(resent) {
+      @documents.put(new_key, Document { ..resent, is_resent: true })
     }
   }
 }

@@ -113,6 +113,15 @@ pub State is saved_state.Stored {
     kept_places_wait = tx.keeps_rule("a year has no places until it's rolled into", places_wait)
     proved require kept_places_wait
 
+    // A roll forward has its own claim about what was uploaded before it.
+    renewals_wait = documents.all_changes(before.documents, (key, was, now) => {
+      starts_filling = now?.can_fill_place() == true and was?.can_fill_place() != true
+      not (starts_filling and after.has_opened(key) and after.was_lasting_last_year(key))
+    })
+
+    kept_renewals_wait = tx.keeps_rule("last year's lasting document fills no place", renewals_wait)
+    proved require kept_renewals_wait
+
     if not tx.skips_proof {
       proved require if before.is_valid() { after.is_valid() }
     }

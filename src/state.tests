@@ -72,6 +72,16 @@ test "a year has no places until it's rolled into" {
   }) is none
 }
 
+test "last year's lasting document never comes to fill a place" {
+  is_resent = each(false, true)
+  broken = broken_by(:partner, state => {
+    state.clients.put("acme", Client { ..acme, open_year: 2028 })
+    state.documents.put(("acme", 2028, "lease"), Document { ..scan(), is_resent })
+  })
+
+  expect broken == if is_resent { none } else { "last year's lasting document fills no place" }
+}
+
 test "a contact changes only their own client's documents, and no lasting one" {
   expect broken_by(:client, state => state.documents.put(("acme", 2027, "new"), scan())) is none
   expect is_for_staff(state => state.documents.put(("bolt", 2027, "new"), scan()))
@@ -154,4 +164,19 @@ test "a frozen year's places keep their stored ids, and are filled in that order
   folder = state.folder(state.access("pat", Role.partner.rank, "acme"), 2026)
   expect views.of_places(folder.empty_places).map(place => "{place.id} {place.period}")
     == ["f1 2026-06"]
+}
+
+test "a place that an older release filled with last year's lasting document stays filled" {
+  var state = State {}
+  state.clients.put("acme", Client { ..acme, open_year: 2026 })
+  lasting = Document { ..audit(5), ends: calendar.date("2026-03-31") }
+  for year in [2025, 2026] { state.documents.put(("acme", year, "audit"), lasting) }
+  state.add_places("acme", 2026, [audit_place(5)])
+
+  access = state.access("pat", Role.partner.rank, "acme")
+  expect not state.add_document(access, 2026, "audit", lasting.upload)
+  state.set_end_date(access, 2026, "audit", calendar.date("2027-03-31"))
+  expect state.folder(access, 2026).empty_places == []
+  expect state.roll_forward(access, 2026)
+  expect state.folder(access, 2026).empty_places == []
 }
