@@ -112,7 +112,7 @@ test "a date is picked out of a longer run of numbers" {
   expect split("Scan 05.03.2026-1-2.pdf") == "Scan 1 2: 2026-03"
   expect split("Card {each("5-3-2026-6-4-26", "05-03-2026-06-04-2026")}")
     == "Card: 2026-03..2026-04"
-  expect split("VAT Q1-26-27.pdf") == "VAT 26 27: 2026-01..2026-03"
+  expect split("VAT Q1-26-27.pdf") == "VAT: 2026-01..2026-03"
 }
 
 test "a date that doesn't give the period is in the title, in one form" {
@@ -152,6 +152,15 @@ test "before a month's name, two digits are a day and one is part of the title" 
   expect split("Rent Flat {flat} 2026-03.pdf") == "Rent Flat {flat}: 2026-03"
   expect split("Statement 5 March 2026.pdf") == "Statement 5: 2026-03"
   expect split("Statement 5.3.2026.pdf") == "Statement: 2026-03"
+}
+
+test "two digits after a quarter are its year, if they can be one and begin no date" {
+  expect split("VAT Q3 25.pdf") == "VAT: 2025-07..2025-09"
+  expect split("VAT Q4-25-26.pdf", first_month: 4) == "VAT: 2026-01..2026-03"
+  expect split("VAT Q3 14.pdf") == "VAT 14: 2026-07..2026-09"
+  expect split("VAT Q3 {each("25 Oct 2026", "25.10.26", "25_10_2026")}.pdf") == "VAT: 2026-10"
+  expect split("VAT Q3 25th Oct.pdf") == "VAT 25th Oct: 2026-07..2026-09"
+  expect split("VAT Quarter 1-26-27.pdf") == "VAT Quarter: 2027-01"
 }
 
 expect Title("RELEVÉ_bancaire").key == Title("Releve\u{301} Bancaire").key

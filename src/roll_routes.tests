@@ -441,3 +441,14 @@ test "quarters named for their first and last days recur, however those are writ
     ]
   })
 }
+
+test "quarters with two-digit years recur, and the next year's fill their places" {
+  with_server(() => {
+    boss = log_in("boss")
+    (closing, next) = add_client_with(boss, [1, 2, 3, 4].map(quarter => "VAT Q{quarter} 26.pdf"))
+    _ = roll(boss, closing)
+    expect column(boss.get(next), "empty_places", "title") == ["VAT", "VAT", "VAT", "VAT"]
+    for quarter in 1..=4 { _ = add_file(boss, next, "VAT Q{quarter} 27.pdf") }
+    expect empty_places(boss.get(next)) == []
+  })
+}
