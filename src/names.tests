@@ -302,3 +302,39 @@ test "no date makes a range with someone's name, or with an earlier month's date
     }
   }
 }
+
+// ## Any quarter or month, with its year
+
+type YearBeside = Int where -1 <= it <= 1
+
+const word_joints: List<Text> = [" ", "-", "_", ".", " - "]
+
+// The ways to write a year that show it to be a financial one.
+fn financial_spellings(year: Int) -> List<Text> {
+  (short, next) = ((year % 100).zero_pad(2), ((year + 1) % 100).zero_pad(2))
+  var written: List<Text> = ["FY{short}", "FY {year}", "FY{short}-{next}", "{year}-{year + 1}"]
+
+  // 2010-11 is a month.
+  if not (1 <= (year + 1) % 100 <= 12) { written += ["{year}-{next}", "{year}_{next}"] }
+  written
+}
+
+test "any quarter gives its period and leaves the title, however its year is written" (
+  year: FolderYear,
+  first_month: time.Month,
+  away: YearBeside,
+) {
+  folder = FinancialYear { year, first_month }
+  meant = FinancialYear { year: year + away, first_month }
+  (short, next) = ((meant.year % 100).zero_pad(2), ((meant.year + 1) % 100).zero_pad(2))
+  for number in 1..=4 {
+    right = Reading { title: Title("VAT"), period: meant.quarter(number) }
+    for written in financial_spellings(meant.year) + ["{meant.year}", short, "{short}-{next}"] {
+      for joint in word_joints {
+        for name in ["VAT Q{number}{joint}{written}.pdf", "qtr{number}{joint}{written} VAT.pdf"] {
+          expect (name, read(name, folder)) == (name, right)
+        }
+      }
+    }
+  }
+}
