@@ -180,11 +180,14 @@ data QuarterMention { span: Span, number: Int }
 
 fn is_quarter_word(word: Str) -> Bool { word is "q" | "qtr" | "quarter" }
 
+fn Name.quarter_at(self, at: Int) -> QuarterMention? {
+  if not is_quarter_word(@word(at)) { return none }
+  QuarterMention { span: Span { start: at, end: at + 2 }, number: try number_in(@word(at + 1), 1, 4) }
+}
+
 fn Name.find_quarter(self) -> QuarterMention? {
-  for at, word in @words {
-    if is_quarter_word(word.text) and number_in(@word(at + 1), 1, 4) is some(number) {
-      return QuarterMention { span: Span { start: at, end: at + 2 }, number }
-    }
+  for at in 0..@words.size {
+    if @quarter_at(at) is some(quarter) { return quarter }
   }
 
   none
@@ -222,10 +225,11 @@ fn Name.short_year(self, word: Str) -> Year? {
   none
 }
 
-// Reads 2026, FY2026, FY26, 2026-27 or 2026-2027.
+// Reads 2026, FY2026, FY26, 2026-27 or 2026-2027. A quarter stands for the FY in Q3 26.
 fn Name.year_at(self, start: Int) -> YearMention? {
-  has_prefix = @word(start) == "fy"
-  at = if has_prefix { start + 1 } else { start }
+  at = if @word(start) == "fy" { start + 1 } else { start }
+  has_prefix = at > start
+    or (@word(at).size == 2 and @quarter_at(at - 2) is not none and not @begins_date(at))
   number = try (@full_year(@word(at)) else if has_prefix { @short_year(@word(at)) } else { none })
   next_year = "{number + 1}"
   names_next = @word(at + 1) == next_year or @word(at + 1) == next_year[2..]
@@ -308,6 +312,11 @@ fn Name.named_month_at(self, start: Int) -> MonthMention? {
   end = if at == start { @skip_day(at + 1) } else { at + 1 }
   year = @full_year(@word(end))
   MonthMention { month, year, end: if year is none { end } else { end + 1 } }
+}
+
+// The 25 does in "Q3 25 Oct 2026", so it isn't a year.
+fn Name.begins_date(self, at: Int) -> Bool {
+  @numbered_month_at(at) is not none or month_named(@word(@skip_day(at))) is not none
 }
 
 fn Name.month_at(self, at: Int) -> MonthMention? {
