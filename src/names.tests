@@ -163,6 +163,11 @@ test "two digits after a quarter are its year, if they can be one and begin no d
   expect split("VAT Quarter 1-26-27.pdf") == "VAT Quarter: 2027-01"
 }
 
+test "last financial year may be written in full" {
+  expect split("Accounts 2025-2026.pdf", first_month: 4) == "Accounts: 2025-04..2026-03"
+  expect split("VAT Q1 2025-2026.pdf", first_month: 4) == "VAT: 2025-04..2025-06"
+}
+
 expect Title("RELEVÉ_bancaire").key == Title("Releve\u{301} Bancaire").key
 expect Title("Flat 1").key != Title("Flat 2").key
 
