@@ -238,7 +238,13 @@ fn Name.year_at(self, start: Int) -> YearMention? {
 }
 
 fn Name.find_year(self) -> YearMention? {
-  years = List.filled_by(@words.size, at => at).filter_map(at => @year_at(at))
+  var years = List<YearMention>()
+  for at in 0..@words.size {
+    // The 2026 of 2025-2026 isn't a year of its own.
+    if years.any(year => at < year.span.end) { continue }
+    if @year_at(at) is some(year) { years.push(year) }
+  }
+
   years.min_by(year => (year.number - @folder.year).abs())
 }
 
