@@ -168,6 +168,15 @@ test "last financial year may be written in full" {
   expect split("VAT Q1 2025-2026.pdf", first_month: 4) == "VAT: 2025-04..2025-06"
 }
 
+test "one digit that's joined to a year is a month, unless it belongs to something else" {
+  expect split("Bank {each("1-2026", "1.2026")}.pdf") == "Bank: 2026-01"
+  expect split("VAT {each("Q1", "Quarter 1")}-2027.pdf") == "VAT: 2027-01..2027-03"
+  expect split("Flat {each("1 2026", "1_2026", "1 - 2026")}.pdf") == "Flat 1: 2026-01..2026-12"
+  expect split("Form W2-2026.pdf") == "Form W2: 2026-01..2026-12"
+  expect split("Flat-1-{each("2026-03", "5.3.26")}.pdf") == "Flat 1: 2026-03"
+  expect split("Loan March 5-2025 paid 4-2026.pdf") == "Loan March 5 2025 paid: 2026-04"
+}
+
 expect Title("RELEVÉ_bancaire").key == Title("Releve\u{301} Bancaire").key
 expect Title("Flat 1").key != Title("Flat 2").key
 

@@ -452,3 +452,15 @@ test "quarters with two-digit years recur, and the next year's fill their places
     expect empty_places(boss.get(next)) == []
   })
 }
+
+test "months of one digit recur, and the next year's fill their places" {
+  with_server(() => {
+    boss = log_in("boss")
+    (closing, next) =
+      add_client_with(boss, months_of(2026).map(month => "Bank {month.month}-2026.pdf"))
+    _ = roll(boss, closing)
+    expect empty_places(boss.get(next)) == monthly_places("Bank")
+    for month in 1..=12 { _ = add_file(boss, next, "Bank {month}.2027.pdf") }
+    expect empty_places(boss.get(next)) == []
+  })
+}
