@@ -182,7 +182,10 @@ fn is_quarter_word(word: Str) -> Bool { word is "q" | "qtr" | "quarter" }
 
 fn Name.quarter_at(self, at: Int) -> QuarterMention? {
   if not is_quarter_word(@word(at)) { return none }
-  QuarterMention { span: Span { start: at, end: at + 2 }, number: try number_in(@word(at + 1), 1, 4) }
+  QuarterMention {
+    span: Span { start: at, end: at + 2 },
+    number: try number_in(@word(at + 1), 1, 4),
+  }
 }
 
 fn Name.find_quarter(self) -> QuarterMention? {
@@ -228,8 +231,8 @@ fn Name.short_year(self, word: Str) -> Year? {
 // Reads 2026, FY2026, FY26, 2026-27 or 2026-2027. A quarter stands for the FY in Q3 26.
 fn Name.year_at(self, start: Int) -> YearMention? {
   at = if @word(start) == "fy" { start + 1 } else { start }
-  has_prefix = at > start
-    or (@word(at).size == 2 and @quarter_at(at - 2) is not none and not @begins_date(at))
+  has_prefix =
+    at > start or (@word(at).size == 2 and @quarter_at(at - 2) is not none and not @begins_date(at))
   number = try (@full_year(@word(at)) else if has_prefix { @short_year(@word(at)) } else { none })
   next_year = "{number + 1}"
   names_next = @word(at + 1) == next_year or @word(at + 1) == next_year[2..]

@@ -256,14 +256,19 @@ fn neighbors(year: FolderYear) -> List<Text> {
 
 type Picks = List<u8> where it.size <= 3
 
+fn surroundings(sides: [Picks], year: FolderYear) -> List<Text> {
+  words = neighbors(year)
+  sides.map(picks => picks.map(pick => words[Int(pick) % words.size]).join(" "))
+}
+
 test "in any name, a date is read just as if it were written like 2026-03-05" (
   year: FolderYear,
   first_month: time.Month,
   drawn: DrawnDate,
   sides: [Picks; 2],
 ) {
-  (folder, date, words) = (FinancialYear { year, first_month }, drawn.near(year), neighbors(year))
-  around = sides.map(picks => picks.map(pick => words[Int(pick) % words.size]).join(" "))
+  (folder, date) = (FinancialYear { year, first_month }, drawn.near(year))
+  around = surroundings(sides, year)
   standard = read(around.join(" {date} "), folder)
   for written in spellings(date, year) {
     name = around.join(" {written} ")
@@ -350,5 +355,43 @@ test "any quarter gives its period and leaves the title, however its year is wri
         }
       }
     }
+  }
+}
+
+test "any month in numbers gives its period, alone or in a range, with or without its zero" (
+  year: FolderYear,
+  first_month: time.Month,
+  drawn: [DrawnDate; 2],
+) {
+  folder = FinancialYear { year, first_month }
+  months = drawn.map(date => date.near(year).year_month()).sorted()
+  alone = Reading { title: Title("Flat 3"), period: Period.of_month(months[0]) }
+  range = Reading { title: Title("Bank"), period: Period { first: months[0], last: months[1] } }
+  for (width, mark) in [(1, "-"), (1, "."), (2, "-"), (2, ".")] {
+    written = months.map(month => "{month.month.zero_pad(width)}{mark}{month.year}")
+    for name in ["Flat 3 {written[0]}.pdf", "{written[0]}_Flat 3"] {
+      expect (name, read(name, folder)) == (name, alone)
+    }
+
+    // An underscore only joins dates of three numbers.
+    for joint in range_joints.filter(other => other != "_") {
+      name = "Bank {written.join(joint)}.pdf"
+      expect (name, read(name, folder)) == (name, range)
+    }
+  }
+}
+
+test "whatever else is in a name, a month of one digit is read as if it had its zero" (
+  year: FolderYear,
+  first_month: time.Month,
+  drawn: DrawnDate,
+  sides: [Picks; 2],
+) {
+  (folder, date) = (FinancialYear { year, first_month }, drawn.near(year))
+  around = surroundings(sides, year)
+  for title in ["Bank", "Flat 12", "Tax {year}", "Q1"] {
+    name = around.join(" {title} {date.month}-{date.year} scan ")
+    padded = around.join(" {title} {date.month.zero_pad(2)}-{date.year} scan ")
+    expect (name, read(name, folder)) == (name, read(padded, folder))
   }
 }
