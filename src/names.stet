@@ -17,7 +17,7 @@ pub data Reading { title: Title, period: Period? }
 
 // The folder that the file is in supplies whatever its name leaves out, such as a month's year.
 pub fn read(file_name: Str, folder: FinancialYear) -> Reading {
-  name = Name(without_extension(file_name), folder).with_standard_dates()
+  name = Name(without_extension(file_name), folder).with_standard_dates().with_padded_months()
   (period, spans) = name.find_period()
   Reading { title: Title(name.without(spans)), period }
 }
@@ -154,6 +154,46 @@ fn Name.date_at(self, at: Int) -> DateMention? {
 fn date_of(span: Span, year: Year, month: Str, day: Str) -> DateMention? {
   if month.size > 2 or day.size > 2 { return none }
   DateMention { span, year, month: try number_in(month, 1, 12), day: try number_in(day, 1, 31) }
+}
+
+// ## Months of one digit
+
+// Rewrites 1-2026 as 01-2026. Every word keeps its position.
+fn Name.with_padded_months(take self) -> Name {
+  digits = List.filled_by(@words.size, at => at).filter(at => @is_short_month(at))
+  if digits.is_empty() { return self }
+
+  // Another date keeps its numbers, as in March 5-2026 and Flat-1-2026-03.
+  taken = @month_spans()
+  var text = copy @text
+  for at in reverse digits {
+    if not taken.any(span => span.overlaps(Span { start: at, end: at + 2 })) {
+      text.insert(@words[at].start, "0")
+    }
+  }
+
+  Name { ..Name(text, @folder), dates: @dates }
+}
+
+fn Name.is_short_month(self, at: Int) -> Bool {
+  @word(at).size == 1
+    and number_in(@word(at), 1, 9) is not none
+    and @separator_before(at + 1) is "-" | "."
+    and @full_year(@word(at + 1)) is not none
+    and (at == 0 or @separator_before(at) != "")
+    and @quarter_at(at - 1) is none
+}
+
+// The words that give each month. Where two would share one, the later has it, and then the longer.
+fn Name.month_spans(self) -> List<Span> {
+  candidates = List.filled_by(@words.size, at => at)
+    .filter_map(start => @month_at(start).map(month => Span { start, end: month.end }))
+  var spans = List<Span>()
+  for span in reverse candidates.sorted_by(found => (found.end, -found.start)) {
+    if not spans.any(other => other.overlaps(span)) { spans.push(span) }
+  }
+
+  spans
 }
 
 // ## Periods
