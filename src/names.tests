@@ -177,6 +177,18 @@ test "one digit that's joined to a year is a month, unless it belongs to somethi
   expect split("Loan March 5-2025 paid 4-2026.pdf") == "Loan March 5 2025 paid: 2026-04"
 }
 
+test "a month's name is in the financial year that follows it" {
+  expect split("Payroll June 2026-27.pdf", first_month: 4) == "Payroll: 2026-06"
+  expect split("Payroll March 2026-27.pdf", first_month: 4) == "Payroll: 2027-03"
+  expect split("VAT Nov-Jan 2026-27.pdf", first_month: 4) == "VAT: 2026-11..2027-01"
+}
+
+test "the start of a range's second date doesn't make a financial year" {
+  expect split("Rent 28 March 2026-27 April 2026.pdf") == "Rent: 2026-03..2026-04"
+  expect split("Rent March 2026-{each("2027-02", "27.2.27")}.pdf", first_month: 4)
+    == "Rent: 2026-03..2027-02"
+}
+
 expect Title("RELEVÉ_bancaire").key == Title("Releve\u{301} Bancaire").key
 expect Title("Flat 1").key != Title("Flat 2").key
 

@@ -464,3 +464,19 @@ test "months of one digit recur, and the next year's fill their places" {
     expect empty_places(boss.get(next)) == []
   })
 }
+
+test "months that are named with their financial year recur, and the next year's fill them" {
+  with_server(() => {
+    boss = log_in("boss")
+    years = "{add_client(boss, "Acme", first_month: 4)}/years"
+    for month in "April May June July Aug Sept Oct Nov Dec Jan Feb March".words() {
+      _ = add_file(boss, "{years}/2026", "Payroll {month} 2026-27.pdf")
+    }
+
+    _ = roll(boss, "{years}/2026")
+    due = (months_of(2027)[3..] + months_of(2028)[..3]).map(month => "Payroll monthly {month}")
+    expect empty_places(boss.get("{years}/2027")) == due
+    _ = add_file(boss, "{years}/2027", "Payroll March 2027-28.pdf")
+    expect empty_places(boss.get("{years}/2027")) == due[..11]
+  })
+}
