@@ -407,3 +407,26 @@ test "whatever else is in a name, a month of one digit is read as if it had its 
     expect (name, read(name, folder)) == (name, read(padded, folder))
   }
 }
+
+test "any month's name is in its financial year, whichever comes first" (
+  year: FolderYear,
+  first_month: time.Month,
+  away: YearBeside,
+  day: time.Day,
+  pick: u8,
+) {
+  folder = FinancialYear { year, first_month }
+  meant = FinancialYear { year: year + away, first_month }
+  joint = word_joints[Int(pick) % word_joints.size]
+  for month in meant.month(0).through(meant.month(11)) {
+    right = Reading { title: Title("Payroll"), period: Period.of_month(month) }
+    (word, digits) = (month_names[month.month - 1], day.zero_pad(2))
+    for named in ["{word}", "{word[..3]}", "{digits} {word}", "{word} {digits}"] {
+      for written in financial_spellings(meant.year) {
+        for name in ["Payroll {named}{joint}{written}.pdf", "{written} Payroll {word}.pdf"] {
+          expect (name, read(name, folder)) == (name, right)
+        }
+      }
+    }
+  }
+}
