@@ -37,6 +37,7 @@ Names
 - A year by itself, and Q1 to Q4, are the client's financial ones. A month or a quarter with no year is in the folder's year, and a name with no date covers that whole year.
 - Two digits straight after a quarter read as they do with FY before them, unless they begin a date, as in "Q3 25 Oct".
 - One digit that a hyphen or a dot joins to a four-digit year reads as it does with a zero before it. That isn't so if it directly follows a letter or is a quarter's, or if it or the year is part of another date, as in "Flat-1-2026-03".
+- A month's name with a financial year after it reads as it does with that year first, unless the year's second number begins a date, as in "28 March 2026-27 April 2026".
 - A day is any number from 1 to 31, so 31.2.26 is for February.
 - A date's three numbers are no part of another date. A longer run is read as two dates if it can be, and otherwise as the date with the most digits. The 1 in Q1-26-27 is a quarter, and not a day, but "Quarter 1-26-27" has a date, by rule 7.
 - Of two dates that make no range, the last gives the period. The other stays in the title, where 1.5.25 becomes 2025 05 01.

@@ -359,7 +359,9 @@ fn Name.named_month_at(self, start: Int) -> MonthMention? {
   }
 
   end = if at == start { @skip_day(at + 1) } else { at + 1 }
-  year = @full_year(@word(end))
+
+  // A financial year is left for `find_year`, since the month may be in its second calendar year.
+  year = if @begins_financial_year(end) { none } else { @full_year(@word(end)) }
   MonthMention { month, year, end: if year is none { end } else { end + 1 } }
 }
 
@@ -368,9 +370,18 @@ fn Name.begins_date(self, at: Int) -> Bool {
   @numbered_month_at(at) is not none or month_named(@word(@skip_day(at))) is not none
 }
 
+// That's so in "March 2026-27", but not in "28 March 2026-27 April 2026".
+fn Name.begins_financial_year(self, at: Int) -> Bool {
+  @year_at(at)?.is_financial == true and not @begins_date(at + 1)
+}
+
 fn Name.month_at(self, at: Int) -> MonthMention? {
   // A date's numbers don't begin another, so "2026-03-05 2025 return" isn't for May 2025.
   if @dates.any(date => date.span.start < at < date.span.end) { return none }
+
+  // Nor does the day in "March_05_2026_27".
+  is_day = month_named(@word(at - 1)) is not none and @skip_day(at) > at
+  if is_day and @begins_financial_year(at + 1) { return none }
   @compact_month_at(at) else @numbered_month_at(at) else @named_month_at(at)
 }
 
