@@ -55,7 +55,8 @@ pub fn Plan.new(
   }
 
   places = series.places_for(history, new_year)
-  recurring = Set.of(places.map(place => SeriesKey(place.title, place.period)))
+  var recurring = Set.of(places.map(place => SeriesKey(place.title, place.period)))
+  recurring.extend(series.seasonal_series(history, new_year))
   decisions = closing.map(((id, document)) => {
     if not document.lasts_into(new_year) {
       does_recur = recurring.has(document.series_key())

@@ -480,3 +480,46 @@ test "months that are named with their financial year recur, and the next year's
     expect empty_places(boss.get("{years}/2027")) == due[..11]
   })
 }
+
+// ## Seasons
+
+fn add_months(staff: TestClient, folder: Str, title: Str, months: [time.YearMonth]) {
+  for month in months { _ = add_file(staff, folder, "{title} {month}.pdf") }
+}
+
+test "a seasonal series gets a place for just its own months" {
+  with_server(() => {
+    boss = log_in("boss")
+    years = "{add_client(boss, "Acme", first_year: 2025)}/years"
+    for year in [2025, 2026] {
+      (folder, months) = ("{years}/{year}", months_of(year))
+      add_months(boss, folder, "Pitch fee", months[5..8])
+      add_months(boss, folder, "Gritting", months[..2] + months[10..])
+      add_months(boss, folder, "Wages", months[3..])
+    }
+
+    add_months(boss, "{years}/2026", "Van hire", months_of(2026)[5..8])
+    _ = roll(boss, "{years}/2025")
+    shown = boss.get("{years}/2026/roll-forward")
+    gritting = monthly_places("Gritting")
+    expect empty_places(shown)
+      == gritting[..2]
+        + gritting[10..]
+        + monthly_places("Pitch fee")[5..8]
+        + monthly_places("Wages")
+    expect column(shown, "lapses") == months_of(2026)[5..8].map(month => "Van hire {month}.pdf")
+  })
+}
+
+test "a season that was all filed in advance recurs, with no places" {
+  with_server(() => {
+    boss = log_in("boss")
+    closing = "{add_client(boss, "Acme")}/years/2026"
+    for year in 2025..=2027 {
+      add_months(boss, closing, "Pitch fee", months_of(year)[5..8])
+    }
+
+    shown = boss.get("{closing}/roll-forward")
+    expect shown.int_at("recurs.size") == 9 and empty_places(shown) == []
+  })
+}

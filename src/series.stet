@@ -1,5 +1,7 @@
 // Recognizes documents that come every month, quarter or year, and says which to expect next.
+import arrays
 import json { Json }
+import time
 import ./calendar { FinancialYear, Period }
 import ./names { Title }
 
@@ -16,6 +18,9 @@ pub Cadence is Json
 // A year is often closed before its last papers arrive. So a monthly or quarterly series has only
 // stopped if it has nothing for more than this many months at the year's end.
 const grace_months = 3
+
+// A series that comes in more months than this is expected all year.
+const max_season_months = 8
 
 // A document that was uploaded to the folder for the year `filed_in`.
 pub data Filing { title: Title, period: Period, filed_in: Int }
@@ -40,6 +45,14 @@ pub fn places_for(history: [Filing], new_year: FinancialYear) -> List<Place> {
   places
 }
 
+// These recur even if they need no place, because the whole season was filed in advance.
+pub fn seasonal_series(history: [Filing], new_year: FinancialYear) -> List<SeriesKey> {
+  history.group_by(filing => SeriesKey(filing.title, filing.period)).filter_map((key, filings) => {
+    rhythm = try find_rhythm(without_strays(one_for_each_period(filings), new_year))
+    rhythm.find_season(filings, new_year).map(_ => key)
+  })
+}
+
 // Returns the latest filing for each period, oldest period first.
 fn one_for_each_period(filings: [Filing]) -> List<Filing> {
   var sorted = filings.sorted_by(filing => (filing.period, -filing.filed_in, filing.title.text[..]))
@@ -51,10 +64,12 @@ fn places_of_series(filings: [Filing], new_year: FinancialYear) -> List<Place> {
   timely = without_strays(filings, new_year)
   rhythm = find_rhythm(timely) else return yearly_places(filings, new_year)
   latest = timely[timely.size - 1]
+  season = rhythm.find_season(filings, new_year)
   silent_months = latest.period.last.months_until(new_year.month(0)) - 1
-  if silent_months > grace_months { return [] }
+  if season is none and silent_months > grace_months { return [] }
 
   rhythm.periods_in(new_year)
+    .filter(period => season?.has(period.last.month) else true)
     .filter(period => not filings.any(filing => filing.period == period))
     .map(period => Place { title: latest.title, cadence: rhythm.cadence, period })
 }
@@ -107,6 +122,17 @@ fn Rhythm.periods_in(self, year: FinancialYear) -> List<Period> {
     .map(month => @anchor.last.months_until(month))
     .filter(distance => distance % @cadence.months == 0)
     .filter_map(distance => @anchor.plus_months(distance))
+}
+
+// The months of a monthly series that came in the same few, two years running.
+fn Rhythm.find_season(self, filings: [Filing], new_year: FinancialYear) -> Set<time.Month>? {
+  if @cadence != :monthly { return none }
+  ends = filings.map(filing => filing.period.last)
+  [closing, year_before] = arrays.map([-1, -2], years => {
+    Set.of(ends.filter(end => new_year.years_until(end) == years).map(end => end.month))
+  })
+
+  if closing == year_before and 1 <= closing.size <= max_season_months { closing } else { none }
 }
 
 // ## Yearly series

@@ -40,6 +40,24 @@ test "a series that has nothing for the last four months has stopped" {
   expect expected(bills(2025, all_year)) == []
 }
 
+test "a season is the same months two years running, and no more than eight" {
+  seasons: List<List<Int>> = [[6, 7, 8], [10, 11, 12], [1, 2, 11, 12], all_year[..8], all_year[4..]]
+  season = each(seasons)
+  expect expected(bills(2025, season) + bills(2026, season)) == in_2027("monthly", season)
+}
+
+test "a series that falls short of a season is judged like any other" {
+  expect expected(bills(2025, all_year[3..]) + bills(2026, all_year[3..])).size == 12
+  expect expected(bills(2025, [9, 10, 11, 12]) + bills(2026, [10, 11, 12])).size == 12
+  expect expected(bills(2025, [6, 7, 8]) + bills(2026, [5, 6, 7, 8])) == []
+  expect expected(bills(2024, [6, 7, 8]) + bills(2026, [6, 7, 8])) == []
+  expect expected(bills(2024, [6, 7, 8]) + bills(2025, [6, 7, 8])) == []
+  expect expected(bills(2025, [6, 7]) + bills(2026, [6, 7])) == in_2027("yearly", [6, 7])
+  expect expected(bills(2025, [1, 4, 7]) + bills(2026, [1, 4, 7])) == []
+  expect expected(filed(2026, ["Bill 2027-01", "Bill 2027-02", "Bill 2027-03"]))
+    == in_2027("monthly", all_year[3..])
+}
+
 test "a quarterly series keeps its own months" {
   expect expected(bills(2026, [4, 7, 10])) == in_2027("quarterly", [1, 4, 7, 10])
   expect expected(bills(2026, [1, 4, 7, 10, 11])) == in_2027("quarterly", [1, 4, 7, 10])
@@ -121,6 +139,33 @@ test "a paper that's dated ahead costs a steady series no place but its own" (
       expect (ahead, places_for(steady + [stray], new_year))
         == (ahead, due.filter(place => place.period != stray.period))
     }
+  }
+}
+
+type SeasonLength = Int where 3 <= it <= 8
+type PaperLength = Int where 1 <= it <= 2
+
+test "any season gets its own months, wherever it was filed, apart from those that came early" (
+  first_month: time.Month,
+  start: time.Month,
+  count: SeasonLength,
+  length: PaperLength,
+  was_late: [Bool; 8],
+) {
+  // How long after the closing year each is due. A season may span the year's end.
+  due = List.filled_by(count, at => (start + at) % 12 + 1).sorted()
+  var history = List<Filing>()
+  for at, ahead in due {
+    filed_in = if was_late[at] { 2026 } else { 2025 }
+    history.push(Filing { ..paper(first_month, length, ahead - 24), filed_in })
+    history.push(paper(first_month, length, ahead - 12))
+  }
+
+  coming = due.map(ahead => paper(first_month, length, ahead))
+  places = coming.map(next => Place { title: next.title, cadence: :monthly, period: next.period })
+  new_year = FinancialYear { year: 2027, first_month }
+  for early in 0..=count {
+    expect places_for(history + coming[..early], new_year) == places[early..]
   }
 }
 
