@@ -1,5 +1,4 @@
 // Recognizes documents that come every month, quarter or year, and says which to expect next.
-import arrays
 import json { Json }
 import time
 import ./calendar { FinancialYear, Period }
@@ -127,12 +126,14 @@ fn Rhythm.periods_in(self, year: FinancialYear) -> List<Period> {
 // The months of a monthly series that came in the same few, two years running.
 fn Rhythm.find_season(self, filings: [Filing], new_year: FinancialYear) -> Set<time.Month>? {
   if @cadence != :monthly { return none }
-  ends = filings.map(filing => filing.period.last)
-  [closing, year_before] = arrays.map([-1, -2], years => {
-    Set.of(ends.filter(end => new_year.years_until(end) == years).map(end => end.month))
-  })
+  months = end_months(filings, new_year, years_back: 1)
+  is_repeated = months == end_months(filings, new_year, years_back: 2)
+  if is_repeated and 1 <= months.size <= max_season_months { months } else { none }
+}
 
-  if closing == year_before and 1 <= closing.size <= max_season_months { closing } else { none }
+fn end_months(filings: [Filing], new_year: FinancialYear, years_back: Int) -> Set<time.Month> {
+  ends = filings.map(filing => filing.period.last)
+  Set.of(ends.filter(end => new_year.years_until(end) == -years_back).map(end => end.month))
 }
 
 // ## Yearly series
