@@ -186,8 +186,9 @@ fn Name.is_short_month(self, at: Int) -> Bool {
 
 // The words that give each month. Where two would share one, the later has it, and then the longer.
 fn Name.month_spans(self) -> List<Span> {
-  candidates = List.filled_by(@words.size, at => at)
-    .filter_map(start => @month_at(start).map(month => Span { start, end: month.end }))
+  starts = List.filled_by(@words.size, at => at)
+  candidates =
+    starts.filter_map(start => @month_at(start).map(month => Span { start, end: month.end }))
   var spans = List<Span>()
   for span in reverse candidates.sorted_by(found => (found.end, -found.start)) {
     if not spans.any(other => other.overlaps(span)) { spans.push(span) }
@@ -365,12 +366,12 @@ fn Name.named_month_at(self, start: Int) -> MonthMention? {
   MonthMention { month, year, end: if year is none { end } else { end + 1 } }
 }
 
-// The 25 does in "Q3 25 Oct 2026", so it isn't a year.
+// In "Q3 25 Oct 2026", 25 begins a date, so it isn't a year.
 fn Name.begins_date(self, at: Int) -> Bool {
   @numbered_month_at(at) is not none or month_named(@word(@skip_day(at))) is not none
 }
 
-// That's so in "March 2026-27", but not in "28 March 2026-27 April 2026".
+// "March 2026-27" has a financial year, but "28 March 2026-27 April 2026" has two dates.
 fn Name.begins_financial_year(self, at: Int) -> Bool {
   @year_at(at)?.is_financial == true and not @begins_date(at + 1)
 }
