@@ -4,6 +4,8 @@
 - **Should a managing partner's invitations end when they're removed?** Here they don't, since that removal is to work like any other. So a leaver who kept a code can join with it for up to a week, in that invitation's role, unless that person is removed too. To end them, who sent each would have to be stored.
 - **Should a copy from before this release fill only the place that it filled then?** Here, one that was in an open year goes on counting like any other document. So if it sits beside the real renewal, and that's removed, the place stays filled.
 - **Should last year's policy be recognized under another name?** Here it's then another document, and fills the place. Going by the bytes alone would also turn away a standard form that's the same every year.
+- **Should "Flat-1-2026-27" keep its flat and its financial year?** Here it reads as "Flat-01-2026-27" does, so it's for January 2026, with the title "Flat 27". "Flat 1 2026-27" is read rightly.
+- **Should a month beside its financial year count for more than a later name like a month's?** Here it doesn't, whichever comes first, so "March 2026-27 payroll May Ltd" is for May.
 
 ## Rules that must always hold
 1. A lasting document carries over if it's still in force on some day of the new year, and nothing else does. If it's already there with an end date, that copy stands in for it.
@@ -60,5 +62,5 @@ People
 - Every accountant and partner can use every client's folders.
 - An invitation works once, for a week. It isn't renewed, a role isn't changed, and a forgotten password isn't reset: remove the person, invite them again, and make them a contact again. That loses no documents.
 - A name is taken from when it's invited until that person is removed, whether or not they join. Inviting it again gets 409.
-- The managing partner whom `ADMIN_NAME` names when the server starts may remove any other, joined or only invited. If it's missing, or names nobody or someone in a lower role, nobody may, even if that name is invited afterward.
+- The managing partner whom `ADMIN_NAME` names when the server starts may remove any other, joined or only invited. If it's missing, or names nobody or someone in a lower role, nobody may until the next start, even if that name is invited meanwhile.
 - `ADMIN_NAME` adds an account only once for each name, so it doesn't bring back one that it added before.
