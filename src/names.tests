@@ -417,15 +417,24 @@ test "any month's name is in its financial year, whichever comes first" (
 ) {
   folder = FinancialYear { year, first_month }
   meant = FinancialYear { year: year + away, first_month }
+  day_as_year = [-1, 0, 1].map(beside => year + beside).first_where(near => near % 100 == day)
   joint = word_joints[Int(pick) % word_joints.size]
   for month in meant.month(0).through(meant.month(11)) {
     right = Reading { title: Title("Payroll"), period: Period.of_month(month) }
     (word, digits) = (month_names[month.month - 1], day.zero_pad(2))
     for named in ["{word}", "{word[..3]}", "{digits} {word}", "{word} {digits}"] {
       for written in financial_spellings(meant.year) {
-        for name in ["Payroll {named}{joint}{written}.pdf", "{written} Payroll {word}.pdf"] {
-          expect (name, read(name, folder)) == (name, right)
+        expect read("{written} Payroll {word}.pdf", folder) == right
+
+        // In "March 25 FY26", 25 is March's own year, as it is in "FY26 March 25".
+        var expected = right
+        if named == "{word} {digits}" and written.starts_with("FY") and day_as_year is some(own) {
+          period = Period.of_month(YearMonth { year: own, month: month.month })
+          expected = Reading { title: Title("Payroll {written.replace("-", " ")}"), period }
         }
+
+        name = "Payroll {named}{joint}{written}.pdf"
+        expect (name, read(name, folder)) == (name, expected)
       }
     }
   }
