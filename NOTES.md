@@ -1,22 +1,20 @@
 # Notes
 
 ## Open questions
-- **Should a managing partner's invitations end when they're removed?** Here they don't, since that removal is to work like any other. So a leaver who kept a code can join with it for up to a week, in that invitation's role, unless that person is removed too. To end them, who sent each would have to be stored.
-- **Should a copy from before this release fill only the place that it filled then?** Here, one that was in an open year goes on counting like any other document. So if it sits beside the real renewal, and that's removed, the place stays filled.
-- **Should last year's policy be recognized under another name?** Here it's then another document, and fills the place. Going by the bytes alone would also turn away a standard form that's the same every year.
-- **Should "Flat-1-2026-27" keep its flat and its financial year?** Here it reads as "Flat-01-2026-27" does, so it's for January 2026, with the title "Flat 27". "Flat 1 2026-27" is read rightly.
-- **Should a month beside its financial year count for more than a later name like a month's?** Here it doesn't, whichever comes first, so "March 2026-27 payroll May Ltd" is for May.
+- **Should a lasting document from two years back fill an owed place?** Here it does, since rule 9 looks back one year. So if 2025's policy ended in 2025, and is sent again to 2027, it fills the place that's owed for 2026's.
+- **Should writing off a series keep it from recurring?** Here it only removes places. The next roll judges the series by its documents, so an account that closed in September or later gets twelve new places, which have to be written off again.
 
 ## Rules that must always hold
 1. A lasting document carries over if it's still in force on some day of the new year, and nothing else does. If it's already there with an end date, that copy stands in for it.
 2. Rolling forward twice never duplicates a file or an empty place. The new folder gets each planned place once, and no other.
 3. Nothing changes a frozen year, whatever is done in the new one. A year that an older release froze shows just what it did.
-4. Only a partner freezes a year, and they get the folder that they previewed.
+4. Only a partner freezes a year, and they get the folder that they previewed, with its owed places.
 5. Only the firm's staff decide how long a document lasts.
 6. A client never sees, learns anything of or changes another client's folders.
 7. A date of three numbers, joined by dots or by hyphens, gives the same title and period as that date written like 2026-03-05.
 8. A managing partner is removed only by the one whom `ADMIN_NAME` names, so one always remains.
 9. Sending last year's lasting document again never fills a place, in the preview or in the folder.
+10. A paper that's still missing when its year is frozen is asked for in the open year, exactly once, until a document fills its place or staff remove it.
 
 ## Other rules
 Years
@@ -33,6 +31,7 @@ Documents
 - Frozen years' files count toward a client's quota for good.
 - For a document that never ends, use 9999-12-31.
 - A late document for a frozen year goes in the open one. It counts toward its series by its period.
+- A new upload with no `period` parameter and no year in its name's date is for twelve months earlier than it reads, if it would then itself fill an owed place that's empty. A yearly one may be a month out, as usual. A year at either end of a range counts as a year. An upload from before the roll is never moved, and nor is one that's already stored.
 
 Names
 - Month names are English.
@@ -44,19 +43,24 @@ Names
 - A date's three numbers are no part of another date. A longer run is read as two dates if it can be, and otherwise as the date with the most digits. The 1 in Q1-26-27 is a quarter, and not a day, but "Quarter 1-26-27" has a date, by rule 7.
 - Of two dates that make no range, the last gives the period. The other stays in the title, where 1.5.25 becomes 2025 05 01.
 - A date in numbers makes no range with a month's name by itself, as in "31.3.26 - May Ltd".
+- "Flat-1-2026-27" is for January 2026, with the title "Flat 27", and "March 2026-27 payroll May Ltd" is for May.
 
 Series and places
 - The closing year's folder and the two before it are studied. A document doesn't count if the year before has it as a lasting one.
-- Nor does such a document fill a place, whether it was carried or uploaded, before or after the roll, and whatever its end dates. The exception is a copy that an older release left in an open or frozen year, which fills places as it did.
+- Nor does such a document fill a place, whether it was carried or uploaded, before or after the roll, and whatever its end dates. The exception is a copy that an older release left in an open or frozen year, which fills places like any other document.
 - A series' documents have the same title, and periods of the same length.
 - A monthly or quarterly rhythm is judged on the series' last twelve months, where at least half of the gaps have to fit it. Documents that are dated after the closing year are left out of that if they'd hide the rhythm, as a mistyped year can. Its places are the periods that end in the new year, apart from those already filed in advance.
 - A series with a monthly rhythm, stopped or not, is seasonal if its periods end in the same one to eight months of the closing year as of the year before, whichever folders they're in. It recurs, with a `monthly` place for just those months, apart from any filed in advance.
-- A yearly series needs two years running, including the one that's closing. So it lapses if the closing year's document is only late.
+- A yearly series needs two years running, including the one that's closing.
+- A series with exactly one place in `never_received` is judged as if that paper had come, in the folder that first expected it. So it counts for nothing once that folder is no longer studied. Owed places alone don't make a document recur.
 - A yearly document may come a month early or late, but two in one financial year aren't two years running. Its place is twelve months after the last one, so "Tax return 2025" in 2026's folder asks for 2026's return in 2027's.
 - A lasting document can also be part of a series, as an insurance policy is. It carries over, and its renewal gets a place.
 - A yearly document that's a month from each of two places fills the earlier, if that's still empty. Where their ids don't begin with a month, as in a folder that an older release built, it may fill either.
 - Documents with the same title and period fill only one place between them.
-- A place is filled only by a document in its own folder, and is empty again if that's removed. Places that are still empty are frozen with their year, and aren't moved on.
+- A place is filled only by a document in its own folder, and is empty again if that's removed.
+- A place that's still empty is frozen with its year, and the new folder gets it too, as an owed place. Its `owed_from` is the year whose folder first expected it. It stands in for any place that a series asks for with the same title and period. Rolls that an older release did have no owed places.
+- `onward=true` also removes each place of that series and folder that has a later period, and was empty before the request. The place that's named needn't be empty.
+- `GET /owed` lists just the clients whose open year has an empty owed place. Only its last page is short, however many places are owed.
 
 People
 - Every accountant and partner can use every client's folders.
