@@ -1,5 +1,5 @@
 // Helpers for the tests that run the real server on a simulated network, disk and clock.
-import json
+import json { Json }
 import server/scenarios { Reply, TestClient, anonymous, as_user }
 import ./main
 
@@ -35,6 +35,26 @@ pub fn add_person(boss: TestClient, name: Str, role: Str) -> Person {
 
 pub fn add_file(person: TestClient, folder: Str, name: Str, contents: Str = "a scan") -> Reply {
   person.post("{folder}/documents?name={name.percent_encode()}", contents, :text)
+}
+
+// Each folder's files have bytes of their own.
+pub fn add_files(person: TestClient, folder: Str, names: [Text]) {
+  for name in names {
+    expect add_file(person, folder, name, contents: folder).status() == 201
+  }
+}
+
+pub fn month_files(title: Str, year: Int, months: [Int]) -> List<Text> {
+  months.map(month => "{title} {year}-{month.zero_pad(2)}.pdf")
+}
+
+data ShownPlace is Json { title: Text, period: Text, owed_from: Int? }
+
+// A reply's places, each like "Rent 2027-01", or "Rent 2026-12 from 2026" if it's owed.
+pub fn places_in(reply: Reply, list: Str = "empty_places") -> List<Text> {
+  json.decode<List<ShownPlace>>(reply.json_at(list)).map(place => {
+    "{place.title} {place.period}" + (place.owed_from.map(year => " from {year}") else "")
+  })
 }
 
 // Uploads a document, marks it as lasting, and returns its id.

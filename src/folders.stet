@@ -101,7 +101,7 @@ pub fn State.set_end_date(edit self, access: Access, year: Year, id: Str, ends: 
 
 pub data Folder { documents: List<(Text, Document)>, empty_places: List<(Text, Place)> }
 
-pub fn State.folder(self, access: Access, year: Year) -> Folder {
+pub fn State.folder(self, access: Access, year: Int) -> Folder {
   documents = @documents_in(access, year)
   expected = rows_in(@places, access.client_id, year).map(((key, place)) => (key.2, place))
   Folder { empty_places: still_empty(expected, documents), documents }

@@ -40,10 +40,20 @@ pub fn filings_in(
   })
 }
 
-// `closing` is the old year's documents, each with its id, and `early` is those that the new year
-// already has. `history` covers the old year too.
+// An owed place stands in for one that's `due` with the same title and period.
+fn with_owed_places(due: [Place], never_received: [Place], closing_year: Int) -> List<Place> {
+  owed =
+    never_received.map(place => Place { ..place, owed_from: place.first_expected(closing_year) })
+  asked_for = Set.of(owed.map(place => (place.title.key, place.period)))
+  owed + due.filter(place => not asked_for.has((place.title.key, place.period)))
+}
+
+// `closing` is the old year's documents, each with its id, and `never_received` is its empty
+// places. `early` is the documents that the new year already has. `history` covers the old year
+// too.
 pub fn Plan.new(
   closing: [(Text, Document)],
+  never_received: [Place],
   early: Map<Text, Document>,
   history: [Filing],
   new_year: FinancialYear,
@@ -54,8 +64,8 @@ pub fn Plan.new(
       and result.decisions[at].is_right(document, early.get(id), new_year)
   }
 
-  places = series.places_for(history, new_year)
-  var recurring = Set.of(places.map(place => SeriesKey(place.title, place.period)))
+  due = series.places_for(history, new_year)
+  var recurring = Set.of(due.map(place => SeriesKey(place.title, place.period)))
   recurring.extend(series.seasonal_series(history, new_year))
   decisions = closing.map(((id, document)) => {
     if not document.lasts_into(new_year) {
@@ -68,5 +78,5 @@ pub fn Plan.new(
     }
   })
 
-  Plan { decisions, places }
+  Plan { decisions, places: with_owed_places(due, never_received, new_year.year - 1) }
 }

@@ -1,6 +1,6 @@
 import server/scenarios { Reply, TestClient }
 import ./firm {
-  add_client, add_file, add_lasting, add_person, confirmation, log_in, roll, with_server,
+  add_client, add_file, add_lasting, add_person, confirmation, log_in, places_in, roll, with_server,
 }
 
 with scenarios
@@ -88,7 +88,8 @@ test "a lease that was also uploaded early is in the new year once" {
     _ = add_lasting(boss, next, "Loan.pdf", "2030-01-01")
     _ = roll(boss, closing)
     expect column(boss.get(next), "documents", "ends") == ["2027-01-01", "2030-01-01"]
-    expect column(boss.get("{next}/roll-forward"), "empty_places", "title") == []
+    expect places_in(boss.get("{next}/roll-forward"))
+      == column(boss.get(next), "empty_places", "period").map(period => "VAT {period} from 2027")
   })
 }
 
@@ -147,13 +148,15 @@ test "the new folder has the places that were previewed, and uploads fill them" 
   })
 }
 
-test "places that were never filled are shown to the partner, and then frozen where they are" {
+test "places that were never filled are shown to the partner, and then both frozen and owed" {
   with_server(() => {
     boss = log_in("boss")
     (closing, next) = add_acme(boss)
     _ = roll(boss, closing)
     shown = boss.get("{next}/roll-forward")
-    expect shown.int_at("never_received.size") == 4 and shown.int_at("empty_places.size") == 0
+    expect shown.int_at("never_received.size") == 4
+    expect column(shown, "empty_places", "period") == column(shown, "never_received", "period")
+    expect column(shown, "empty_places", "owed_from") == ["2027", "2027", "2027", "2027"]
 
     _ = roll(boss, next)
     late = add_file(boss, next.replace("/years/2027", "/years/2028"), "VAT Q4 2027.pdf")
@@ -501,11 +504,15 @@ test "a seasonal series gets a place for just its own months" {
     add_months(boss, "{years}/2026", "Van hire", months_of(2026)[5..8])
     _ = roll(boss, "{years}/2025")
     shown = boss.get("{years}/2026/roll-forward")
+
+    // One year didn't show a season, so 2026 expected every month, and the missing ones are owed.
     gritting = monthly_places("Gritting")
     expect empty_places(shown)
-      == gritting[..2]
+      == months_of(2026)[2..10].map(month => "Gritting monthly {month}")
+        + gritting[..2]
         + gritting[10..]
         + monthly_places("Pitch fee")[5..8]
+        + months_of(2026)[..3].map(month => "Wages monthly {month}")
         + monthly_places("Wages")
     expect column(shown, "lapses") == months_of(2026)[5..8].map(month => "Van hire {month}.pdf")
   })

@@ -34,9 +34,11 @@ pub fn State.plan(self, access: Access, new_year: FinancialYear) -> Plan {
     filings_in(year, @documents_in(access, year), @documents_in(access, year - 1))
   })
 
+  closing = @folder(access, new_year.year - 1)
   early = Map.of_pairs(@documents_in(access, new_year.year))
   Plan(
-    @documents_in(access, new_year.year - 1),
+    closing.documents,
+    closing.empty_places.map(((_, place)) => place),
     early,
     history.flat_map(filings => filings),
     new_year,

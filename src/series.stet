@@ -24,8 +24,12 @@ const max_season_months = 8
 // A document that was uploaded to the folder for the year `filed_in`.
 pub data Filing { title: Title, period: Period, filed_in: Int }
 
-// A place for a document that's expected.
-pub data Place { title: Title, cadence: Cadence, period: Period }
+// A place for a document that's expected. An owed one was still empty when a year was frozen, and
+// `owed_from` is the year whose folder first expected it.
+pub data Place { title: Title, cadence: Cadence, period: Period, owed_from: Int? = none }
+
+// `year` is that of the folder that this place is in.
+pub fn Place.first_expected(self, year: Int) -> Int { @owed_from else year }
 
 // What the documents of a series share. The length keeps a year's summary apart from its months.
 pub data SeriesKey { title_key: Text, month_count: Int }

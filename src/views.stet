@@ -35,11 +35,17 @@ pub fn of_documents(documents: [(Text, Document)]) -> List<DocumentView> {
     .map(((id, document)) => DocumentView(id, document))
 }
 
-pub data PlaceView is Json { id: Text, title: Text, cadence: Cadence, period: Period }
+pub data PlaceView is Json {
+  id: Text,
+  title: Text,
+  cadence: Cadence,
+  period: Period,
+  owed_from: Int?,
+}
 
 pub fn of_places(shown: [(Text, Place)]) -> List<PlaceView> {
   shown.sorted_by(((_, place)) => (place.title.text[..], place.period)).map(((id, place)) => {
-    Place { title, cadence, period } = place
-    PlaceView { id, title: title.text, cadence, period }
+    Place { title, cadence, period, owed_from } = place
+    PlaceView { id, title: title.text, cadence, period, owed_from }
   })
 }
