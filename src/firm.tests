@@ -73,3 +73,25 @@ pub fn confirmation(staff: TestClient, folder: Str) -> Text {
 pub fn roll(staff: TestClient, folder: Str) -> Reply {
   staff.post("{folder}/roll-forward", confirmation(staff, folder))
 }
+
+// Returns the path of a client whose 2026 is open, and lacks the last paper of each of three
+// series.
+pub fn add_late_client(staff: TestClient, name: Str = "Acme") -> Text {
+  client = add_client(staff, name, first_year: 2025)
+  months = "January February March April May June July August September October November December"
+  statements = months.words().map(month => "Bank statement {month}")
+  returns = ["Dec-Feb", "Mar-May", "Jun-Aug", "Sep-Nov"].map(quarter => "VAT {quarter}")
+  add_files(staff, "{client}/years/2025", (statements + returns).map(paper => "{paper} 2025.pdf"))
+  add_files(staff, "{client}/years/2025", ["Stocktake 2024.xlsx", "Stocktake 2025.xlsx"])
+  _ = roll(staff, "{client}/years/2025")
+  received = statements[..11] + returns[..3]
+  add_files(staff, "{client}/years/2026", received.map(paper => "{paper} 2026.pdf"))
+  client
+}
+
+// What that client owes once 2026 is rolled.
+pub const late_papers: List<Text> = [
+  "Bank statement 2026-12 from 2026",
+  "Stocktake 2026-01..2026-12 from 2026",
+  "VAT 2026-09..2026-11 from 2026",
+]

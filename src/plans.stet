@@ -1,7 +1,7 @@
 // Decides what a new year's folder gets from the old one. Nothing here reads or saves any data.
 import ./calendar { FinancialYear }
 import ./documents { Document }
-import ./series { Filing, Place, SeriesKey }
+import ./series { Filing, Place }
 
 // What becomes of a document in the year that's closing. One that lapses stays where it is. One
 // that's already there would carry over, but staff have given it an end date in the new year.
@@ -40,6 +40,19 @@ pub fn filings_in(
   })
 }
 
+// One late paper doesn't end a series. So a series' only missing paper counts as if it had come, in
+// the folder that first expected it.
+pub fn presumed_filings(never_received: [Place], closing_year: Int) -> List<Filing> {
+  never_received.group_by(place => place.series_key()).filter_map((_, missing) => {
+    [place] = missing else return none
+    Filing {
+      title: place.title,
+      period: place.period,
+      filed_in: place.first_expected(closing_year),
+    }
+  })
+}
+
 // An owed place stands in for one that's `due` with the same title and period.
 fn with_owed_places(due: [Place], never_received: [Place], closing_year: Int) -> List<Place> {
   owed =
@@ -65,7 +78,7 @@ pub fn Plan.new(
   }
 
   due = series.places_for(history, new_year)
-  var recurring = Set.of(due.map(place => SeriesKey(place.title, place.period)))
+  var recurring = Set.of(due.map(place => place.series_key()))
   recurring.extend(series.seasonal_series(history, new_year))
   decisions = closing.map(((id, document)) => {
     if not document.lasts_into(new_year) {

@@ -1,6 +1,9 @@
 // Tests of owed places, through the real server.
 import server/scenarios { TestClient }
-import ./firm { add_client, add_file, add_files, log_in, month_files, places_in, roll, with_server }
+import ./firm {
+  add_client, add_file, add_files, add_late_client, confirmation, late_papers, log_in, month_files,
+  places_in, roll, with_server,
+}
 
 with scenarios
 
@@ -48,5 +51,97 @@ test "a paper that's owed, and that its series asks for too, has just the owed p
     expect roll(boss, "{years}/2026").status() == 201
     expect places_in(boss.get("{years}/2027"))
       == ["Audit 2026-06 from 2026", "Audit 2026-12 from 2026"]
+  })
+}
+
+// ## One late paper doesn't end a series
+
+test "three series that each lack their last paper all recur, and those papers are owed" {
+  with_server(() => {
+    boss = log_in("boss")
+    years = "{add_late_client(boss)}/years"
+    shown = boss.get("{years}/2026/roll-forward")
+    expect shown.int_at("lapses.size") == 0
+    expect places_in(shown, "never_received").map(place => "{place} from 2026") == late_papers
+
+    quarters = ["2026-12..2027-02", "2027-03..2027-05", "2027-06..2027-08", "2027-09..2027-11"]
+    due = List.filled_by(12, at => "Bank statement 2027-{(at + 1).zero_pad(2)}")
+      + ["Stocktake 2027-01..2027-12"]
+      + quarters.map(quarter => "VAT {quarter}")
+    expect places_in(shown) == (late_papers + due).sorted()
+
+    body = confirmation(boss, "{years}/2026")
+    for status in [201, 200] {
+      expect boss.post("{years}/2026/roll-forward", body).status() == status
+      expect boss.get("{years}/2027").json_at("empty_places") == shown.json_at("empty_places")
+    }
+  })
+}
+
+// Returns the path of a client's years. 2027 is open, and 2026's stocktake is owed.
+fn add_stocktaker(staff: TestClient) -> Text {
+  years = "{add_client(staff, "Acme", first_year: 2025)}/years"
+  add_files(staff, "{years}/2025", ["Stocktake 2024.xlsx", "Stocktake 2025.xlsx"])
+  for year in [2025, 2026] { _ = roll(staff, "{years}/{year}") }
+  years
+}
+
+fn stocktake(year: Int) -> Text { "Stocktake {year}-01..{year}-12" }
+fn owed_stocktake(year: Int) -> Text { "{stocktake(year)} from {year}" }
+
+test "a series goes on if one paper is missing, owed or not, but not if two are" {
+  cases: List<(List<Text>, List<Text>)> = [
+    ([], [owed_stocktake(2026), owed_stocktake(2027)]),
+    (["Stocktake 2026.xlsx"], [owed_stocktake(2027), stocktake(2028)]),
+    (["Stocktake 2027.xlsx"], [owed_stocktake(2026), stocktake(2028)]),
+  ]
+
+  with_server(() => {
+    boss = log_in("boss")
+    for (sent, expected) in cases {
+      years = add_stocktaker(boss)
+      add_files(boss, "{years}/2027", sent)
+      _ = roll(boss, "{years}/2027")
+      expect places_in(boss.get("{years}/2028")) == expected
+    }
+  })
+}
+
+test "a missing paper counts only while the folder that first expected it is studied" {
+  closing = each(2028, 2029)
+  with_server(() => {
+    boss = log_in("boss")
+    years = add_stocktaker(boss)
+    for year in 2027..closing { _ = roll(boss, "{years}/{year}") }
+    add_files(boss, "{years}/{closing}", ["Stocktake 2027.xlsx"])
+    due: List<Text> = if closing == 2028 { [stocktake(2028)] } else { [] }
+    expect places_in(boss.get("{years}/{closing}/roll-forward")) == [owed_stocktake(2026)] + due
+  })
+}
+
+test "a season outlasts its late paper, which may come before the roll" {
+  with_server(() => {
+    boss = log_in("boss")
+    years = "{add_client(boss, "Acme", first_year: 2024)}/years"
+    for year in [2024, 2025] {
+      add_files(boss, "{years}/{year}", month_files("Pitch fee", year, [6, 7, 8]))
+      _ = roll(boss, "{years}/{year}")
+    }
+
+    (closing, next) = ("{years}/2026", "{years}/2027")
+    add_files(boss, closing, month_files("Pitch fee", 2026, [6, 7]))
+    wanted = ["2026-08 from 2026", "2027-06", "2027-07", "2027-08"].map(fee => "Pitch fee {fee}")
+    expect places_in(boss.get("{closing}/roll-forward")) == wanted
+
+    stale = confirmation(boss, closing)
+    late = add_file(boss, next, "Pitch fee 2026-08.pdf").text_at("id")
+    expect boss.post("{closing}/roll-forward", stale).status() == 409
+    shown = boss.get("{closing}/roll-forward")
+    expect places_in(shown, "never_received") == ["Pitch fee 2026-08"]
+    expect places_in(shown) == wanted[1..]
+
+    expect roll(boss, closing).status() == 201
+    _ = boss.delete("{next}/documents/{late}")
+    expect places_in(boss.get(next)) == wanted
   })
 }

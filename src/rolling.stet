@@ -29,20 +29,17 @@ pub fn State.plan(self, access: Access, new_year: FinancialYear) -> Plan {
       )
   }
 
+  closing = @folder(access, new_year.year - 1)
+  never_received = closing.empty_places.map(((_, place)) => place)
+  presumed = presumed_filings(never_received, new_year.year - 1)
   history = years_back.map(back => {
     year = new_year.year - back
     filings_in(year, @documents_in(access, year), @documents_in(access, year - 1))
+      + presumed.filter(filing => filing.filed_in == year)
   })
 
-  closing = @folder(access, new_year.year - 1)
   early = Map.of_pairs(@documents_in(access, new_year.year))
-  Plan(
-    closing.documents,
-    closing.empty_places.map(((_, place)) => place),
-    early,
-    history.flat_map(filings => filings),
-    new_year,
-  )
+  Plan(closing.documents, never_received, early, history.flat_map(filings => filings), new_year)
 }
 
 // Builds the next year's folder and freezes `year`. Returns false, and changes nothing, if that

@@ -38,6 +38,8 @@ pub fn SeriesKey.new(title: Title, period: Period) -> SeriesKey {
   SeriesKey { title_key: title.key, month_count: period.month_count() }
 }
 
+pub fn Place.series_key(self) -> SeriesKey { SeriesKey(@title, @period) }
+
 // The places that `new_year` needs, given what was filed before it.
 pub fn places_for(history: [Filing], new_year: FinancialYear) -> List<Place> {
   var places = List<Place>()

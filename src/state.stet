@@ -11,7 +11,7 @@ import ./calendar { FinancialYear, Year }
 import ./documents { Document, Upload }
 import ./paging { PageWanted }
 import ./places { place_id, still_empty }
-import ./plans { Plan, filings_in }
+import ./plans { Plan, filings_in, presumed_filings }
 import ./roles { Role }
 import ./series { Filing, Place }
 
