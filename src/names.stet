@@ -13,13 +13,14 @@ pub fn Title.new(text: Str) -> Title {
   Title { text, key: fingerprints.of(words_of(unicode.name_key(text)).map(word => word.text)) }
 }
 
-pub data Reading { title: Title, period: Period? }
+// `has_year` is false if the name's date leaves its year out, or if there's no date.
+pub data Reading { title: Title, period: Period?, has_year: Bool }
 
 // The folder that the file is in supplies whatever its name leaves out, such as a month's year.
 pub fn read(file_name: Str, folder: FinancialYear) -> Reading {
   name = Name(without_extension(file_name), folder).with_standard_dates().with_padded_months()
-  (period, spans) = name.find_period()
-  Reading { title: Title(name.without(spans)), period }
+  PeriodMention { spans, period, has_year } = name.find_period()
+  Reading { title: Title(name.without(spans)), period, has_year }
 }
 
 fn without_extension(file_name: Str) -> Str {
@@ -199,9 +200,12 @@ fn Name.month_spans(self) -> List<Span> {
 
 // ## Periods
 
-// Returns the period, and the words that gave it. A month with no year beside it counts for less
-// than a quarter, since it may be someone's name, as in "May Ltd VAT Q1".
-fn Name.find_period(self) -> (Period?, List<Span>) {
+// `spans` is the words that gave the period.
+data PeriodMention { spans: List<Span>, period: Period?, has_year: Bool }
+
+// A month with no year beside it counts for less than a quarter, since it may be someone's name, as
+// in "May Ltd VAT Q1".
+fn Name.find_period(self) -> PeriodMention {
   year = @find_year()
   financial_year = FinancialYear { ..@folder, year: year?.number else @folder.year }
   first_month = if year?.is_financial == false { 1 } else { @folder.first_month }
@@ -210,11 +214,22 @@ fn Name.find_period(self) -> (Period?, List<Span>) {
 
   var spans = List<Span>()
   if quarter is some(found) { spans.push(found.span) }
-  if months is some(found) and found.has_year { return (found.period, spans + [found.span]) }
+  if months is some(found) and found.last_has_year {
+    return PeriodMention { spans: spans + [found.span], period: found.period, has_year: true }
+  }
+
+  has_year = year is not none
   if year is some(found) { spans.push(found.span) }
-  if quarter is some(found) { return (financial_year.quarter(found.number), spans) }
-  if months is some(found) { return (found.period, spans + [found.span]) }
-  (year.map(_ => financial_year.period()), spans)
+  if quarter is some(found) {
+    return PeriodMention { spans, period: financial_year.quarter(found.number), has_year }
+  }
+
+  if months is some(found) {
+    spans.push(found.span)
+    return PeriodMention { spans, period: found.period, has_year: has_year or found.first_has_year }
+  }
+
+  PeriodMention { spans, period: year.map(_ => financial_year.period()), has_year }
 }
 
 data QuarterMention { span: Span, number: Int }
@@ -387,7 +402,7 @@ fn Name.month_at(self, at: Int) -> MonthMention? {
 }
 
 // One month, or a range such as Jan-Mar 2026.
-data MonthsMention { span: Span, period: Period, has_year: Bool }
+data MonthsMention { span: Span, period: Period, first_has_year: Bool, last_has_year: Bool }
 
 fn Name.months_at(self, start: Int, default_year: FinancialYear) -> MonthsMention? {
   first = try @month_at(start)
@@ -407,7 +422,8 @@ fn months_between(
   MonthsMention {
     span: Span { start, end: last.end },
     period: try Period.between(first.resolve(last_month), last_month),
-    has_year: last.year is not none,
+    first_has_year: first.year is not none,
+    last_has_year: last.year is not none,
   }
 }
 
@@ -434,7 +450,7 @@ fn Name.has_range_mark_before(self, at: Int) -> Bool {
 // Prefers months that have a year, then the last in the name, and then the longest.
 fn Name.find_months(self, default_year: FinancialYear) -> MonthsMention? {
   mentions = List.filled_by(@words.size, at => at).filter_map(at => @months_at(at, default_year))
-  mentions.max_by(months => (months.has_year, months.span.end, -months.span.start))
+  mentions.max_by(months => (months.last_has_year, months.span.end, -months.span.start))
 }
 
 // A month with no year is the latest such month that isn't after `limit`.

@@ -189,6 +189,14 @@ test "the start of a range's second date doesn't make a financial year" {
     == "Rent: 2026-03..2027-02"
 }
 
+test "a reading says whether the name's date has a year" {
+  folder = FinancialYear { year: 2026, first_month: 1 }
+  dated = ["2026", "FY26", "Mar 26", "2026 March", "5.3.26", "Q1 26", "Jan-Mar 26", "Jan 26 - Mar"]
+  undated = ["", "March", "March 14", "26 March", "Q1", "Q3 25 Oct", "Jan-Mar", "1099", "5.3.45"]
+  for date in dated { expect read("Bill {date}.pdf", folder).has_year }
+  for date in undated { expect not read("Bill {date}.pdf", folder).has_year }
+}
+
 expect Title("RELEVÉ_bancaire").key == Title("Releve\u{301} Bancaire").key
 expect Title("Flat 1").key != Title("Flat 2").key
 
@@ -235,7 +243,12 @@ test "any date gives its month and leaves the title, however it's written" (
 ) {
   (folder, date) = (FinancialYear { year, first_month }, drawn.near(year))
   for title in ["Bill", "Flat {flat}", "{flat} High St", "{year} return", "Tax {year}", "Mrs May"] {
-    right = Reading { title: Title(title), period: Period.of_month(date.year_month()) }
+    right = Reading {
+      title: Title(title),
+      period: Period.of_month(date.year_month()),
+      has_year: true,
+    }
+
     for written in spellings(date, year) {
       for name in ["{title} {written}.pdf", "{title}_{written}", "{written} {title}.pdf"] {
         expect (name, read(name, folder)) == (name, right)
@@ -303,7 +316,8 @@ test "any two dates make a range, however they're written and joined" (
   for at, first in spellings(dates[0], year) {
     for joint in range_joints {
       name = "statement_{first}{joint}{lasts[(at + Int(pick)) % lasts.size]}.pdf"
-      expect (name, read(name, folder)) == (name, Reading { title: Title("statement"), period })
+      expect (name, read(name, folder))
+        == (name, Reading { title: Title("statement"), period, has_year: true })
     }
   }
 }
@@ -359,7 +373,7 @@ test "any quarter gives its period and leaves the title, however its year is wri
   meant = FinancialYear { year: year + away, first_month }
   (short, next) = ((meant.year % 100).zero_pad(2), ((meant.year + 1) % 100).zero_pad(2))
   for number in 1..=4 {
-    right = Reading { title: Title("VAT"), period: meant.quarter(number) }
+    right = Reading { title: Title("VAT"), period: meant.quarter(number), has_year: true }
     for written in financial_spellings(meant.year) + ["{meant.year}", short, "{short}-{next}"] {
       for joint in word_joints {
         for name in ["VAT Q{number}{joint}{written}.pdf", "qtr{number}{joint}{written} VAT.pdf"] {
@@ -377,8 +391,13 @@ test "any month in numbers gives its period, alone or in a range, with or withou
 ) {
   folder = FinancialYear { year, first_month }
   months = drawn.map(date => date.near(year).year_month()).sorted()
-  alone = Reading { title: Title("Flat 3"), period: Period.of_month(months[0]) }
-  range = Reading { title: Title("Bank"), period: Period { first: months[0], last: months[1] } }
+  alone = Reading { title: Title("Flat 3"), period: Period.of_month(months[0]), has_year: true }
+  range = Reading {
+    title: Title("Bank"),
+    period: Period { first: months[0], last: months[1] },
+    has_year: true,
+  }
+
   for (width, mark) in [(1, "-"), (1, "."), (2, "-"), (2, ".")] {
     written = months.map(month => "{month.month.zero_pad(width)}{mark}{month.year}")
     for name in ["Flat 3 {written[0]}.pdf", "{written[0]}_Flat 3"] {
@@ -420,7 +439,7 @@ test "any month's name is in its financial year, whichever comes first" (
   day_as_year = [-1, 0, 1].map(beside => year + beside).first_where(near => near % 100 == day)
   joint = word_joints[Int(pick) % word_joints.size]
   for month in meant.month(0).through(meant.month(11)) {
-    right = Reading { title: Title("Payroll"), period: Period.of_month(month) }
+    right = Reading { title: Title("Payroll"), period: Period.of_month(month), has_year: true }
     (word, digits) = (month_names[month.month - 1], day.zero_pad(2))
     for named in ["{word}", "{word[..3]}", "{digits} {word}", "{word} {digits}"] {
       for written in financial_spellings(meant.year) {
@@ -430,7 +449,11 @@ test "any month's name is in its financial year, whichever comes first" (
         var expected = right
         if named == "{word} {digits}" and written.starts_with("FY") and day_as_year is some(own) {
           period = Period.of_month(YearMonth { year: own, month: month.month })
-          expected = Reading { title: Title("Payroll {written.replace("-", " ")}"), period }
+          expected = Reading {
+            title: Title("Payroll {written.replace("-", " ")}"),
+            period,
+            has_year: true,
+          }
         }
 
         name = "Payroll {named}{joint}{written}.pdf"
