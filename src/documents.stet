@@ -37,6 +37,11 @@ pub fn Document.lasts_into(self, year: FinancialYear) -> Bool {
 
 pub fn Document.series_key(self) -> SeriesKey { SeriesKey(@upload.title, @upload.period) }
 
+// Returns none if that's off the calendar.
+pub fn Document.a_year_earlier(self) -> Document? {
+  Document { ..self, upload: Upload { ..@upload, period: try @upload.period.plus_months(-12) } }
+}
+
 // What an uploader says about a file.
 pub data Label is http.Query { name: FileName, period: Period? }
 
@@ -45,9 +50,15 @@ pub fn Label.id_for(self, client_id: Str, file: attachments.File) -> Text {
   fingerprints.of([client_id, @name, @period.map(period => "{period}") else "", file.sha256])
 }
 
+// A file that has just been sent. If its sender gave no year, its period is only a guess.
+pub data Incoming { upload: Upload, has_year: Bool }
+
 // The period is the one that was given, or else the one in the name, or else the folder's year.
-pub fn Upload.new(label: Label, file: attachments.File, folder: FinancialYear) -> Upload {
+pub fn Incoming.new(label: Label, file: attachments.File, folder: FinancialYear) -> Incoming {
   reading = names.read(label.name, folder)
   period = label.period else reading.period else folder.period()
-  Upload { name: label.name, title: reading.title, period, file }
+  Incoming {
+    upload: Upload { name: label.name, title: reading.title, period, file },
+    has_year: label.period is not none or reading.has_year,
+  }
 }

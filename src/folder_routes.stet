@@ -7,7 +7,7 @@ import server/rules
 import server/saved_state { Tx }
 import server/verbs { Verbs }
 import ./calendar { Year }
-import ./documents { Label, Upload }
+import ./documents { Incoming, Label, Upload }
 import ./state { Access, State, Status, database }
 import ./views { DocumentView, PlaceView }
 
@@ -123,7 +123,7 @@ pub fn save_upload(
   access = state.writer(tx, client)
   id = label.id_for(client, file)
   is_new =
-    state.add_document(access, year, id, Upload(label, file, access.client.financial_year(year)))
+    state.add_document(access, year, id, Incoming(label, file, access.client.financial_year(year)))
   http.json_of(if is_new { 201 } else { 200 }, DocumentView(id, state.document(access, year, id)))
 }
 

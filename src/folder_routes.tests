@@ -1,5 +1,8 @@
-import server/scenarios
-import ./firm { add_client, add_file, add_lasting, add_person, log_in, with_server }
+import server/scenarios { TestClient }
+import ./firm {
+  add_client, add_file, add_files, add_lasting, add_late_client, add_person, late_papers, log_in,
+  places_in, roll, with_server,
+}
 
 with scenarios
 
@@ -73,5 +76,103 @@ test "only staff mark a document as lasting, or remove one that is" {
 
     expect al.login.delete("{lease}/lasting").status() == 204
     expect cleo.login.delete(lease).status() == 204
+  })
+}
+
+// ## Late papers
+
+test "a paper with no year fills an owed place if it can, and the frozen year stays as it was" {
+  with_server(() => {
+    boss = log_in("boss")
+    (acme, cleo) = (add_late_client(boss), add_person(boss, "cleo", "client"))
+    _ = boss.put("{acme}/contacts/{cleo.id}", "")
+    (closed, folder) = ("{acme}/years/2026", "{acme}/years/2027")
+    _ = roll(boss, closed)
+    frozen = cleo.login.get(closed)
+    expect places_in(frozen).map(place => "{place} from 2026") == late_papers
+
+    for (query, contents, status, period, places_left) in [
+      ("Bank+statement+December.pdf", "one", 201, "2026-12", 19),
+      ("Bank+statement+December.pdf", "one", 200, "2026-12", 19),
+      ("Bank+statement+December.pdf", "two", 201, "2027-12", 18),
+      ("Bank+statement+March.pdf", "three", 201, "2027-03", 17),
+      ("Stocktake.xlsx&period=2027-01..2027-12", "four", 201, "2027-01..2027-12", 16),
+      ("VAT+Sep-Nov+27.pdf", "five", 201, "2027-09..2027-11", 15),
+    ] {
+      sent = cleo.login.post("{folder}/documents?name={query}", contents, :text)
+      expect sent.status() == status and sent.text_at("period") == period
+      expect cleo.login.get(folder).int_at("empty_places.size") == places_left
+      expect cleo.login.get(closed).body == frozen.body
+    }
+
+    vat = add_file(cleo.login, folder, "VAT Sep-Nov 2026.pdf").text_at("id")
+    expect owed_in(cleo.login, folder) == [late_papers[1]]
+    expect cleo.login.get(closed).body == frozen.body
+    _ = cleo.login.delete("{folder}/documents/{vat}")
+
+    scenarios.start([])
+    expect owed_in(cleo.login, folder) == late_papers[1..]
+    expect add_file(cleo.login, closed, "Stocktake.xlsx").status() == 409
+    expect cleo.login.get(closed).body == frozen.body
+  })
+}
+
+fn owed_in(person: TestClient, folder: Str) -> List<Text> {
+  places_in(person.get(folder)).filter(place => place.contains(" from "))
+}
+
+test "last year's policy, sent again, isn't taken for the one that's owed" {
+  with_server(() => {
+    boss = log_in("boss")
+    years = "{add_client(boss, "Acme", first_year: 2024)}/years"
+    add_files(boss, "{years}/2024", ["Policy.pdf"])
+    _ = add_lasting(boss, "{years}/2025", "Policy.pdf", "2026-03-31")
+    for year in 2024..=2026 { _ = roll(boss, "{years}/{year}") }
+    folder = "{years}/2027"
+    wanted: List<Text> = ["Policy 2026-01..2026-12 from 2026", "Policy 2027-01..2027-12"]
+    expect places_in(boss.get(folder)) == wanted
+
+    expect add_file(boss, folder, "Policy.pdf").text_at("period") == "2027-01..2027-12"
+    expect places_in(boss.get(folder)) == wanted
+    expect add_file(boss, folder, "Policy.pdf", "renewed").text_at("period") == "2026-01..2026-12"
+    expect places_in(boss.get(folder)) == wanted[1..]
+  })
+}
+
+test "a yearly paper with no year may be a month out, but is moved only to fill a place" {
+  with_server(() => {
+    boss = log_in("boss")
+    years = "{add_client(boss, "Acme", first_year: 2024)}/years"
+    for year in [2024, 2025] {
+      add_files(boss, "{years}/{year}", ["Audit June", "Audit August"])
+    }
+
+    for year in 2024..=2026 { _ = roll(boss, "{years}/{year}") }
+    folder = "{years}/2027"
+    expect add_file(boss, folder, "Audit April").text_at("period") == "2027-04"
+    expect add_file(boss, folder, "Audit July", "one").text_at("period") == "2026-07"
+
+    // Two papers for one month would fill only one place between them.
+    expect add_file(boss, folder, "Audit July", "two").text_at("period") == "2027-07"
+    expect owed_in(boss, folder) == ["Audit 2026-08 from 2026"]
+  })
+}
+
+test "a paper isn't moved before the roll, by two years, or to a place that isn't owed" {
+  with_server(() => {
+    boss = log_in("boss")
+    years = "{add_late_client(boss)}/years"
+    add_files(boss, "{years}/2026", ["Tax 2024", "Tax 2025"])
+    early = add_file(boss, "{years}/2027", "Bank statement December")
+    expect early.text_at("period") == "2027-12"
+
+    _ = roll(boss, "{years}/2026")
+    expect add_file(boss, "{years}/2027", "Bank statement December").body == early.body
+    expect add_file(boss, "{years}/2027", "Tax").text_at("period") == "2027-01..2027-12"
+    expect places_in(boss.get("{years}/2027")).has("Tax 2026-01..2026-12")
+    expect owed_in(boss, "{years}/2027") == late_papers
+
+    _ = roll(boss, "{years}/2027")
+    expect add_file(boss, "{years}/2028", "Bank statement December").text_at("period") == "2028-12"
   })
 }

@@ -61,7 +61,7 @@ pub fn State.add_document(
   access: Access,
   year: Year,
   id: Str,
-  take upload: Upload,
+  take incoming: Incoming,
 ) -> Bool {
   claim @keeps_other_clients(access.client_id, old self)
 
@@ -73,8 +73,27 @@ pub fn State.add_document(
 
   // An early upload is judged by the roll, since the open year's end dates may still change.
   is_resent = year == access.client.open_year and @was_lasting_last_year(access.key(year, id))
-  @documents.insert(access.key(year, id), Document { upload, is_resent })
+  var document = Document { upload: incoming.upload, is_resent }
+  if not incoming.has_year
+      and document.a_year_earlier() is some(late)
+      and @would_fill_owed_place(access, year, id, late) {
+    document = late
+  }
+
+  @documents.insert(access.key(year, id), document)
   true
+}
+
+fn State.would_fill_owed_place(self, access: Access, year: Year, id: Str, late: Document) -> Bool {
+  // Most uploads are near no owed place, and needn't read the folder.
+  owed_ids = place_ids_near(access.client_id, late.upload)
+    .filter(near => @places.get(access.key(year, near))?.owed_from is not none)
+  if owed_ids.is_empty() { return false }
+
+  (expected, documents) = (@places_in(access, year), @documents_in(access, year))
+  empty_before = still_empty(expected, documents).map(((empty_id, _)) => empty_id)
+  empty_after = still_empty(expected, documents + [(id, late)]).map(((empty_id, _)) => empty_id)
+  owed_ids.any(owed_id => empty_before.has(owed_id) and not empty_after.has(owed_id))
 }
 
 fn State.was_lasting_last_year(self, key: FolderKey) -> Bool {
@@ -99,12 +118,16 @@ pub fn State.set_end_date(edit self, access: Access, year: Year, id: Str, ends: 
   @documents.put(access.key(year, id), Document { ..@document(access, year, id), ends })
 }
 
+// The places in a year's folder, filled or not, each with its id.
+fn State.places_in(self, access: Access, year: Int) -> List<(Text, Place)> {
+  rows_in(@places, access.client_id, year).map(((key, place)) => (key.2, place))
+}
+
 pub data Folder { documents: List<(Text, Document)>, empty_places: List<(Text, Place)> }
 
 pub fn State.folder(self, access: Access, year: Int) -> Folder {
   documents = @documents_in(access, year)
-  expected = rows_in(@places, access.client_id, year).map(((key, place)) => (key.2, place))
-  Folder { empty_places: still_empty(expected, documents), documents }
+  Folder { empty_places: still_empty(@places_in(access, year), documents), documents }
 }
 
 // This is for a document that turns out not to be coming.

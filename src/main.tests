@@ -5,7 +5,8 @@ import server/request_search
 import server/scenarios { TestClient }
 import server/two_worlds
 import ./firm {
-  add_client, add_file, add_lasting, add_person, confirmation, log_in, roll, with_server,
+  add_client, add_file, add_lasting, add_late_client, add_person, confirmation, log_in, roll,
+  with_server,
 }
 
 with scenarios
@@ -136,6 +137,19 @@ test "when an upload races a confirmation, exactly one of them is refused" {
 
     expect statuses == if delay < 10s { [409, 201] } else { [201, 409] }
     expect boss.get(closing).contains("Late.pdf") == (statuses[0] == 201)
+  })
+}
+
+test "when papers with no year race for an owed place, exactly one is taken to be late" {
+  with_server(() => {
+    boss = log_in("boss")
+    years = "{add_late_client(boss)}/years"
+    _ = roll(boss, "{years}/2026")
+    periods = simulate(only: [], () => tasks.map_index(3, task => {
+      add_file(boss, "{years}/2027", "Bank statement December.pdf", "{task}").text_at("period")
+    }))
+
+    expect periods.sorted() == ["2026-12", "2027-12", "2027-12"]
   })
 }
 

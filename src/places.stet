@@ -1,15 +1,25 @@
 // Which of a folder's places are still empty. That's worked out from the folder's documents each
 // time, so removing a wrong upload empties its place again.
 import ./calendar { Period }
-import ./documents { Document }
+import ./documents { Document, Upload }
 import ./fingerprints
-import ./series { Place }
+import ./series { Cadence, Place }
 
 // A folder has at most one place for each title and period, since they make up its id. That begins
 // with the period, so that a folder's places are stored, and so filled, oldest first.
 pub fn place_id(client_id: Str, place: Place) -> Text {
-  fingerprint = fingerprints.of([client_id, place.title.key, "{place.period}"])
-  "{place.period.first}-{fingerprint}"
+  id_for(client_id, place.title.key, place.period)
+}
+
+fn id_for(client_id: Str, title_key: Str, period: Period) -> Text {
+  fingerprint = fingerprints.of([client_id, title_key, "{period}"])
+  "{period.first}-{fingerprint}"
+}
+
+// Any place that this upload could fill would be given one of these ids.
+pub fn place_ids_near(client_id: Str, upload: Upload) -> List<Text> {
+  nearby(upload.period, Cadence.yearly.slack)
+    .map(period => id_for(client_id, upload.title.key, period))
 }
 
 // A document fills one place at most.

@@ -1,7 +1,7 @@
 import time
 import server/attachments
 import ./calendar { FinancialYear }
-import ./documents { Label, Upload }
+import ./documents { Incoming, Label }
 import ./names { Title }
 
 fn upload(name: Str, carried_from: Int? = none) -> (Text, Document) {
@@ -9,7 +9,7 @@ fn upload(name: Str, carried_from: Int? = none) -> (Text, Document) {
   (
     name,
     Document {
-      upload: Upload(Label { name, period: none }, attachments.fake_file(), folder),
+      upload: Incoming(Label { name, period: none }, attachments.fake_file(), folder).upload,
       carried_from,
     },
   )

@@ -8,9 +8,9 @@ import server/members
 import server/saved_state { Tx }
 import server/store
 import ./calendar { FinancialYear, Year }
-import ./documents { Document, Upload }
+import ./documents { Document, Incoming }
 import ./paging { PageWanted }
-import ./places { place_id, still_empty }
+import ./places { place_id, place_ids_near, still_empty }
 import ./plans { Plan, filings_in, presumed_filings }
 import ./roles { Role }
 import ./series { Filing, Place }

@@ -1,7 +1,7 @@
 // These tests break each rule in `State.rules` on purpose. The routes never do, so nothing else
 // would notice if a rule were weakened or removed.
 import server/attachments
-import ./documents { Label }
+import ./documents { Label, Upload }
 import ./names { Title }
 import ./views
 
@@ -9,7 +9,10 @@ const acme = Client { name: "Acme", first_month: 1, first_year: 2025, open_year:
 
 fn scan(ends: time.Date? = none) -> Document {
   label = Label { name: "Scan.pdf", period: none }
-  Document { upload: Upload(label, attachments.fake_file(), acme.financial_year(2027)), ends }
+  Document {
+    upload: Incoming(label, attachments.fake_file(), acme.financial_year(2027)).upload,
+    ends,
+  }
 }
 
 fn rent_place() -> Place {
@@ -129,7 +132,7 @@ fn audit_place(months_after_january: Int) -> Place {
 
 fn audit(months_after_january: Int) -> Document {
   label = Label { name: "Audit.pdf", period: audit_place(months_after_january).period }
-  Document { upload: Upload(label, attachments.fake_file(), acme.financial_year(2026)) }
+  Document { upload: Incoming(label, attachments.fake_file(), acme.financial_year(2026)).upload }
 }
 
 type Gap = Int where 2 <= it <= 3
@@ -174,7 +177,11 @@ test "a place that an older release filled with last year's lasting document sta
   state.add_places("acme", 2026, [audit_place(5)])
 
   access = state.access("pat", Role.partner.rank, "acme")
-  expect not state.add_document(access, 2026, "audit", lasting.upload)
+  expect not state.add_document(access, 2026, "audit", Incoming {
+    upload: lasting.upload,
+    has_year: true,
+  })
+
   state.set_end_date(access, 2026, "audit", calendar.date("2027-03-31"))
   expect state.folder(access, 2026).empty_places == []
   expect state.roll_forward(access, 2026)
