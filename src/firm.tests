@@ -48,6 +48,11 @@ pub fn month_files(title: Str, year: Int, months: [Int]) -> List<Text> {
   months.map(month => "{title} {year}-{month.zero_pad(2)}.pdf")
 }
 
+// One field of each item in a reply's list.
+pub fn column(reply: Reply, list: Str, field: Str = "name") -> List<Text> {
+  List.filled_by(reply.int_at("{list}.size"), at => reply.text_at("{list}.{at}.{field}"))
+}
+
 data ShownPlace is Json { title: Text, period: Text, owed_from: Int? }
 
 // A reply's places, each like "Rent 2027-01", or "Rent 2026-12 from 2026" if it's owed.

@@ -201,15 +201,26 @@ fn unmark_lasting(
   })
 }
 
+// A Bool would also accept other spellings, such as 1.
+type TrueOrFalse = Text where it is "true" | "false", "must be true or false"
+data Removal is http.Query { onward: TrueOrFalse = "false" }
+
 fn remove_place(
   caller: Staff<Text>,
   request: Request,
   client: Str,
   year: Year,
   id: Str,
+  removal: Removal,
 ) -> Response {
   database.write(request, caller, (state, tx) => {
-    state.remove_place(state.writer(tx, client), year, id)
+    access = state.writer(tx, client)
+    if removal.onward == "true" {
+      state.remove_places_onward(access, year, id)
+    } else {
+      _ = state.remove_place(access, year, id)
+    }
+
     http.empty(204)
   })
 }

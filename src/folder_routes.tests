@@ -1,7 +1,7 @@
 import server/scenarios { TestClient }
 import ./firm {
-  add_client, add_file, add_files, add_lasting, add_late_client, add_person, late_papers, log_in,
-  places_in, roll, with_server,
+  add_client, add_file, add_files, add_lasting, add_late_client, add_person, column, late_papers,
+  log_in, month_files, places_in, roll, with_server,
 }
 
 with scenarios
@@ -174,5 +174,88 @@ test "a paper isn't moved before the roll, by two years, or to a place that isn'
 
     _ = roll(boss, "{years}/2027")
     expect add_file(boss, "{years}/2028", "Bank statement December").text_at("period") == "2028-12"
+  })
+}
+
+// ## Writing off the rest of a series
+
+const all_year: List<Int> = [1, 2, 3, 4, 5, 6, 7, 8, 9, 10, 11, 12]
+
+fn place_path(person: TestClient, folder: Str, place: Str) -> Text {
+  listing = person.get(folder)
+  at = places_in(listing).find(place) else panic("that place isn't empty")
+  "{folder}/places/{listing.text_at("empty_places.{at}.id")}"
+}
+
+test "a series is written off from one place onward, owed or not" {
+  with_server(() => {
+    boss = log_in("boss")
+    acme = add_client(boss, "Acme", first_year: 2025)
+    (al, cleo) = (add_person(boss, "al", "accountant").login, add_person(boss, "cleo", "client"))
+    _ = boss.put("{acme}/contacts/{cleo.id}", "")
+    (first, closing, folder) = ("{acme}/years/2025", "{acme}/years/2026", "{acme}/years/2027")
+    for title in ["Card", "Rent"] { add_files(al, first, month_files(title, 2025, all_year)) }
+    _ = roll(boss, first)
+    cards = month_files("Card", 2026, all_year[..8])
+    add_files(al, closing, cards + month_files("Rent", 2026, all_year[..10]))
+    expect column(al.get("{closing}/roll-forward"), "lapses") == cards
+
+    _ = roll(boss, closing)
+    missing = places_in(al.get(closing))
+    expect missing
+      == ["09", "10", "11", "12"].map(month => "Card 2026-{month}")
+        + ["Rent 2026-11", "Rent 2026-12"]
+    wanted = missing.map(place => "{place} from 2026")
+      + all_year.map(month => "Rent 2027-{month.zero_pad(2)}")
+    expect places_in(al.get(folder)) == wanted
+
+    card = place_path(al, folder, "Card 2026-10 from 2026")
+    expect cleo.login.delete("{card}?onward=true").status() == 403
+    expect al.delete("{card}?onward=soon").status() == 400
+    for status in [204, 404] { expect al.delete("{card}?onward=true").status() == status }
+    expect places_in(al.get(folder)) == wanted[..1] + wanted[4..]
+
+    _ = al.delete("{place_path(al, folder, "Rent 2026-12 from 2026")}?onward=true")
+    left: List<Text> = ["Card 2026-09 from 2026", "Rent 2026-11 from 2026"]
+    expect places_in(al.get(folder)) == left
+    expect al.delete("{place_path(al, closing, "Card 2026-09")}?onward=true").status() == 409
+    expect places_in(al.get(closing)) == missing
+
+    _ = roll(boss, folder)
+    expect places_in(al.get("{acme}/years/2028")) == left
+  })
+}
+
+// Returns the path of 2027's folder, which expects each month's rent and a summary of the year's.
+fn add_tenant(staff: TestClient) -> Text {
+  years = "{add_client(staff, "Acme")}/years"
+  add_files(staff, "{years}/2026", ["Rent Oct", "Rent Nov", "Rent Dec", "Rent 2025", "Rent 2026"])
+  _ = roll(staff, "{years}/2026")
+  "{years}/2027"
+}
+
+test "onward is true or false, and false removes just one place" {
+  with_server(() => {
+    boss = log_in("boss")
+    folder = add_tenant(boss)
+    (wanted, january) = (places_in(boss.get(folder)), place_path(boss, folder, "Rent 2027-01"))
+    for value in ["", "1", "0", "on", "yes", "TRUE", "true&onward=soon"] {
+      expect (value, boss.delete("{january}?onward={value}").status()) == (value, 400)
+    }
+
+    expect boss.delete("{january}?onward=false").status() == 204
+    expect places_in(boss.get(folder)) == wanted[1..]
+  })
+}
+
+test "writing off may begin at a filled place, and spares later filled ones and the year's summary" {
+  with_server(() => {
+    boss = log_in("boss")
+    folder = add_tenant(boss)
+    january = place_path(boss, folder, "Rent 2027-01")
+    ids = ["Rent Jan", "Rent May"].map(name => add_file(boss, folder, name).text_at("id"))
+    expect boss.delete("{january}?onward=true").status() == 204
+    for id in ids { _ = boss.delete("{folder}/documents/{id}") }
+    expect places_in(boss.get(folder)) == ["Rent 2027-01..2027-12", "Rent 2027-05"]
   })
 }

@@ -130,12 +130,27 @@ pub fn State.folder(self, access: Access, year: Int) -> Folder {
   Folder { empty_places: still_empty(@places_in(access, year), documents), documents }
 }
 
-// This is for a document that turns out not to be coming.
-pub fn State.remove_place(edit self, access: Access, year: Year, id: Str) {
+// This is for a document that turns out not to be coming. Returns the place that was removed.
+pub fn State.remove_place(edit self, access: Access, year: Year, id: Str) -> Place {
   claim @keeps_other_clients(access.client_id, old self)
 
   require_role(access.rank, :accountant)
   access.client.require_unfrozen(year)
-  _ = error.found(@places.get(access.key(year, id)))
+  place = error.found(@places.get(access.key(year, id)))
   @places.remove(access.key(year, id))
+  place
+}
+
+// This is for a series that has ended. Its later places go too, unless they've been filled.
+pub fn State.remove_places_onward(edit self, access: Access, year: Year, id: Str) {
+  claim @keeps_other_clients(access.client_id, old self)
+
+  // Find these first, since removing a filled place may free its document to fill another.
+  empty_places = @folder(access, year).empty_places
+  first = @remove_place(access, year, id)
+  for (empty_id, place) in empty_places {
+    if place.series_key() == first.series_key() and place.period > first.period {
+      @places.remove(access.key(year, empty_id))
+    }
+  }
 }

@@ -1,6 +1,7 @@
 import server/scenarios { Reply, TestClient }
 import ./firm {
-  add_client, add_file, add_lasting, add_person, confirmation, log_in, places_in, roll, with_server,
+  add_client, add_file, add_lasting, add_person, column, confirmation, log_in, places_in, roll,
+  with_server,
 }
 
 with scenarios
@@ -16,11 +17,6 @@ fn add_acme(staff: TestClient) -> (Text, Text) {
   }
 
   (closing, "{acme}/years/2027")
-}
-
-// One field of each item in a reply's list.
-fn column(reply: Reply, list: Str, field: Str = "name") -> List<Text> {
-  List.filled_by(reply.int_at("{list}.size"), at => reply.text_at("{list}.{at}.{field}"))
 }
 
 test "a preview gives each document's fate, and changes nothing" {
