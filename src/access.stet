@@ -48,6 +48,23 @@ fn State.every_client(self, wanted: PageWanted) -> store.Page<(Text, Client)> {
   @clients.all().page<(Text, Client)>(wanted.from, wanted.limit, (id, client) => (id, client))
 }
 
+// A page of the clients for whom `to_item` has something. Only the last page is short, however
+// large the items are.
+pub fn State.select_clients<Item: Owned>(
+  self,
+  caller: http.Staff<Text>,
+  wanted: PageWanted,
+  to_item: fn(Access) -> Item?,
+) -> store.Page<Item> {
+  require_role(caller.role, :accountant)
+  @clients.all().page<Item>(
+    wanted.from,
+    wanted.limit,
+    (id, _) => to_item(@access(caller.id, caller.role, id)),
+    max_bytes: system.no_limit,
+  )
+}
+
 fn State.client_ids_of(self, person_id: Str, wanted: PageWanted) -> store.Page<Text> {
   claim if succeeds {
     every id in result.items { @contacts.has((person_id, id)) }

@@ -6,7 +6,8 @@ import server/http { Created, Reply, Request, Response, SignedIn, Staff }
 import server/verbs { Verbs }
 import ./calendar { Year }
 import ./paging { Listing, PageWanted }
-import ./state { Client, ClientName, State, database }
+import ./state { Access, Client, ClientName, State, database }
+import ./views { PlaceView }
 
 pub fn add_routes(edit router: http.Router<Text>) {
   router.write("POST /clients", create)
@@ -15,6 +16,7 @@ pub fn add_routes(edit router: http.Router<Text>) {
   router.read("GET /clients/:client/contacts", list_contacts)
   router.write("PUT /clients/:client/contacts/:id", add_contact)
   router.write("DELETE /clients/:client/contacts/:id", remove_contact)
+  router.read("GET /owed", list_owed)
 }
 
 pub data ClientView is Json {
@@ -87,4 +89,20 @@ fn remove_contact(caller: Staff<Text>, request: Request, client: Str, id: Str) -
     tx.withhold_stored_responses(id)
     http.empty(204)
   })
+}
+
+data OwedView is Json { id: Text, name: Text, open_year: Int, owed: List<PlaceView> }
+
+fn list_owed(caller: Staff<Text>, request: Request, wanted: PageWanted) -> Listing<OwedView> {
+  database.read(request, state => {
+    page = state.select_clients<OwedView>(caller, wanted, access => owed_by(state, access))
+    Listing { items: page.items, next: page.next }
+  })
+}
+
+fn owed_by(state: State, access: Access) -> OwedView? {
+  owed = views.of_places(state.still_owed(access))
+  if owed.is_empty() { return none }
+  Client { name, open_year, .. } = access.client
+  OwedView { id: access.client_id, name, open_year, owed }
 }

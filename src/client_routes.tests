@@ -1,5 +1,8 @@
 import server/scenarios { anonymous }
-import ./firm { add_client, add_person, log_in, with_server }
+import ./firm {
+  add_client, add_files, add_late_client, add_person, column, late_papers, log_in, month_files,
+  places_in, roll, with_server,
+}
 
 with scenarios
 
@@ -74,5 +77,40 @@ test "someone who is removed is no longer a contact" {
     expect cleo.login.get("{acme}/contacts").status() == 403
     _ = boss.delete("/people/{cleo.id}")
     expect boss.get("{acme}/contacts").int_at("people.size") == 0
+  })
+}
+
+// ## The list of who owes what
+
+test "staff can list the clients who owe papers, and no others" {
+  with_server(() => {
+    boss = log_in("boss")
+    clients = ["Eddy", "Dale", "Cork", "Bolt", "Acme"].map(name => {
+      if name == "Bolt" { add_client(boss, name) } else { add_late_client(boss, name) }
+    })
+
+    for at in [0, 2, 4] { _ = roll(boss, "{clients[at]}/years/2026") }
+    al = add_person(boss, "al", "accountant").login
+    first = al.get("/owed?limit=2")
+    expect column(first, "items") == ["Eddy", "Cork"]
+    for at, client in [clients[0], clients[2]] {
+      expect "/clients/{first.text_at("items.{at}.id")}" == client
+      expect first.int_at("items.{at}.open_year") == 2027
+      expect places_in(first, "items.{at}.owed") == late_papers
+      expect first.json_at("items.{at}.owed.0")
+        == al.get("{client}/years/2027").json_at("empty_places.0")
+    }
+
+    second = al.get("/owed?limit=2&from={first.text_at("next")}")
+    expect column(second, "items") == ["Acme"] and second.json_at("next") == "null"
+
+    add_files(al, "{clients[0]}/years/2027", ["Bank statement Dec", "Stocktake", "VAT Sep-Nov"])
+    rest = al.get("/owed?limit=2")
+    expect column(rest, "items") == ["Cork", "Acme"] and rest.json_at("next") == "null"
+    expect al.get("/owed").body == rest.body
+
+    cleo = add_person(boss, "cleo", "client")
+    _ = boss.put("{clients[2]}/contacts/{cleo.id}", "")
+    expect cleo.login.get("/owed").status() == 403 and anonymous().get("/owed").status() == 401
   })
 }

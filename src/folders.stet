@@ -130,6 +130,12 @@ pub fn State.folder(self, access: Access, year: Int) -> Folder {
   Folder { empty_places: still_empty(@places_in(access, year), documents), documents }
 }
 
+// The open year's owed places that are still empty.
+pub fn State.still_owed(self, access: Access) -> List<(Text, Place)> {
+  @folder(access, access.client.open_year).empty_places
+    .filter(((_, place)) => place.owed_from is not none)
+}
+
 // This is for a document that turns out not to be coming. Returns the place that was removed.
 pub fn State.remove_place(edit self, access: Access, year: Year, id: Str) -> Place {
   claim @keeps_other_clients(access.client_id, old self)

@@ -39,6 +39,7 @@ fn set_up_customer(name: Str) -> Customer {
     staff_only: [
       "/people/*",
       "POST /clients",
+      "GET /owed",
       "/clients/:client/contacts/*",
       "/clients/:client/years/:year/roll-forward",
       "/clients/:client/years/:year/documents/:id/lasting",

@@ -2,6 +2,7 @@
 part access, folders, rolling, separation
 
 import error
+import system
 import time
 import server/http
 import server/members
