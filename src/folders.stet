@@ -39,6 +39,21 @@ fn rows_in<V: Copy + Owned>(
   rows.all().under((client_id, year)).to_list()
 }
 
+// Some of a folder's rows, each with its id. The others aren't copied.
+fn rows_where<V: Copy + Owned>(
+  rows: store.Table<FolderKey, V>,
+  client_id: Str,
+  year: Int,
+  is_wanted: pure fn(V) -> Bool,
+) -> List<(Text, V)> {
+  var found = List<(Text, V)>()
+  for row in rows.all().under((client_id, year)) {
+    if row.read(is_wanted) { found.push((row.key().2, row.value())) }
+  }
+
+  found
+}
+
 // The documents in a year's folder, each with its id.
 pub fn State.documents_in(self, access: Access, year: Int) -> List<(Text, Document)> {
   claim every (id, document) in result { @documents.row((access.client_id, year, id)) == document }
@@ -90,7 +105,10 @@ fn State.would_fill_owed_place(self, access: Access, year: Year, id: Str, late: 
     .filter(near => @places.get(access.key(year, near))?.owed_from is not none)
   if owed_ids.is_empty() { return false }
 
-  (expected, documents) = (@places_in(access, year), @documents_in(access, year))
+  // Other titles make no difference, and every other writer would wait while they were copied.
+  (client_id, title_key) = (access.client_id, late.upload.title.key)
+  expected = rows_where(@places, client_id, year, place => place.title.key == title_key)
+  documents = rows_where(@documents, client_id, year, other => other.upload.title.key == title_key)
   empty_before = still_empty(expected, documents).map(((empty_id, _)) => empty_id)
   empty_after = still_empty(expected, documents + [(id, late)]).map(((empty_id, _)) => empty_id)
   owed_ids.any(owed_id => empty_before.has(owed_id) and not empty_after.has(owed_id))
@@ -118,16 +136,12 @@ pub fn State.set_end_date(edit self, access: Access, year: Year, id: Str, ends: 
   @documents.put(access.key(year, id), Document { ..@document(access, year, id), ends })
 }
 
-// The places in a year's folder, filled or not, each with its id.
-fn State.places_in(self, access: Access, year: Int) -> List<(Text, Place)> {
-  rows_in(@places, access.client_id, year).map(((key, place)) => (key.2, place))
-}
-
 pub data Folder { documents: List<(Text, Document)>, empty_places: List<(Text, Place)> }
 
 pub fn State.folder(self, access: Access, year: Int) -> Folder {
   documents = @documents_in(access, year)
-  Folder { empty_places: still_empty(@places_in(access, year), documents), documents }
+  expected = rows_in(@places, access.client_id, year).map(((key, place)) => (key.2, place))
+  Folder { empty_places: still_empty(expected, documents), documents }
 }
 
 // The open year's owed places that are still empty.
