@@ -102,6 +102,10 @@ pub fn an_upload_tells_nothing(
 
   spec looked_same = is_outside_firm(tx.role) and one.looks_same_to(tx.user_id, other)
   state.counts_agree(one, other, client, year)
+  proof if looked_same and one.writer(tx, client) returns access {
+    state.late_papers_agree(one, other, access, year, label.id_for(client, file))
+  }
+
   permits = (
     outcome(() => permit_upload(one, tx, client, year)),
     outcome(() => permit_upload(other, tx, client, year)),

@@ -103,12 +103,46 @@ pub fn counts_agree(one: State, other: State, client_id: Str, year: Year) {
   }
 }
 
-pub proof fn folders_agree(one: State, other: State, access: Access, year: Year) {
+pub proof fn folders_agree(one: State, other: State, access: Access, year: Int) {
   require one.agrees_on_year(access.client_id, year, other)
   claim identical(one.folder(access, year), other.folder(access, year))
 
   walks_agree(one.documents, other.documents, access.client_id, year)
   walks_agree(one.places, other.places, access.client_id, year)
+}
+
+// A late paper is judged by the places and documents that have its title.
+proof fn titles_agree(one: State, other: State, client_id: Str, year: Int, key: Str) {
+  require one.agrees_on_year(client_id, year, other)
+  claim identical(
+    one.places_titled(client_id, year, key),
+    other.places_titled(client_id, year, key),
+  )
+  claim identical(
+    one.documents_titled(client_id, year, key),
+    other.documents_titled(client_id, year, key),
+  )
+
+  same_members_sorted(
+    one.places_titled(client_id, year, key),
+    other.places_titled(client_id, year, key),
+    (earlier, later) => earlier.0 < later.0,
+  )
+  same_members_sorted(
+    one.documents_titled(client_id, year, key),
+    other.documents_titled(client_id, year, key),
+    (earlier, later) => earlier.0 < later.0,
+  )
+}
+
+pub proof fn late_papers_agree(one: State, other: State, access: Access, year: Year, id: Str) {
+  require one.agrees_on_year(access.client_id, year, other)
+  claim every late: Document {
+    one.would_fill_owed_place(access, year, id, late)
+      == other.would_fill_owed_place(access, year, id, late)
+  } by {
+    titles_agree(one, other, access.client_id, year, late.upload.title.key)
+  }
 }
 
 // So a roll forward can't put anything that it learned from another client in the new folder.
@@ -124,4 +158,6 @@ pub proof fn plans_agree(one: State, other: State, access: Access, new_year: Fin
   } by {
     walks_agree(one.documents, other.documents, access.client_id, year)
   }
+
+  folders_agree(one, other, access, new_year.year - 1)
 }
