@@ -64,6 +64,7 @@ pub fn State.add_document(
   take incoming: Incoming,
 ) -> Bool {
   claim @keeps_other_clients(access.client_id, old self)
+  claim if (old @documents).has(access.key(year, id)) { identical(self, old self) }
 
   access.client.require_unfrozen(year)
   if @documents.has(access.key(year, id)) { return false }
@@ -71,17 +72,28 @@ pub fn State.add_document(
     fail error.conflict("That folder is full.", code: "folder_full")
   }
 
+  @documents.insert(access.key(year, id), @new_document(access, year, id, incoming))
+  true
+}
+
+// A paper with no year is for the year before, if that one's is still owed.
+fn State.new_document(
+  self,
+  access: Access,
+  year: Year,
+  id: Str,
+  take incoming: Incoming,
+) -> Document {
+  // A year that the sender gave is never changed, and a guess is moved back by one year at most.
+  claim result.upload.period == incoming.upload.period
+    or not incoming.has_year and incoming.upload.period.plus_months(-12) == result.upload.period
+
   // An early upload is judged by the roll, since the open year's end dates may still change.
   is_resent = year == access.client.open_year and @was_lasting_last_year(access.key(year, id))
-  var document = Document { upload: incoming.upload, is_resent }
-  if not incoming.has_year
-      and document.a_year_earlier() is some(late)
-      and @would_fill_owed_place(access, year, id, late) {
-    document = late
-  }
-
-  @documents.insert(access.key(year, id), document)
-  true
+  document = Document { upload: incoming.upload, is_resent }
+  if incoming.has_year { return document }
+  late = document.a_year_earlier() else return document
+  if @would_fill_owed_place(access, year, id, late) { late } else { document }
 }
 
 fn State.was_lasting_last_year(self, key: FolderKey) -> Bool {
@@ -134,6 +146,21 @@ pub fn State.remove_place(edit self, access: Access, year: Year, id: Str) -> Pla
 // This is for a series that has ended. Its later places go too, unless they've been filled.
 pub fn State.remove_places_onward(edit self, access: Access, year: Year, id: Str) {
   claim @keeps_other_clients(access.client_id, old self)
+
+  // It removes that place and the later empty ones of its series, and changes no other.
+  claim if succeeds {
+    empty = (old self).folder(access, year).empty_places
+    (old @places).row(access.key(year, id)) is some(named) and every key: FolderKey {
+      is_written_off = key == access.key(year, id) or any (empty_id, later) in empty {
+        key == access.key(year, empty_id)
+          and later.title.key == named.title.key
+          and later.period.month_count() == named.period.month_count()
+          and later.period > named.period
+      }
+
+      @places.row(key) == if is_written_off { none } else { (old @places).row(key) }
+    }
+  }
 
   // Find these first, since removing a filled place may free its document to fill another.
   empty_places = @folder(access, year).empty_places

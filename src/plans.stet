@@ -77,6 +77,10 @@ pub fn Plan.new(
       and result.decisions[at].is_right(document, early.get(id), new_year)
   }
 
+  claim every missing in never_received {
+    result.places.has(Place { ..missing, owed_from: missing.owed_from else (new_year.year - 1) })
+  }
+
   due = series.places_for(history, new_year)
   var recurring = Set.of(due.map(place => place.series_key()))
   recurring.extend(series.seasonal_series(history, new_year))

@@ -29,6 +29,10 @@ pub fn State.plan(self, access: Access, new_year: FinancialYear) -> Plan {
       )
   }
 
+  claim every (_, missing) in @folder(access, new_year.year - 1).empty_places {
+    result.places.has(Place { ..missing, owed_from: missing.owed_from else (new_year.year - 1) })
+  }
+
   closing = @folder(access, new_year.year - 1)
   never_received = closing.empty_places.map(((_, place)) => place)
   presumed = presumed_filings(never_received, new_year.year - 1)
@@ -111,6 +115,14 @@ pub fn State.roll_forward(edit self, access: Access, year: Year) -> Bool {
         if @places.row((client_id, year + 1, id)) is some(made) { planned.has(made) }
       })
       and @asks_for_nothing_twice(client_id, year + 1)
+  }
+
+  // No missing paper is forgotten. Each is owed, from the year that first expected it.
+  claim if succeeds and result {
+    every (_, missing) in (old self).folder(access, year).empty_places {
+      owed = Place { ..missing, owed_from: missing.owed_from else year }
+      @places.row((client_id, year + 1, place_id(client_id, owed))) == owed
+    }
   }
 
   // No other folder changes.
