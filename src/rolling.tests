@@ -1,7 +1,10 @@
 // Rolls drawn folders forward through the real server, beside a plain model of their documents.
 import json { Json }
+import time
 import server/scenarios { Reply, TestClient }
-import ./firm { add_client, add_file, confirmation, log_in, roll, with_server }
+import ./firm {
+  add_client, add_file, add_files, column, confirmation, log_in, places_in, roll, with_server,
+}
 
 with scenarios
 
@@ -178,5 +181,131 @@ test "last year's lasting papers fill no place, and its others fill what new one
     boss = log_in("boss")
     expect wanted_in_2027(boss, closing, early, late, are_fresh: false)
       == wanted_in_2027(boss, closing, early, late, are_fresh: true)
+  })
+}
+
+// ## Owed places, beside a plain model of one monthly series
+
+type YearsBack = Int where 0 <= it <= 2
+
+// There are few months, so that the same one often comes up twice.
+table RentMonth | number: time.Month {
+  oct           | 10
+  nov           | 11
+  dec           | 12
+}
+
+type Step =
+  | send(RentMonth, YearsBack)
+  | send_without_year(RentMonth)
+  | send_early(RentMonth, YearsBack)
+  | remove_latest
+  | write_off(pick: u8, is_onward: Bool)
+
+data Rent { id: Text, period: Text }
+
+// `owed` has the year that first expected each period, whether or not its paper has come since.
+data Ledger {
+  years: Text,
+  open_year: Int,
+  owed: Map<Text, Int> = Map(),
+  received: List<Rent> = [],
+  early: List<Rent> = [],
+}
+
+fn Ledger.is_missing(self, period: Str) -> Bool {
+  @owed.has(period) and not @received.any(rent => rent.period == period)
+}
+
+fn send_rent(staff: TestClient, folder: Str, date: Str, contents: Str, period: Str) -> Rent {
+  sent = add_file(staff, folder, "Rent {date}", contents)
+  expect sent.status() == 201 and sent.text_at("period") == period
+  Rent { id: sent.text_at("id"), period }
+}
+
+fn Ledger.follow(edit self, staff: TestClient, step: Step, contents: Str) {
+  folder = "{@years}/{@open_year}"
+  match step {
+    :send(month, back) => {
+      period = "{@open_year - back}-{month.number}"
+      @received.push(send_rent(staff, folder, period, contents, period))
+    }
+    :send_without_year(month) => {
+      late = "{@open_year - 1}-{month.number}"
+      period = if @is_missing(late) { late } else { "{@open_year}-{month.number}" }
+      @received.push(send_rent(staff, folder, month.name, contents, period))
+    }
+    :send_early(month, back) => {
+      period = "{@open_year - back}-{month.number}"
+      @early.push(send_rent(staff, "{@years}/{@open_year + 1}", period, contents, period))
+    }
+    :remove_latest => {
+      rent = @received.pop() else return
+      expect staff.delete("{folder}/documents/{rent.id}").status() == 204
+    }
+    :write_off(pick, is_onward) => {
+      shown = staff.get(folder)
+      (ids, periods) =
+        (column(shown, "empty_places", "id"), column(shown, "empty_places", "period"))
+      if ids.is_empty() { return }
+      at = ids.size - 1 - Int(pick) % ids.size
+      expect staff.delete("{folder}/places/{ids[at]}?onward={is_onward}").status() == 204
+      for period in periods[at..if is_onward { ids.size } else { at + 1 }] {
+        _ = @owed.swap_remove(period)
+      }
+    }
+  }
+}
+
+// The model doesn't recognize series, so it asks the server which places the closing year has left.
+fn Ledger.roll_forward(edit self, staff: TestClient) {
+  closing = "{@years}/{@open_year}"
+  missing = column(staff.get(closing), "empty_places", "period")
+  shown = staff.get("{closing}/roll-forward")
+  expect roll(staff, closing).status() == 201
+  @owed = Map.of(missing, period => (period, @owed.get(period) else @open_year))
+  @received = replace(edit @early, [])
+  @open_year += 1
+  expect staff.get("{@years}/{@open_year}").json_at("empty_places") == shown.json_at("empty_places")
+}
+
+fn Ledger.compare(self, staff: TestClient) {
+  folder = staff.get("{@years}/{@open_year}")
+  periods = column(folder, "empty_places", "period")
+  expect Set.of(periods).size == periods.size
+
+  missing = @owed
+    .filter_map((period, year) => {
+      if @is_missing(period) { some("Rent {period} from {year}") } else { none }
+    })
+    .sorted()
+  expect places_in(folder).filter(place => place.contains(" from ")) == missing
+  list = staff.get("/owed")
+  expect list.int_at("items.size") == min(missing.size, 1)
+  if not missing.is_empty() { expect places_in(list, "items.0.owed") == missing }
+}
+
+type YearsWork = List<Step> where it.size <= 8
+
+test "whatever is done, a missing paper is asked for once, and frozen years stay as they were" (
+  work: [YearsWork; 3],
+) {
+  with_server(() => {
+    boss = log_in("boss")
+    years = "{add_client(boss, "Acme", first_year: 2025)}/years"
+    add_files(boss, "{years}/2025", ["Rent Oct", "Rent Nov", "Rent Dec"])
+    var ledger = Ledger { years, open_year: 2025 }, frozen = Map<Int, Text>()
+    for steps in work {
+      closing = copy ledger.open_year
+      frozen[closing] = boss.get("{years}/{closing}").body.replace(`"open"`, `"frozen"`)
+      ledger.roll_forward(boss)
+      ledger.compare(boss)
+      for at, step in steps {
+        ledger.follow(boss, step, contents: "{closing} {at}")
+        ledger.compare(boss)
+      }
+
+      for year, body in frozen { expect boss.get("{years}/{year}").body == body }
+    }
   })
 }

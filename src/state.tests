@@ -187,3 +187,29 @@ test "a place that an older release filled with last year's lasting document sta
   expect state.roll_forward(access, 2026)
   expect state.folder(access, 2026).empty_places == []
 }
+
+fn statement_place(year: Int, month: Int) -> Place {
+  period = calendar.period("{year}-{month.zero_pad(2)}")
+  Place { title: Title("Bank statement"), cadence: :monthly, period }
+}
+
+test "a roll that an older release did gains no owed places, but the next roll has them" {
+  var state = State {}
+  state.clients.put("acme", acme)
+  for year in [2026, 2027] {
+    expected = List.filled_by(12, at => statement_place(year, at + 1))
+    state.add_places("acme", year, expected)
+    for place in expected[..11] {
+      upload = Upload { ..scan().upload, title: place.title, period: place.period }
+      state.documents.put(("acme", year, "{place.period}"), Document { upload })
+    }
+  }
+
+  access = state.access("pat", Role.partner.rank, "acme")
+  expect state.still_owed(access) == [] and state.roll_forward(access, 2027)
+  expect state.folder(access, 2026).empty_places.map(((_, place)) => place)
+    == [statement_place(2026, 12)]
+  expect state.folder(access, 2028).empty_places.map(((_, place)) => place)
+    == [Place { ..statement_place(2027, 12), owed_from: 2027 }]
+      + List.filled_by(12, at => statement_place(2028, at + 1))
+}
