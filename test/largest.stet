@@ -1,5 +1,6 @@
 // Runs the built server at its limits: a full folder that needs as many places as one year's
 // documents can, and the largest file. Then it kills the server, and checks that both were saved.
+// Last, it rolls again, so that all those places are owed.
 import exec
 import json
 import settings
@@ -38,6 +39,42 @@ fn upload(api: web.Client, client: Str, name: Str, contents: Str) -> Text {
   call(api, "POST", "/clients/{client}/years/2026/documents?name={name}", contents).at("id").text()
 }
 
+fn roll(api: web.Client, client: Str, year: Int) {
+  started = Clock.monotonic()
+  preview = call(api, "GET", "/clients/{client}/years/{year}/roll-forward").at("id").text()
+  Console.print("previewed after {Clock.monotonic() - started}")
+  _ = call(
+    api,
+    "POST",
+    "/clients/{client}/years/{year}/roll-forward",
+    json.object().put("preview", preview).finish(),
+  )
+  Console.print("confirmed after {Clock.monotonic() - started}")
+}
+
+// The client's 2027 is open, and has none of its papers.
+fn chase_papers(api: web.Client, client: Str) {
+  roll(api, client, 2027)
+  other = call(api, "POST", "/clients", `{"name":"Bolt","first_year":2026}`).at("id").text()
+  for name in ["VAT Q3", "VAT Q4"] { _ = upload(api, other, name, "x") }
+  for year in [2026, 2027] { roll(api, other, year) }
+
+  list = call(api, "GET", "/owed")
+  if list.at("items").items().count() != 2 { panic("a large item cut its page short") }
+  first = list.at("items").item(0).at("owed").item(0)
+  name = "{first.at("title").text()} March.pdf"
+  late = call(api, "POST", "/clients/{client}/years/2028/documents?name={name}", "x")
+  if late.at("period").text() != "2027-03" { panic("a late paper missed its owed place") }
+
+  place = first.at("id").text()
+  _ = api.request("/clients/{client}/years/2028/places/{place}?onward=true", web.Request {
+    method: "DELETE",
+  })
+
+  left = call(api, "GET", "/owed").at("items").item(0).at("owed").items().count()
+  if left != (series_count - 1) * 12 { panic("just one series should have been written off") }
+}
+
 fn main() {
   url = settings.url("URL") else panic("URL isn't set")
   var api = web.Client { site: web.site(url), timeout: 60s }, server = start()
@@ -68,17 +105,7 @@ fn main() {
     api.send("/clients/{client}/years/2026/documents?name=Extra", web.Request { method: "POST" })
   if extra.status() != 409 { panic("a full folder took another document") }
 
-  started = Clock.monotonic()
-  preview = call(api, "GET", "/clients/{client}/years/2026/roll-forward").at("id").text()
-  Console.print("previewed after {Clock.monotonic() - started}")
-  _ = call(
-    api,
-    "POST",
-    "/clients/{client}/years/2026/roll-forward",
-    json.object().put("preview", preview).finish(),
-  )
-  Console.print("confirmed after {Clock.monotonic() - started}")
-
+  roll(api, client, 2026)
   _ = exec.stop(server, :kill, 0s)
   server = start()
   if call(api, "GET", "/clients/{client}/years/2026").at("documents").items().count()
@@ -93,5 +120,7 @@ fn main() {
   })
 
   if deeds.body.size != max_file_bytes { panic("the largest file was cut short") }
+
+  chase_papers(api, client)
   if exec.stop(server, :term, 10s) is not :exited(0) { panic("the server didn't stop cleanly") }
 }
