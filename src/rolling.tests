@@ -1,10 +1,8 @@
 // Rolls drawn folders forward through the real server, beside a plain model of their documents.
 import json { Json }
-import time
+import time { YearMonth }
 import server/scenarios { Reply, TestClient }
-import ./firm {
-  add_client, add_file, add_files, column, confirmation, log_in, places_in, roll, with_server,
-}
+import ./firm { add_client, add_file, add_files, column, confirmation, log_in, roll, with_server }
 
 with scenarios
 
@@ -184,7 +182,7 @@ test "last year's lasting papers fill no place, and its others fill what new one
   })
 }
 
-// ## Owed places, beside a plain model of one monthly series
+// ## Owed places, beside a plain model of one series
 
 type YearsBack = Int where 0 <= it <= 2
 
@@ -202,94 +200,116 @@ type Step =
   | remove_latest
   | write_off(pick: u8, is_onward: Bool)
 
-data Rent { id: Text, period: Text }
+data Rent { id: Text, month: YearMonth }
+data Asked is Json { period: YearMonth, cadence: Text, owed_from: Int? }
 
-// `owed` has the year that first expected each period, whether or not its paper has come since.
+// `places` is the open year's, filled or not. `early` is sent to the next year just before the
+// roll.
 data Ledger {
   years: Text,
   open_year: Int,
-  owed: Map<Text, Int> = Map(),
+  places: List<Asked> = [],
   received: List<Rent> = [],
-  early: List<Rent> = [],
+  early: List<YearMonth> = [],
 }
 
-fn Ledger.is_missing(self, period: Str) -> Bool {
-  @owed.has(period) and not @received.any(rent => rent.period == period)
+// A paper fills its own month's place, or else the earliest yearly one that's a month from it.
+fn Ledger.empty_places(self, more_papers: [YearMonth] = []) -> List<Asked> {
+  months = @received.map(rent => rent.month) + more_papers
+  var spare = months.filter(month => not @places.any(place => place.period == month)).sorted()
+  var empty = List<Asked>()
+  for place in @places
+      .filter(asked => not months.has(asked.period))
+      .sorted_by(asked => asked.period) {
+    near = spare.filter(month => month.months_until(place.period).abs() == 1)
+    if place.cadence == "yearly" and near.first() is some(used) {
+      spare.retain(month => month != used)
+    } else {
+      empty.push(place)
+    }
+  }
+
+  empty
 }
 
-fn send_rent(staff: TestClient, folder: Str, date: Str, contents: Str, period: Str) -> Rent {
+fn Ledger.is_awaited(self, late: YearMonth) -> Bool {
+  @empty_places().any(place => {
+    place.owed_from is not none
+      and place.period.months_until(late).abs() <= 1
+      and not @empty_places([late]).has(place)
+  })
+}
+
+fn Ledger.month(self, month: RentMonth, back: YearsBack) -> YearMonth {
+  YearMonth { year: @open_year - back, month: month.number }
+}
+
+fn send_rent(staff: TestClient, folder: Str, date: Str, contents: Str, month: YearMonth) -> Rent {
   sent = add_file(staff, folder, "Rent {date}", contents)
-  expect sent.status() == 201 and sent.text_at("period") == period
-  Rent { id: sent.text_at("id"), period }
+  expect sent.status() == 201 and sent.text_at("period") == "{month}"
+  Rent { id: sent.text_at("id"), month }
 }
 
 fn Ledger.follow(edit self, staff: TestClient, step: Step, contents: Str) {
   folder = "{@years}/{@open_year}"
   match step {
     :send(month, back) => {
-      period = "{@open_year - back}-{month.number}"
-      @received.push(send_rent(staff, folder, period, contents, period))
+      meant = @month(month, back)
+      @received.push(send_rent(staff, folder, "{meant}", contents, meant))
     }
     :send_without_year(month) => {
-      late = "{@open_year - 1}-{month.number}"
-      period = if @is_missing(late) { late } else { "{@open_year}-{month.number}" }
-      @received.push(send_rent(staff, folder, month.name, contents, period))
+      meant = @month(month, back: if @is_awaited(@month(month, back: 1)) { 1 } else { 0 })
+      @received.push(send_rent(staff, folder, month.name, contents, meant))
     }
-    :send_early(month, back) => {
-      period = "{@open_year - back}-{month.number}"
-      @early.push(send_rent(staff, "{@years}/{@open_year + 1}", period, contents, period))
-    }
+    :send_early(month, back) => @early.push(@month(month, back))
     :remove_latest => {
       rent = @received.pop() else return
       expect staff.delete("{folder}/documents/{rent.id}").status() == 204
     }
     :write_off(pick, is_onward) => {
-      shown = staff.get(folder)
-      (ids, periods) =
-        (column(shown, "empty_places", "id"), column(shown, "empty_places", "period"))
+      ids = column(staff.get(folder), "empty_places", "id")
       if ids.is_empty() { return }
       at = ids.size - 1 - Int(pick) % ids.size
       expect staff.delete("{folder}/places/{ids[at]}?onward={is_onward}").status() == 204
-      for period in periods[at..if is_onward { ids.size } else { at + 1 }] {
-        _ = @owed.swap_remove(period)
-      }
+      gone = copy @empty_places()[at..if is_onward { ids.size } else { at + 1 }]
+      @places.retain(place => not gone.has(place))
     }
   }
 }
 
-// The model doesn't recognize series, so it asks the server which places the closing year has left.
 fn Ledger.roll_forward(edit self, staff: TestClient) {
-  closing = "{@years}/{@open_year}"
-  missing = column(staff.get(closing), "empty_places", "period")
+  (closing, next) = ("{@years}/{@open_year}", "{@years}/{@open_year + 1}")
+
+  // The model doesn't recognize series, so it asks the server for the places that aren't owed.
+  planned = json.decode<List<Asked>>(staff.get("{closing}/roll-forward").json_at("empty_places"))
+  @places = planned.filter(place => place.owed_from is none)
+    + @empty_places().map(place => Asked { ..place, owed_from: place.owed_from else @open_year })
+  @received.clear()
+  for at, month in replace(edit @early, []) {
+    @received.push(send_rent(staff, next, "{month}", "early {at}", month))
+  }
+
   shown = staff.get("{closing}/roll-forward")
   expect roll(staff, closing).status() == 201
-  @owed = Map.of(missing, period => (period, @owed.get(period) else @open_year))
-  @received = replace(edit @early, [])
+  expect staff.get(next).json_at("empty_places") == shown.json_at("empty_places")
   @open_year += 1
-  expect staff.get("{@years}/{@open_year}").json_at("empty_places") == shown.json_at("empty_places")
 }
 
 fn Ledger.compare(self, staff: TestClient) {
   folder = staff.get("{@years}/{@open_year}")
-  periods = column(folder, "empty_places", "period")
-  expect Set.of(periods).size == periods.size
+  expect json.decode<List<Asked>>(folder.json_at("empty_places")) == @empty_places()
+  expect Set.of(@places.map(place => place.period)).size == @places.size
 
-  missing = @owed
-    .filter_map((period, year) => {
-      if @is_missing(period) { some("Rent {period} from {year}") } else { none }
-    })
-    .sorted()
-  expect places_in(folder).filter(place => place.contains(" from ")) == missing
-  list = staff.get("/owed")
-  expect list.int_at("items.size") == min(missing.size, 1)
-  if not missing.is_empty() { expect places_in(list, "items.0.owed") == missing }
+  (list, owed) = (staff.get("/owed"), @empty_places().filter(place => place.owed_from is not none))
+  expect list.int_at("items.size") == min(owed.size, 1)
+  if not owed.is_empty() {
+    expect json.decode<List<Asked>>(list.json_at("items.0.owed")) == owed
+  }
 }
 
 type YearsWork = List<Step> where it.size <= 8
 
-test "whatever is done, a missing paper is asked for once, and frozen years stay as they were" (
-  work: [YearsWork; 3],
-) {
+fn work_beside_ledger(work: [YearsWork]) {
   with_server(() => {
     boss = log_in("boss")
     years = "{add_client(boss, "Acme", first_year: 2025)}/years"
@@ -308,4 +328,14 @@ test "whatever is done, a missing paper is asked for once, and frozen years stay
       for year, body in frozen { expect boss.get("{years}/{year}").body == body }
     }
   })
+}
+
+test "whatever is done, a missing paper is asked for once, and frozen years stay as they were" (
+  work: [YearsWork; 3],
+) {
+  work_beside_ledger(work)
+}
+
+test "once a series has turned yearly, its owed place is filled by a paper that's a month out" {
+  work_beside_ledger([[:send_without_year(:nov)], [], [:send(:oct, 1)]])
 }
