@@ -1,8 +1,8 @@
 # Notes
 
 ## Open questions
-- **Should a lasting document from two years back fill an owed place?** Here it does, since rule 9 looks back one year. So if 2025's policy ended in 2025, and is sent again to 2027, it fills the place that's owed for 2026's.
-- **Should writing off a series keep it from recurring?** Here it only removes places. The next roll judges the series by its documents, so an account that closed in September or later gets twelve new places, which have to be written off again.
+- **Should a folder list its filled places?** Here it lists only the empty ones, as before. So to file a second page in a filled place, staff need to have kept its id from when it was empty.
+- **Should staff be able to file last year's lasting document?** Here that gets 409, whether it was carried or sent again, since rules 9 and 11 can't both hold otherwise. So does a copy that an older release left, though it fills places by its name, since it would count toward no series.
 
 ## Rules that must always hold
 1. A lasting document carries over if it's still in force on some day of the new year, and nothing else does. If it's already there with an end date, that copy stands in for it.
@@ -15,6 +15,8 @@
 8. A managing partner is removed only by the one whom `ADMIN_NAME` names, so one always remains.
 9. Sending last year's lasting document again never fills a place, in the preview or in the folder.
 10. A paper that's still missing when its year is frozen is asked for in the open year, exactly once, until a document fills its place or staff remove it.
+11. A filing that gets 204 leaves its place filled.
+12. Filing changes one document's title and period, in one folder, and nothing else that's stored.
 
 ## Other rules
 Years
@@ -24,7 +26,9 @@ Years
 
 Documents
 - Two uploads are the same document if they have the same name, the same bytes and the same `period` parameter, if any. The second gets 200 and adds nothing. Different bytes under one name are two documents.
-- A wrong name or period is corrected by removing the document and uploading it again.
+- Staff correct a document's title and period by filing it in a place. A wrong name, or a filing that belongs in no place, is corrected by removing the document and uploading it again.
+- A filed document keeps its title and period if its place is removed, and when it's carried over. A copy that's uploaded to another year is read by its name.
+- A filing in a frozen year gets 409, whatever document and place it names.
 - A contact may remove any of their client's documents that's neither lasting nor frozen.
 - A carried document has its own end date in each year. If it was also uploaded to the new year and given an end date there, that date stands, even if it has passed. It then isn't shown as carried. If it has no end date there, the carried one replaces it.
 - A lasting document has no start date. It's in force on every day up to and including its end date.
