@@ -5,7 +5,7 @@ import server/http
 import ./calendar { FinancialYear, Period }
 import ./fingerprints
 import ./names { Title }
-import ./series { SeriesKey }
+import ./series { Place, SeriesKey }
 
 pub type FileName = Text
   where not it.is_blank()
@@ -13,7 +13,7 @@ pub type FileName = Text
       and not it.chars.any(char => char.is_unsafe_to_print() or char is '/' | '\\'),
     "must have 1 to 255 bytes, and no slashes or control characters"
 
-// The part of a document that never changes.
+// The title and period are worked out on arrival, and change only if staff file it in a place.
 pub data Upload { name: FileName, title: Title, period: Period, file: attachments.File }
 
 // A document that has an end date is a lasting one. `carried_from` is the year that a roll
@@ -40,6 +40,10 @@ pub fn Document.series_key(self) -> SeriesKey { SeriesKey(@upload.title, @upload
 // Returns none if that's off the calendar.
 pub fn Document.a_year_earlier(self) -> Document? {
   Document { ..self, upload: Upload { ..@upload, period: try @upload.period.plus_months(-12) } }
+}
+
+pub fn Document.filed_in(self, place: Place) -> Document {
+  Document { ..self, upload: Upload { ..@upload, title: place.title, period: place.period } }
 }
 
 // What an uploader says about a file.

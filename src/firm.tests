@@ -44,6 +44,8 @@ pub fn add_files(person: TestClient, folder: Str, names: [Text]) {
   }
 }
 
+pub const all_year: List<Int> = [1, 2, 3, 4, 5, 6, 7, 8, 9, 10, 11, 12]
+
 pub fn month_files(title: Str, year: Int, months: [Int]) -> List<Text> {
   months.map(month => "{title} {year}-{month.zero_pad(2)}.pdf")
 }
@@ -100,3 +102,15 @@ pub const late_papers: List<Text> = [
   "Stocktake 2026-01..2026-12 from 2026",
   "VAT 2026-09..2026-11 from 2026",
 ]
+
+// Returns the path of a client whose 2026 is open, and has an empty place for each month's "Bank".
+pub fn add_bank_client(staff: TestClient, name: Str = "Acme") -> Text {
+  client = add_client(staff, name, first_year: 2025)
+  add_files(staff, "{client}/years/2025", month_files("Bank", 2025, all_year))
+  _ = roll(staff, "{client}/years/2025")
+  client
+}
+
+pub fn file_in(person: TestClient, folder: Str, id: Str, place_id: Str) -> Reply {
+  person.put("{folder}/documents/{id}/place", json.object().put("place", place_id).finish())
+}

@@ -23,6 +23,7 @@ pub fn add_routes(edit router: http.Router<Text>) {
   router.write("DELETE /clients/:client/years/:year/documents/:id", remove_document)
   router.write("PUT /clients/:client/years/:year/documents/:id/lasting", mark_lasting)
   router.write("DELETE /clients/:client/years/:year/documents/:id/lasting", unmark_lasting)
+  router.write("PUT /clients/:client/years/:year/documents/:id/place", file_document)
   router.write("DELETE /clients/:client/years/:year/places/:id", remove_place)
 }
 
@@ -197,6 +198,22 @@ fn unmark_lasting(
 ) -> Response {
   database.write(request, caller, (state, tx) => {
     state.set_end_date(state.writer(tx, client), year, id, none)
+    http.empty(204)
+  })
+}
+
+data Placement is Json { place: Text }
+
+fn file_document(
+  caller: Staff<Text>,
+  request: Request,
+  client: Str,
+  year: Year,
+  id: Str,
+  placement: Placement,
+) -> Response {
+  database.write(request, caller, (state, tx) => {
+    state.file_document(state.writer(tx, client), year, id, placement.place)
     http.empty(204)
   })
 }

@@ -118,6 +118,23 @@ pub fn State.set_end_date(edit self, access: Access, year: Year, id: Str, ends: 
   @documents.put(access.key(year, id), Document { ..@document(access, year, id), ends })
 }
 
+// The document takes the place's title and period, and so fills it.
+pub fn State.file_document(edit self, access: Access, year: Year, id: Str, target_id: Str) {
+  claim @keeps_other_clients(access.client_id, old self)
+
+  require_role(access.rank, :accountant)
+  access.client.require_unfrozen(year)
+  document = @document(access, year, id)
+  place = error.found(@places.get(access.key(year, target_id)))
+
+  // A copy that an older release left has no mark, but counts toward no series either.
+  if not document.can_fill_place() or @was_lasting_last_year(access.key(year, id)) {
+    fail error.conflict("Last year's lasting document can't be filed.", code: "from_last_year")
+  }
+
+  @documents.put(access.key(year, id), document.filed_in(place))
+}
+
 pub data Folder { documents: List<(Text, Document)>, empty_places: List<(Text, Place)> }
 
 pub fn State.folder(self, access: Access, year: Int) -> Folder {

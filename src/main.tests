@@ -43,6 +43,7 @@ fn set_up_customer(name: Str) -> Customer {
       "/clients/:client/contacts/*",
       "/clients/:client/years/:year/roll-forward",
       "/clients/:client/years/:year/documents/:id/lasting",
+      "/clients/:client/years/:year/documents/:id/place",
       "/clients/:client/years/:year/places/*",
     ],
   }
@@ -69,6 +70,7 @@ const staff_writes: [Str] = [
   "DELETE /clients/:client/contacts/:id",
   "PUT /clients/:client/years/:year/documents/:id/lasting",
   "DELETE /clients/:client/years/:year/documents/:id/lasting",
+  "PUT /clients/:client/years/:year/documents/:id/place",
   "DELETE /clients/:client/years/:year/places/:id",
   "POST /clients/:client/years/:year/roll-forward",
 ]

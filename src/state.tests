@@ -188,6 +188,18 @@ test "a place that an older release filled with last year's lasting document sta
   expect state.folder(access, 2026).empty_places == []
 }
 
+test "last year's lasting document can't be filed, even if an older release left it unmarked" {
+  var state = State {}
+  state.clients.put("acme", acme)
+  state.documents.put(("acme", 2026, "lease"), scan(calendar.date("2026-12-31")))
+  state.documents.put(("acme", 2027, "lease"), scan())
+  state.places.put(("acme", 2027, "rent"), rent_place())
+
+  access = state.access("pat", Role.partner.rank, "acme")
+  expect state.file_document(access, 2027, "lease", "rent") fails error.Error { status: 409, .. }
+  expect state.document(access, 2027, "lease") == scan()
+}
+
 fn statement_place(year: Int, month: Int) -> Place {
   period = calendar.period("{year}-{month.zero_pad(2)}")
   Place { title: Title("Bank statement"), cadence: :monthly, period }
