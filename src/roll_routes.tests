@@ -1,7 +1,7 @@
 import server/scenarios { Reply, TestClient }
 import ./firm {
-  add_client, add_file, add_lasting, add_person, column, confirmation, log_in, places_in, roll,
-  with_server,
+  add_bank_client, add_client, add_file, add_files, add_lasting, add_person, all_year, column,
+  confirmation, file_in, log_in, month_files, places_in, roll, with_server,
 }
 
 with scenarios
@@ -524,5 +524,92 @@ test "a season that was all filed in advance recurs, with no places" {
 
     shown = boss.get("{closing}/roll-forward")
     expect shown.int_at("recurs.size") == 9 and empty_places(shown) == []
+  })
+}
+
+// ## Documents that were filed in a place
+
+test "a year's scans keep their series going once they're filed" {
+  with_server(() => {
+    boss = log_in("boss")
+    closing = "{add_bank_client(boss)}/years/2026"
+    scans = all_year.map(month => "scan{month.zero_pad(4)}.pdf")
+    ids = scans.map(name => add_file(boss, closing, name, contents: name).text_at("id"))
+    unfiled = boss.get("{closing}/roll-forward")
+    expect column(unfiled, "lapses") == scans
+    expect places_in(unfiled) == months_of(2026).map(month => "Bank {month} from 2026")
+
+    stale = confirmation(boss, closing)
+    for at, place in column(boss.get(closing), "empty_places", "id") {
+      expect file_in(boss, closing, ids[at], place).status() == 204
+    }
+
+    expect boss.post("{closing}/roll-forward", stale).status() == 409
+    shown = boss.get("{closing}/roll-forward")
+    expect column(shown, "recurs") == scans
+    expect column(shown, "lapses") == [] and places_in(shown, "never_received") == []
+    expect empty_places(shown) == monthly_places("Bank")
+    expect places_in(shown) == months_of(2027).map(month => "Bank {month}")
+  })
+}
+
+test "a filed document no longer counts toward the series that its name gave" {
+  with_server(() => {
+    boss = log_in("boss")
+    closing = "{add_bank_client(boss)}/years/2026"
+    add_files(boss, closing, month_files("Card", 2026, [10, 11]))
+    id = add_file(boss, closing, "Card 2026-12.pdf").text_at("id")
+    expect boss.get("{closing}/roll-forward").int_at("recurs.size") == 3
+
+    december = boss.get(closing).text_at("empty_places.11.id")
+    expect file_in(boss, closing, id, december).status() == 204
+    shown = boss.get("{closing}/roll-forward")
+    expect column(shown, "recurs") == ["Card 2026-12.pdf"]
+    expect column(shown, "lapses") == month_files("Card", 2026, [10, 11])
+    expect not column(shown, "empty_places", "title").has("Card")
+  })
+}
+
+test "a photo is filed in an owed place, and the frozen year stays as it was" {
+  with_server(() => {
+    boss = log_in("boss")
+    years = "{add_bank_client(boss)}/years"
+    (closed, folder) = ("{years}/2026", "{years}/2027")
+    add_files(boss, closed, month_files("Bank", 2026, all_year[..11]))
+    _ = roll(boss, closed)
+    frozen = boss.get(closed)
+    expect places_in(frozen) == ["Bank 2026-12"]
+    expect boss.get(folder).int_at("empty_places.size") == 13
+
+    id = add_file(boss, folder, "IMG_4412.jpg").text_at("id")
+    owed = boss.get("/owed").text_at("items.0.owed.0.id")
+    expect file_in(boss, folder, id, owed).status() == 204
+    expect column(boss.get(folder), "documents", "period") == ["2026-12"]
+    expect empty_places(boss.get(folder)) == monthly_places("Bank")
+    expect boss.get("/owed").int_at("items.size") == 0
+    expect boss.get(closed).body == frozen.body
+  })
+}
+
+test "a filed policy keeps its end date, carries over, and its renewal gets a place" {
+  with_server(() => {
+    boss = log_in("boss")
+    years = "{add_client(boss, "Acme", first_year: 2025)}/years"
+    closing = "{years}/2026"
+    for name in ["Policy 2024.pdf", "Policy 2025.pdf"] {
+      _ = add_file(boss, "{years}/2025", name, contents: name)
+    }
+
+    _ = roll(boss, "{years}/2025")
+    id = add_lasting(boss, closing, "scan0001.pdf", "2027-03-31")
+    place = boss.get(closing).text_at("empty_places.0.id")
+    expect file_in(boss, closing, id, place).status() == 204
+    expect column(boss.get(closing), "documents", "ends") == ["2027-03-31"]
+
+    _ = roll(boss, closing)
+    folder = boss.get("{years}/2027")
+    expect ["name", "period", "carried_from"].flat_map(field => column(folder, "documents", field))
+      == ["scan0001.pdf", "2026-01..2026-12", "2026"]
+    expect empty_places(folder) == renewal
   })
 }
