@@ -5,8 +5,8 @@ import server/request_search
 import server/scenarios { TestClient }
 import server/two_worlds
 import ./firm {
-  add_client, add_file, add_lasting, add_late_client, add_person, confirmation, log_in, roll,
-  with_server,
+  add_bank_client, add_client, add_file, add_lasting, add_late_client, add_person, column,
+  confirmation, file_in, log_in, roll, with_server,
 }
 
 with scenarios
@@ -153,6 +153,42 @@ test "when papers with no year race for an owed place, exactly one is taken to b
     }))
 
     expect periods.sorted() == ["2026-12", "2027-12", "2027-12"]
+  })
+}
+
+test "when a scan is filed in three places at once, it fills just one of them" {
+  with_server(() => {
+    boss = log_in("boss")
+    folder = "{add_bank_client(boss)}/years/2026"
+    id = add_file(boss, folder, "scan0001.pdf").text_at("id")
+    before = boss.get(folder)
+    (places, periods) =
+      (column(before, "empty_places", "id"), column(before, "empty_places", "period"))
+    statuses = simulate(only: [], () => {
+      tasks.map_index(3, task => file_in(boss, folder, id, places[task]).status())
+    })
+
+    after = boss.get(folder)
+    filed = after.text_at("documents.0.period")
+    expect statuses == [204, 204, 204] and periods[..3].has(filed)
+    expect column(after, "empty_places", "period") == periods.filter(period => period != filed)
+  })
+}
+
+test "when a filing races a confirmation, exactly one of them is refused" {
+  with_server(() => {
+    boss = log_in("boss")
+    closing = "{add_bank_client(boss)}/years/2026"
+    id = add_file(boss, closing, "scan0001.pdf").text_at("id")
+    (place, body) = (boss.get(closing).text_at("empty_places.0.id"), confirmation(boss, closing))
+    filer = each(0, 1)
+    statuses = simulate(only: [], () => tasks.map_index(2, task => {
+      if task == filer { return file_in(boss, closing, id, place).status() }
+      boss.post("{closing}/roll-forward", body).status()
+    }))
+
+    outcome = (statuses[filer], statuses[1 - filer], boss.get(closing).int_at("empty_places.size"))
+    expect outcome is (204, 409, 11) | (409, 201, 12)
   })
 }
 

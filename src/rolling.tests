@@ -2,7 +2,9 @@
 import json { Json }
 import time { YearMonth }
 import server/scenarios { Reply, TestClient }
-import ./firm { add_client, add_file, add_files, column, confirmation, log_in, roll, with_server }
+import ./firm {
+  add_client, add_file, add_files, column, confirmation, file_in, log_in, roll, with_server,
+}
 
 with scenarios
 
@@ -197,11 +199,13 @@ type Step =
   | send(RentMonth, YearsBack)
   | send_without_year(RentMonth)
   | send_early(RentMonth, YearsBack)
+  | file_scan(pick: u8)
+  | file_latest(pick: u8)
   | remove_latest
   | write_off(pick: u8, is_onward: Bool)
 
 data Rent { id: Text, month: YearMonth }
-data Asked is Json { period: YearMonth, cadence: Text, owed_from: Int? }
+data Asked is Json { id: Text, period: YearMonth, cadence: Text, owed_from: Int? }
 
 // `places` is the open year's, filled or not. `early` is sent to the next year just before the
 // roll.
@@ -250,6 +254,16 @@ fn send_rent(staff: TestClient, folder: Str, date: Str, contents: Str, month: Ye
   Rent { id: sent.text_at("id"), month }
 }
 
+// Files a document in one of the folder's places, which may be filled already.
+fn Ledger.file(edit self, staff: TestClient, id: Str, pick: u8) {
+  if @places.is_empty() { return }
+  place = @places[@places.size - 1 - Int(pick) % @places.size]
+  expect file_in(staff, "{@years}/{@open_year}", id, place.id).status() == 204
+  @received.retain(rent => rent.id != id)
+  @received.push(Rent { id, month: place.period })
+  expect not @empty_places().has(place)
+}
+
 fn Ledger.follow(edit self, staff: TestClient, step: Step, contents: Str) {
   folder = "{@years}/{@open_year}"
   match step {
@@ -262,6 +276,10 @@ fn Ledger.follow(edit self, staff: TestClient, step: Step, contents: Str) {
       @received.push(send_rent(staff, folder, month.name, contents, meant))
     }
     :send_early(month, back) => @early.push(@month(month, back))
+    :file_scan(pick) => {
+      @file(staff, add_file(staff, folder, "scan0001.pdf", contents).text_at("id"), pick)
+    }
+    :file_latest(pick) => @file(staff, @received.last()?.id else return, pick)
     :remove_latest => {
       rent = @received.pop() else return
       expect staff.delete("{folder}/documents/{rent.id}").status() == 204
