@@ -120,7 +120,38 @@ pub fn State.set_end_date(edit self, access: Access, year: Year, id: Str, ends: 
 
 // The document takes the place's title and period, and so fills it.
 pub fn State.file_document(edit self, access: Access, year: Year, id: Str, target_id: Str) {
+  spec filed_key = access.key(year, id)
+  spec target = (old @places).row(access.key(year, target_id))
+
   claim @keeps_other_clients(access.client_id, old self)
+  claim if fails { identical(self, old self) }
+
+  // Staff can file any document in any place of its folder, but for last year's lasting ones.
+  claim succeeds
+    == (access.rank >= Role.accountant.rank
+      and access.client.first_year <= year
+      and access.client.open_year <= year <= access.client.open_year + 1
+      and target is not none
+      and (old @documents).row(filed_key) is some(was)
+      and was.carried_from is none
+      and not was.is_resent
+      and (old @documents).row((access.client_id, year - 1, id))?.ends is none)
+
+  // Only that document's title and period change.
+  claim identical(self, State { ..old self, documents: @documents })
+  claim every key: FolderKey {
+    if key != filed_key { @documents.row(key) == (old @documents).row(key) }
+  }
+
+  claim if succeeds and target is some(place) and (old @documents).row(filed_key) is some(was) {
+    upload = Upload { ..was.upload, title: place.title, period: place.period }
+    @documents.row(filed_key) == Document { ..was, upload }
+  }
+
+  // The folder doesn't go on asking for it. A roll never builds one that asks for a paper twice.
+  claim if succeeds and @asks_for_nothing_twice(access.client_id, year) {
+    every (empty_id, _) in @folder(access, year).empty_places { empty_id != target_id }
+  }
 
   require_role(access.rank, :accountant)
   access.client.require_unfrozen(year)
@@ -133,6 +164,29 @@ pub fn State.file_document(edit self, access: Access, year: Year, id: Str, targe
   }
 
   @documents.put(access.key(year, id), document.filed_in(place))
+  proof its_own_paper_fills_a_place(self, access, year, id, target_id)
+}
+
+proof fn its_own_paper_fills_a_place(
+  state: State,
+  access: Access,
+  year: Year,
+  id: Str,
+  target_id: Str,
+) {
+  claim if state.asks_for_nothing_twice(access.client_id, year)
+      and state.places.row(access.key(year, target_id)) is some(place)
+      and state.documents.row(access.key(year, id)) is some(paper)
+      and paper.can_fill_place()
+      and (paper.upload.title, paper.upload.period) == (place.title, place.period) {
+    every (empty_id, _) in state.folder(access, year).empty_places { empty_id != target_id }
+  }
+
+  rows = rows_in(state.places, access.client_id, year)
+  expected = rows.map(((key, place)) => (key.2, place))
+  prove every (listed, place) in expected { state.places.row(access.key(year, listed)) == place }
+  prove rows.all_distinct(((key, _)) => key.2)
+  prove if state.asks_for_nothing_twice(access.client_id, year) { has_no_twins(expected) }
 }
 
 pub data Folder { documents: List<(Text, Document)>, empty_places: List<(Text, Place)> }

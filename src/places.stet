@@ -27,6 +27,8 @@ pub fn place_ids_near(client_id: Str, upload: Upload) -> List<Text> {
 // `places` are filled in the order of their ids. Don't sort them by period here: some stored ids
 // are only fingerprints, and their frozen years have to go on showing what they did.
 pub fn still_empty(places: [(Text, Place)], documents: [(Text, Document)]) -> List<(Text, Place)> {
+  claim every empty in result { places.has(empty) }
+
   // A place stays empty unless its title is on a document that was neither carried nor sent again.
   claim every (id, place) in places {
     result.has((id, place)) or any (_, document) in documents {
@@ -36,8 +38,23 @@ pub fn still_empty(places: [(Text, Place)], documents: [(Text, Document)]) -> Li
     }
   }
 
+  // A place is filled by any other document with its title and period, unless it has a twin.
+  claim if has_no_twins(places) {
+    every (_, place) in result {
+      every (_, document) in documents {
+        (document.upload.title.key, document.upload.period) != (place.title.key, place.period)
+          or document.carried_from is not none
+          or document.is_resent
+      }
+    }
+  }
+
   var unused = Set<(Text, Period)>()
-  for (_, document) in documents {
+  for at, (_, document) in documents {
+    invariant every (_, seen) in documents[..at] {
+      if seen.can_fill_place() { unused.has((seen.upload.title.key, seen.upload.period)) }
+    }
+
     if document.can_fill_place() {
       unused.add((document.upload.title.key, document.upload.period))
     }
@@ -47,19 +64,37 @@ pub fn still_empty(places: [(Text, Place)], documents: [(Text, Document)]) -> Li
   fill(without_exact_match, edit unused, place => place.cadence.slack)
 }
 
+pub spec fn has_no_twins(places: [(Text, Place)]) -> Bool {
+  places.all_distinct(((_, place)) => (place.title.key, place.period))
+}
+
 // Returns the places that are left.
 fn fill(
   places: [(Text, Place)],
   edit unused: Set<(Text, Period)>,
   slack: fn(Place) -> Int,
 ) -> List<(Text, Place)> {
+  spec is_exact = has_no_twins(places) and every (_, place) in places { slack(place) == 0 }
+
   claim (old unused).has_all(unused)
   claim every (id, place) in places {
     result.has((id, place)) or any period: Period { (old unused).has((place.title.key, period)) }
   }
 
+  claim every empty in result { places.has(empty) }
+  claim if is_exact {
+    every (_, place) in result { not (old unused).has((place.title.key, place.period)) }
+  }
+
   var left = List<(Text, Place)>()
-  for (id, place) in places {
+  for at, (id, place) in places {
+    invariant if is_exact {
+      (every (_, later) in places[at..] {
+        unused.has((later.title.key, later.period))
+          == (old unused).has((later.title.key, later.period))
+      }) and every (_, empty) in left { not (old unused).has((empty.title.key, empty.period)) }
+    }
+
     title_key = place.title.key
     if nearby(place.period, slack(place)).first_where(period => unused.has((title_key, period)))
         is some(period) {
@@ -73,5 +108,7 @@ fn fill(
 }
 
 fn nearby(period: Period, months: Int) -> List<Period> {
+  claim if months == 0 { result == [period] }
+
   List.filled_by(2 * months + 1, at => at - months).filter_map(shift => period.plus_months(shift))
 }
