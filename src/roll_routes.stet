@@ -143,8 +143,9 @@ pub fn roll_as_previewed(
 
   if not state.roll_forward(access, year) { return false }
 
-  // The preview and the roll both give the folder that was rehearsed.
   prove Preview(old state, access).id == preview_id and access.client.new_year().year == year + 1
+
+  // The preview and the roll both give the folder that was rehearsed.
   prove identical(
     state.folder(access, year + 1),
     (old state).rehearse(
