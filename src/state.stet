@@ -109,6 +109,14 @@ pub State is saved_state.Stored {
       tx.keeps_rule("only staff decide how long a document lasts", staff_keep_end_dates)
     proved require kept_staff_keep_end_dates
 
+    staff_file_documents = is_staff or documents.all_changes(before.documents, (_, was, now) => {
+      was is none or now is none or was?.upload == now?.upload
+    })
+
+    kept_staff_file_documents =
+      tx.keeps_rule("only staff change a document's title or period", staff_file_documents)
+    proved require kept_staff_file_documents
+
     places_wait =
       places.all_changes(before.places, (key, _, now) => now is none or after.has_opened(key))
     kept_places_wait = tx.keeps_rule("a year has no places until it's rolled into", places_wait)

@@ -95,6 +95,11 @@ test "a contact changes only their own client's documents, and no lasting one" {
   expect is_for_staff(state => state.clients.put("acme", Client { ..acme, name: "Apex" }))
 }
 
+test "only staff change a document's title or period" {
+  filed = scan(calendar.date("2030-01-01")).filed_in(rent_place())
+  expect is_for_staff(state => state.documents.put(("acme", 2027, "lease"), filed))
+}
+
 fn is_for_staff(make_edit: fn(edit State)) -> Bool {
   broken_by(:client, make_edit) is not none and broken_by(:accountant, make_edit) is none
 }
