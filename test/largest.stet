@@ -1,6 +1,6 @@
 // Runs the built server at its limits: a full folder that needs as many places as one year's
 // documents can, and the largest file. Then it kills the server, and checks that both were saved.
-// Last, it rolls again, so that all those places are owed.
+// Last, it rolls again, so that all those places are owed, and files a scan in one.
 import exec
 import json
 import settings
@@ -75,6 +75,23 @@ fn chase_papers(api: web.Client, client: Str) {
   if left != (series_count - 1) * 12 { panic("just one series should have been written off") }
 }
 
+// The client's 2028 is open, and has all those owed places.
+fn file_scan(api: web.Client, client: Str) {
+  owed = call(api, "GET", "/owed")
+  places = owed.at("items").item(0).at("owed")
+  id = call(api, "POST", "/clients/{client}/years/2028/documents?name=scan", "x").at("id").text()
+  body = json.object().put("place", places.item(0).at("id").text()).finish()
+  started = Clock.monotonic()
+  _ = api.request("/clients/{client}/years/2028/documents/{id}/place", web.Request {
+    method: "PUT",
+    body: :bytes("application/json", body),
+  })
+
+  Console.print("filed after {Clock.monotonic() - started}")
+  left = call(api, "GET", "/owed").at("items").item(0).at("owed").items().count()
+  if left != places.items().count() - 1 { panic("a filed scan should fill just one place") }
+}
+
 fn main() {
   url = settings.url("URL") else panic("URL isn't set")
   var api = web.Client { site: web.site(url), timeout: 60s }, server = start()
@@ -122,5 +139,6 @@ fn main() {
   if deeds.body.size != max_file_bytes { panic("the largest file was cut short") }
 
   chase_papers(api, client)
+  file_scan(api, client)
   if exec.stop(server, :term, 10s) is not :exited(0) { panic("the server didn't stop cleanly") }
 }
