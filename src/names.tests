@@ -462,3 +462,41 @@ test "any month's name is in its financial year, whichever comes first" (
     }
   }
 }
+
+// ## A number after a date
+
+test "a number after a date stays in the title" {
+  for date in ["March 2026", "03-2026", "2026-03"] {
+    expect split("Rent {date} - 10 High Street.pdf") == "Rent 10 High Street: 2026-03"
+  }
+
+  expect split("Rent_2026-03_14_High_Street.pdf") == "Rent 14 High Street: 2026-03"
+  expect split("Bank March 2026 04-00-04.pdf") == "Bank 04 00 04: 2026-03"
+  expect split("Accounts March 2026 (12 months).pdf") == "Accounts 12 months: 2026-03"
+  expect split("Visa_2026-03_2031.pdf") == "Visa 2031: 2026-03"
+  expect split("VAT Q1 2026 - 10 High Street.pdf") == "VAT 10 High Street: 2026-01..2026-03"
+  expect split("Rent 2026-03 - 14 May Street.pdf") == "Rent 14 May Street: 2026-03"
+}
+
+test "a number that's part of a date, a range or a financial year is read as that" {
+  for date in ["2026 03 14", "2026_03_14", "2026 - 03", "March 2026-27", "2026 March 14"] {
+    expect split("Bank {date}.pdf") == "Bank: 2026-03"
+  }
+
+  for date in ["2026-03", "2026_03", "2026 03 14"] {
+    expect split("Payslip Anna May {date}.pdf") == "Payslip Anna May: 2026-03"
+  }
+
+  for range in ["March 2026 - 14 April 2026", "03_2026-04_2026", "Mar 2026-Apr 26"] {
+    expect split("Rent {range}.pdf") == "Rent: 2026-03..2026-04"
+  }
+
+  expect split("Rent 2026-03 - 14 April 2026.pdf") == "Rent 2026 03: 2026-04"
+  expect split("Tax 2025 - 05 03 2026.pdf") == "Tax 2025: 2026-03"
+  expect split("Visa_2031_March 14, 2026.pdf") == "Visa 2031: 2026-03"
+}
+
+test "a name can't always show that a number is no part of its date" {
+  expect split("Rent March 2026 - 27 High Street.pdf") == "Rent High Street: 2026-03"
+  expect split("Rent_March_2026_10_High_Street.pdf") == "Rent March High Street: 2026-10"
+}

@@ -480,6 +480,28 @@ test "months that are named with their financial year recur, and the next year's
   })
 }
 
+fn rents(year: Year, house: Int) -> List<Text> {
+  months_of(year).map(month => "Rent {month} - {house} High Street.pdf")
+}
+
+test "one house's papers don't fill another's places" {
+  with_server(() => {
+    boss = log_in("boss")
+    years = "{add_client(boss, "Acme")}/years"
+    add_files(boss, "{years}/2026", rents(2026, 14) + rents(2026, 16))
+    _ = roll(boss, "{years}/2026")
+    expect empty_places(boss.get("{years}/2027"))
+      == monthly_places("Rent 14 High Street") + monthly_places("Rent 16 High Street")
+
+    add_files(boss, "{years}/2027", rents(2027, 14))
+    _ = roll(boss, "{years}/2027")
+    owed = months_of(2027).map(month => "Rent 16 High Street {month} from 2027")
+    expect places_in(boss.get("{years}/2028"))
+      == months_of(2028).map(month => "Rent 14 High Street {month}") + owed
+    expect places_in(boss.get("/owed"), "items.0.owed") == owed
+  })
+}
+
 // ## Seasons
 
 fn add_months(staff: TestClient, folder: Str, title: Str, months: [time.YearMonth]) {
