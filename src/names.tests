@@ -500,3 +500,87 @@ test "a name can't always show that a number is no part of its date" {
   expect split("Rent March 2026 - 27 High Street.pdf") == "Rent High Street: 2026-03"
   expect split("Rent_March_2026_10_High_Street.pdf") == "Rent March High Street: 2026-10"
 }
+
+// The ways to write a date, in groups that have the same gaps set a number apart from them. After a
+// date that leads with its year, a gap like its own goes on with it, as in "2026 03 14".
+fn dates_and_gaps(date: time.Date, quarter: Int) -> List<(List<Text>, List<Text>)> {
+  (year, month, day) = (date.year, date.month.zero_pad(2), date.day.zero_pad(2))
+  word = month_names[date.month - 1]
+  wide: List<Text> = [" - ", ", ", " (", " #"]
+  [
+    (
+      [
+        "{year}-{month}",
+        "{year}.{month}",
+        "{month}-{year}",
+        "{date.month}.{year}",
+        "{year}-{month}-{day}",
+        "{day}.{month}.{year}",
+        "{day}-{word[..3]}-{year}",
+        "{year}{month}",
+        "Q{quarter}-{year}",
+        "{year}-Q{quarter}",
+      ],
+      wide + [" ", "_", "_-_"],
+    ),
+    (
+      [
+        "{word} {year}",
+        "{word[..3]}{year}",
+        "{day} {word} {year}",
+        "{word} {date.day}, {year}",
+        "{month}_{year}",
+        "{year}_{month}",
+        "{year}_{month}_{day}",
+        "{day}_{month}_{year}",
+        "Q{quarter} {year}",
+        "Q{quarter} FY{year}",
+      ],
+      wide + [" "],
+    ),
+    (
+      [
+        "{year} {month}",
+        "{year} {month} {day}",
+        "{day} {month} {year}",
+        "{year} {word}",
+        "{year} Q{quarter}",
+      ],
+      wide,
+    ),
+  ]
+}
+
+test "any number that stands apart from a whole date is in the title, and leaves the period" (
+  year: FolderYear,
+  first_month: time.Month,
+  drawn: DrawnDate,
+  other: DrawnDate,
+) {
+  (folder, date) = (FinancialYear { year, first_month }, drawn.near(year))
+  quarter = date.month % 4 + 1
+  house = other.near(year)
+  numbers = [house.month, house.day, year % 100, house.year].map(number => number.zero_pad(2))
+
+  // The year after the date's makes a financial year of it.
+  next = "{date.year + 1}"
+  for number in (numbers + ["{house.day}"]).filter(
+    digits => digits != next and digits != next[2..]
+  ) {
+    for (dates, gaps) in dates_and_gaps(date, quarter) {
+      for written in dates {
+        period = if written.has('Q') {
+          FinancialYear { year: date.year, first_month }.quarter(quarter)
+        } else {
+          Period.of_month(date.year_month())
+        }
+
+        right = Reading { title: Title("Rent {number} High Street"), period, has_year: true }
+        for gap in gaps {
+          name = "Rent {written}{gap}{number} High Street.pdf"
+          expect (name, read(name, folder)) == (name, right)
+        }
+      }
+    }
+  }
+}
