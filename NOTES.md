@@ -45,6 +45,9 @@ Names
 - A month's name with a financial year after it reads as it does with that year first, unless the year's second number begins a date, as in "28 March 2026-27 April 2026".
 - A day is any number from 1 to 31, so 31.2.26 is for February.
 - A date's three numbers are no part of another date. A longer run is read as two dates if it can be, and otherwise as the date with the most digits. The 1 in Q1-26-27 is a quarter, and not a day, but "Quarter 1-26-27" has a date, by rule 7.
+- A number after a date that has its month or quarter and a four-digit year stays in the title if a space comes between, unless it begins a second date or ends a financial year. So does one after an underscore, if a hyphen or a dot joins the date's own numbers, as in "2026-03_14" but not "Mar-2026_10".
+- A date that leads with its year goes on over a gap that's no wider than its own. So 14 is the day in "2026 03 14" and "2026 March 14", and stays in the title in "2026 03 - 14". In "Visa 2031 March 2026" and "Visa 2031 05 03 2026", the year is 2026.
+- Two digits after "2026-03" begin no range, as in "2026-03 - 14 May Street".
 - Of two dates that make no range, the last gives the period. The other stays in the title, where 1.5.25 becomes 2025 05 01.
 - A date in numbers makes no range with a month's name by itself, as in "31.3.26 - May Ltd".
 - "Flat-1-2026-27" is for January 2026, with the title "Flat 27", and "March 2026-27 payroll May Ltd" is for May.

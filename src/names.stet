@@ -18,7 +18,10 @@ pub data Reading { title: Title, period: Period?, has_year: Bool }
 
 // The folder that the file is in supplies whatever its name leaves out, such as a month's year.
 pub fn read(file_name: Str, folder: FinancialYear) -> Reading {
-  name = Name(without_extension(file_name), folder).with_standard_dates().with_padded_months()
+  name = Name(without_extension(file_name), folder)
+    .with_standard_dates()
+    .with_breaks()
+    .with_padded_months()
   PeriodMention { spans, period, has_year } = name.find_period()
   Reading { title: Title(name.without(spans)), period, has_year }
 }
@@ -63,7 +66,13 @@ fn words_of(text: Str) -> List<Word> {
   words
 }
 
-type Name { text: Text, words: List<Word>, folder: FinancialYear, dates: List<DateMention> = [] }
+type Name {
+  text: Text,
+  words: List<Word>,
+  folder: FinancialYear,
+  dates: List<DateMention> = [],
+  breaks: List<Int> = [],  // The words that stand apart from the whole date before them.
+}
 
 fn Name.new(text: Str, folder: FinancialYear) -> Name {
   Name { text, words: words_of(text), folder }
@@ -77,6 +86,11 @@ fn Span.overlaps(self, other: Span) -> Bool { @start < other.end and other.start
 // Past either end of the name this is "", which is no part of any date.
 fn Name.word(self, at: Int) -> Str {
   if @words.get(at) is some(word) { word.text } else { "" }
+}
+
+// The word, if a date that began earlier may go on to it.
+fn Name.later_word(self, at: Int) -> Str {
+  if @breaks.has(at) { "" } else { @word(at) }
 }
 
 fn Name.separator_before(self, at: Int) -> Str {
@@ -157,6 +171,126 @@ fn date_of(span: Span, year: Year, month: Str, day: Str) -> DateMention? {
   DateMention { span, year, month: try number_in(month, 1, 12), day: try number_in(day, 1, 31) }
 }
 
+// ## Numbers after a date
+
+// What's between two words, from the narrowest: "-" or ".", then "_", then " ", and then " - ".
+type Gap = mark | underscore | space | wide
+
+fn Name.gap_before(self, at: Int) -> Gap {
+  separator = @separator_before(at)
+  if separator == " " { return :space }
+  if separator.has(' ') { :wide } else if separator.has('_') { :underscore } else { :mark }
+}
+
+fn Gap.is_wider_than(self, other: Gap) -> Bool { Int(self) > Int(other) }
+
+// A date is whole once it has its month or quarter and a four-digit year. This finds where such
+// dates stop, so that none of their numbers makes another with the 10 of "March 2026 - 10 High St".
+fn Name.with_breaks(take self) -> Name {
+  var next_start = 0
+  for start in 0..@words.size {
+    if start < next_start { continue }
+    if @trailing_year(start) is some(year) {
+      if @break_after_trailing_year(start, year) is some(at) { @breaks.push(at) }
+
+      // The year may lead a date too, as in "Anna May 2026-03", but not in "Jan 2026-Mar 26".
+      next_start = if @month_at(year + 1) is none { year } else { year + 1 }
+    } else if @full_year(@word(start)) is not none {
+      if @break_after_leading_year(start) is some(at) { @breaks.push(at) }
+
+      // In "2026_03-2026_04", the 03-2026 is no date.
+      if @numbered_month_at(start) is some(month)
+          and @numbered_month_at(month.end) is not none
+          and @gap_before(month.end + 1) != :wide {
+        next_start = month.end
+      }
+    }
+  }
+
+  self
+}
+
+// The position of the year in March 2026, 31_03_2026, 3-2026 or Q1 FY2026.
+fn Name.trailing_year(self, start: Int) -> Int? {
+  after_month = if @quarter_at(start) is some(quarter) {
+    quarter.span.end
+  } else if @is_short_month(start) {
+    start + 1
+  } else {
+    month = try @month_at(start)
+    if month.year is none { month.end } else { month.end - 1 }
+  }
+
+  at = if @word(after_month) == "fy" { after_month + 1 } else { after_month }
+  @full_year(@word(at)).map(_ => at)
+}
+
+fn Name.break_after_trailing_year(self, start: Int, year: Int) -> Int? {
+  // "Anna May 2026 03 14" is for March.
+  is_even = @separator_before(year + 1) == @separator_before(year + 2)
+  if is_even and @numbered_month_at(year)?.end == year + 3 { return none }
+
+  // In "March 2026-2027 - 10 High St", the date stops after its second year.
+  has_second_year = @year_at(year)?.span.end == year + 2
+    and @word(year + 1).size == 4
+    and @gap_before(year + 2).is_wider_than(@gap_before(year + 1))
+  @break_after(Span { start, end: if has_second_year { year + 2 } else { year + 1 } })
+}
+
+// Such a date goes on over any gap that's no wider than its own, as in "2026 03 14".
+fn Name.break_after_leading_year(self, start: Int) -> Int? {
+  own_gap = @gap_before(start + 1)
+  ends = @leading_year_ends(start)
+  @break_after(Span {
+    start,
+    end: try ends.first_where(at => @gap_before(at).is_wider_than(own_gap)),
+  })
+}
+
+// Where a date that begins with this year could stop: after its month or quarter, or after its day.
+fn Name.leading_year_ends(self, start: Int) -> List<Int> {
+  if @numbered_month_at(start) is some(month) { return [start + 2, month.end] }
+  end = if @quarter_at(start + 1) is some(quarter) {
+    quarter.span.end
+  } else if month_named(@word(start + 1)) is not none and not @is_ordinal(start + 2) {
+    start + 2
+  } else {
+    return []
+  }
+
+  // In "Visa_2031_March 2026" and "Visa 2031 March, 2026", the first number isn't the year.
+  has_own_year = @trailing_year(start + 1) is not none and @separator_before(end) is " " | ", "
+  if has_own_year and @gap_before(start + 1) != :mark { [] } else { [end] }
+}
+
+fn Name.break_after(self, date: Span) -> Int? {
+  at = date.end
+  is_apart = match @gap_before(at) {
+    :mark => false
+    :underscore => @has_joined_numbers(date)
+    :space | :wide => true
+  }
+
+  if is_apart and not @begins_second_date(at) { at } else { none }
+}
+
+// With no year, "14 May" could as well be the start of an address.
+fn Name.begins_second_date(self, at: Int) -> Bool {
+  @month_at(at)?.year is not none
+    or @trailing_year(at) is not none
+    or (@full_year(@word(at)) is not none and not @leading_year_ends(at).is_empty())
+}
+
+// This is true of 2026-03 and 14.Mar.2026, and not of 2026_03 or Mar-2026.
+fn Name.has_joined_numbers(self, date: Span) -> Bool {
+  if @words[date.start..date.end].count(word => word.text[0].is_digit()) < 2 { return false }
+  for at in date.start + 1..date.end {
+    if @separator_before(at) is "-" | "." { return true }
+  }
+
+  false
+}
+
 // ## Months of one digit
 
 // Rewrites 1-2026 as 01-2026. Every word keeps its position.
@@ -173,7 +307,7 @@ fn Name.with_padded_months(take self) -> Name {
     }
   }
 
-  Name { ..Name(text, @folder), dates: @dates }
+  Name { ..Name(text, @folder), dates: @dates, breaks: @breaks }
 }
 
 fn Name.is_short_month(self, at: Int) -> Bool {
@@ -292,6 +426,7 @@ fn Name.year_at(self, start: Int) -> YearMention? {
   number = try (@full_year(@word(at)) else if has_prefix { @short_year(@word(at)) } else { none })
   next_year = "{number + 1}"
   names_next = @word(at + 1) == next_year or @word(at + 1) == next_year[2..]
+  if @breaks.has(at) and not names_next { return none }
   end = if names_next { at + 2 } else { at + 1 }
   YearMention { span: Span { start, end }, number, is_financial: has_prefix or names_next }
 }
@@ -339,7 +474,7 @@ fn Name.compact_month_at(self, at: Int) -> MonthMention? {
 
 // Reads 2026-03, 2026-03-31, 03-2026, 31_03_2026 or 03 31 2026. If it can, the day comes first.
 fn Name.numbered_month_at(self, at: Int) -> MonthMention? {
-  (first, second, third) = (@word(at), @word(at + 1), @word(at + 2))
+  (first, second, third) = (@word(at), @later_word(at + 1), @later_word(at + 2))
   if @full_year(first) is some(year) {
     end = if two_digits(third, 31) is none { at + 2 } else { at + 3 }
     return MonthMention { month: try two_digits(second, 12), year, end }
@@ -355,10 +490,15 @@ fn Name.numbered_month_at(self, at: Int) -> MonthMention? {
   MonthMention { month, year: try @full_year(third), end: at + 3 }
 }
 
+// Whether this is a day such as 5th.
+fn Name.is_ordinal(self, at: Int) -> Bool {
+  number_in(@word(at), 1, 31) is not none and @word(at + 1) is "st" | "nd" | "rd" | "th"
+}
+
 // Skips a day such as 05, 31 or 5th. A single digit is left, as it is in "Flat 1 March 2026".
 fn Name.skip_day(self, at: Int) -> Int {
   if number_in(@word(at), 1, 31) is none { return at }
-  if @word(at + 1) is "st" | "nd" | "rd" | "th" { return at + 2 }
+  if @is_ordinal(at) { return at + 2 }
   if @word(at).size == 2 or @full_year(@word(at + 1)) is not none { at + 1 } else { at }
 }
 
@@ -366,6 +506,7 @@ fn Name.skip_day(self, at: Int) -> Int {
 fn Name.named_month_at(self, start: Int) -> MonthMention? {
   at = @skip_day(start)
   month = try month_named(@word(at))
+  if @breaks.has(at + 1) { return MonthMention { month, year: none, end: at + 1 } }
 
   // In "26 Feb - 25 Mar", 25 is March's day.
   if @short_year(@word(at + 1)) is some(year)
@@ -377,7 +518,7 @@ fn Name.named_month_at(self, start: Int) -> MonthMention? {
   end = if at == start { @skip_day(at + 1) } else { at + 1 }
 
   // A financial year is left for `find_year`, since the month may be in its second calendar year.
-  year = if @begins_financial_year(end) { none } else { @full_year(@word(end)) }
+  year = if @begins_financial_year(end) { none } else { @full_year(@later_word(end)) }
   MonthMention { month, year, end: if year is none { end } else { end + 1 } }
 }
 
@@ -431,6 +572,11 @@ fn months_between(
 fn Name.range_end(self, start: Int, first: MonthMention) -> MonthMention? {
   has_to = @word(first.end) == "to"
   if not has_to and not @has_range_mark_before(first.end) { return none }
+
+  // Two digits after 2026-03 begin no range, as in "2026-03 - 14 May Street".
+  is_year_and_month = first.end == start + 2 and @full_year(@word(start)) is not none
+  if is_year_and_month and two_digits(@word(first.end), 31) is not none { return none }
+
   at = if has_to { first.end + 1 } else { first.end }
   last = try @month_at(at)
 

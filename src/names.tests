@@ -476,6 +476,8 @@ test "a number after a date stays in the title" {
   expect split("Visa_2026-03_2031.pdf") == "Visa 2031: 2026-03"
   expect split("VAT Q1 2026 - 10 High Street.pdf") == "VAT 10 High Street: 2026-01..2026-03"
   expect split("Rent 2026-03 - 14 May Street.pdf") == "Rent 14 May Street: 2026-03"
+  expect split("Rent March 2026-2027 - 10 High Street.pdf") == "Rent 10 High Street: 2026-03"
+  expect split("Anna May 2026-03 - 14 High Street.pdf") == "Anna May 14 High Street: 2026-03"
 }
 
 test "a number that's part of a date, a range or a financial year is read as that" {
@@ -487,18 +489,29 @@ test "a number that's part of a date, a range or a financial year is read as tha
     expect split("Payslip Anna May {date}.pdf") == "Payslip Anna May: 2026-03"
   }
 
-  for range in ["March 2026 - 14 April 2026", "03_2026-04_2026", "Mar 2026-Apr 26"] {
+  for range in [
+    "March 2026 - 14 April 2026",
+    "03_2026-04_2026",
+    "2026_03-2026_04",
+    "Mar 2026-Apr 26",
+    "2026-Mar - 2026-Apr",
+  ] {
     expect split("Rent {range}.pdf") == "Rent: 2026-03..2026-04"
   }
 
   expect split("Rent 2026-03 - 14 April 2026.pdf") == "Rent 2026 03: 2026-04"
+  expect split("Rent 2026-03 - {each("04-2026", "4-2026", "04_2026")}.pdf") == "Rent 2026: 2026-04"
   expect split("Tax 2025 - 05 03 2026.pdf") == "Tax 2025: 2026-03"
-  expect split("Visa_2031_March 14, 2026.pdf") == "Visa 2031: 2026-03"
+  for date in ["2031_March 14, 2026", "2031 March 14, 2026", "2031 March, 2026"] {
+    expect split("Visa {date}.pdf") == "Visa 2031: 2026-03"
+  }
 }
 
 test "a name can't always show that a number is no part of its date" {
   expect split("Rent March 2026 - 27 High Street.pdf") == "Rent High Street: 2026-03"
   expect split("Rent_March_2026_10_High_Street.pdf") == "Rent March High Street: 2026-10"
+  expect split("Rent 2026-03 - 27 High Street.pdf") == "Rent 27 High Street: 2026-03"
+  expect split("Rent_2026-03_10_High_Street.pdf") == "Rent 10 High Street: 2026-03"
 }
 
 // The ways to write a date, in groups that have the same gaps set a number apart from them. After a
@@ -533,21 +546,16 @@ fn dates_and_gaps(date: time.Date, quarter: Int) -> List<(List<Text>, List<Text>
         "{year}_{month}",
         "{year}_{month}_{day}",
         "{day}_{month}_{year}",
+        "{day} {month} {year}",
         "Q{quarter} {year}",
         "Q{quarter} FY{year}",
       ],
       wide + [" "],
     ),
-    (
-      [
-        "{year} {month}",
-        "{year} {month} {day}",
-        "{day} {month} {year}",
-        "{year} {word}",
-        "{year} Q{quarter}",
-      ],
-      wide,
-    ),
+    (["{year} {month}", "{year} {month} {day}"], wide),
+
+    // A comma may come before their own year, as in "Visa 2031 March, 2026".
+    (["{year} {word}", "{year} Q{quarter}"], wide.filter(gap => gap != ", ")),
   ]
 }
 
