@@ -592,3 +592,19 @@ test "any number that stands apart from a whole date is in the title, and leaves
     }
   }
 }
+
+// ## Days after a month's name
+
+test "a day after a month's name isn't taken for the year" {
+  expect split("Payslip March 25th, 2026.pdf") == "Payslip: 2026-03"
+  expect split("Card Feb 25 - Mar 24, 2026.pdf") == "Card: 2026-02..2026-03"
+  expect split("Card Feb 5 - Mar 4, 2026.pdf") == "Card: 2026-02..2026-03"
+}
+
+test "two digits after a month's name are its year, if nothing shows them to be a day" {
+  expect split("Bank Mar 25.pdf") == "Bank: 2025-03"
+  expect split("Rent Jan 25 - Mar 26.pdf") == "Rent: 2025-01..2026-03"
+  expect split("Rent Jan 25 - Mar 2026.pdf") == "Rent: 2025-01..2026-03"
+  expect split("Rent Jan 25 - 24 Mar 2026.pdf") == "Rent: 2025-01..2026-03"
+  expect split("Rent Mar 25 St Albans.pdf") == "Rent St Albans: 2025-03"
+}

@@ -502,6 +502,45 @@ test "one house's papers don't fill another's places" {
   })
 }
 
+// Each of 2026's names is for its period, and the same names with 2027 fill the places they make.
+fn expect_to_recur(staff: TestClient, title: Str, names: [Text], periods: [calendar.Period]) {
+  (closing, next) = add_client_with(staff, names)
+  expect column(staff.get(closing), "documents", "period") == periods.map(period => "{period}")
+
+  _ = roll(staff, closing)
+  due = periods.filter_map(period => period.plus_months(12))
+  expect places_in(staff.get(next)) == due.map(period => "{title} {period}")
+
+  add_files(staff, next, names.map(name => name.replace("2026", "2027")))
+  expect places_in(staff.get(next)) == []
+}
+
+test "payslips recur whatever their day, and the next year's fill their places" {
+  months = "January February March April May June July August September October November December"
+  periods = months_of(2026).map(month => calendar.Period.of_month(month))
+  with_server(() => {
+    boss = log_in("boss")
+    for day in ["25th", "1st", "24th", "26th", "27th", "28th"] {
+      names = months.words().map(month => "Payslip {month} {day}, 2026.pdf")
+      expect_to_recur(boss, "Payslip", names, periods)
+    }
+  })
+}
+
+test "card statements recur whatever their days, and the next year's fill their places" {
+  months = "Dec Jan Feb Mar Apr May Jun Jul Aug Sep Oct Nov Dec".words().list()
+  ends = [months_of(2025)[11]] + months_of(2026)
+  periods = List.filled_by(12, at => calendar.Period { first: ends[at], last: ends[at + 1] })
+  with_server(() => {
+    boss = log_in("boss")
+    for day in [25, 5, 15, 26, 27, 28] {
+      names =
+        List.filled_by(12, at => "Card {months[at]} {day} - {months[at + 1]} {day - 1}, 2026.pdf")
+      expect_to_recur(boss, "Card", names, periods)
+    }
+  })
+}
+
 // ## Seasons
 
 fn add_months(staff: TestClient, folder: Str, title: Str, months: [time.YearMonth]) {
