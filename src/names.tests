@@ -608,3 +608,75 @@ test "two digits after a month's name are its year, if nothing shows them to be 
   expect split("Rent Jan 25 - 24 Mar 2026.pdf") == "Rent: 2025-01..2026-03"
   expect split("Rent Mar 25 St Albans.pdf") == "Rent St Albans: 2025-03"
 }
+
+fn ordinal(day: Int) -> Text {
+  suffix = match day {
+    1 | 21 | 31 => "st"
+    2 | 22 => "nd"
+    3 | 23 => "rd"
+    else => "th"
+  }
+
+  "{day}{suffix}"
+}
+
+// The ways to write a date in the period's last month, and then the period itself, with these days.
+fn with_days(
+  period: Period,
+  first_day: Int,
+  last_day: Int,
+  joint: Str,
+) -> (List<Text>, List<Text>) {
+  (first, last) = (month_names[period.first.month - 1], month_names[period.last.month - 1])
+  year = period.last.year
+  dates: List<Text> = [
+    "{last} {ordinal(first_day)}, {year}",
+    "{last[..3]}_{ordinal(first_day).upper_ascii()}_{year}",
+    "{last} {first_day} th {year}",
+    "{year} {last} {ordinal(first_day)}",
+  ]
+
+  ranges: List<Text> = [
+    "{first[..3]} {first_day}{joint}{last[..3]} {last_day}, {year}",
+    "{first} {first_day.zero_pad(2)}{joint}{last} {last_day.zero_pad(2)} {year}",
+    "{first}-{first_day}{joint}{last}-{last_day}-{year}",
+    "{first} {first_day}{joint}{last} {ordinal(last_day)}, {year}",
+    "{first} {ordinal(first_day)}{joint}{last} {ordinal(last_day)}, {year}",
+  ]
+
+  (dates, ranges)
+}
+
+// Each of these years has a day, or one beside it, for its last two digits.
+type YearLikeADay = Int where 2000 <= it <= 2032
+type MonthsBack = Int where 0 <= it <= 11
+
+test "the day of the month never changes the title or the period" (
+  year: YearLikeADay,
+  first_month: time.Month,
+  month: time.Month,
+  back: MonthsBack,
+  days: [time.Day; 2],
+  pick: u8,
+  sides: [Picks; 2],
+) {
+  (folder, last) = (FinancialYear { year, first_month }, YearMonth { year, month })
+  period = Period { first: last.plus_months(-back) else panic("it's on the calendar"), last }
+  joints = range_joints.filter(joint => joint != "_")
+  joint = joints[Int(pick) % joints.size]
+  around = surroundings(sides, year)
+  (usual_dates, usual_ranges) = with_days(period, 15, 14, joint)
+  for day in [days[0], days[0] % 9 + 1, (year % 100).clamp(1, 31)] {
+    (dates, ranges) = with_days(period, day, if pick < 128 { days[1] } else { day }, joint)
+    for at, written in dates + ranges {
+      right = if at < dates.size { Period.of_month(last) } else { period }
+      expect (written, read("Card {written}.pdf", folder))
+        == (written, Reading { title: Title("Card"), period: right, has_year: true })
+
+      // Among other words, something else may give the period, and then this is in the title.
+      name = around.join(" Card {written} scan ")
+      usual = read(around.join(" Card {(usual_dates + usual_ranges)[at]} scan "), folder)
+      expect (name, read(name, folder).period) == (name, usual.period)
+    }
+  }
+}
