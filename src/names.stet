@@ -252,7 +252,7 @@ fn Name.leading_year_ends(self, start: Int) -> List<Int> {
   if @numbered_month_at(start) is some(month) { return [start + 2, month.end] }
   end = if @quarter_at(start + 1) is some(quarter) {
     quarter.span.end
-  } else if month_named(@word(start + 1)) is not none and not @is_ordinal(start + 2) {
+  } else if month_named(@word(start + 1)) is not none and not @is_surely_day(start + 2) {
     start + 2
   } else {
     return []
@@ -499,7 +499,24 @@ fn Name.is_ordinal(self, at: Int) -> Bool {
 fn Name.skip_day(self, at: Int) -> Int {
   if number_in(@word(at), 1, 31) is none { return at }
   if @is_ordinal(at) { return at + 2 }
-  if @word(at).size == 2 or @full_year(@word(at + 1)) is not none { at + 1 } else { at }
+  is_day = @word(at).size == 2 or @full_year(@word(at + 1)) is not none or @is_surely_day(at)
+  if is_day { at + 1 } else { at }
+}
+
+// After a month's name, 25 could be a year, but not in "March 25th" or "Feb 25 - Mar 24, 2026".
+fn Name.is_surely_day(self, at: Int) -> Bool {
+  if number_in(@word(at), 1, 31) is none or month_named(@word(at - 1)) is none { return false }
+
+  // The St of "Mar 25 St Albans" is no suffix.
+  if @is_ordinal(at) {
+    return @separator_before(at + 1) == "" or @full_year(@word(at + 2)) is not none
+  }
+
+  last = @after_range_joint(at + 1) else return false
+  after_day = if @is_ordinal(last + 1) { last + 3 } else { last + 2 }
+  month_named(@word(last)) is not none
+    and number_in(@word(last + 1), 1, 31) is not none
+    and @full_year(@word(after_day)) is not none
 }
 
 // Reads March, Mar 26, March 2026, 31 March 2026 or March 5th, 2026.
@@ -510,6 +527,7 @@ fn Name.named_month_at(self, start: Int) -> MonthMention? {
 
   // In "26 Feb - 25 Mar", 25 is March's day.
   if @short_year(@word(at + 1)) is some(year)
+      and not @is_surely_day(at + 1)
       and @full_year(@word(at + 2)) is none
       and not (month_named(@word(at + 2)) is not none and @separator_before(at + 2) == " ") {
     return MonthMention { month, year, end: at + 2 }
@@ -570,19 +588,22 @@ fn months_between(
 
 // The month that's joined to `first`, which begins at `start`.
 fn Name.range_end(self, start: Int, first: MonthMention) -> MonthMention? {
-  has_to = @word(first.end) == "to"
-  if not has_to and not @has_range_mark_before(first.end) { return none }
-
   // Two digits after 2026-03 begin no range, as in "2026-03 - 14 May Street".
   is_year_and_month = first.end == start + 2 and @full_year(@word(start)) is not none
   if is_year_and_month and two_digits(@word(first.end), 31) is not none { return none }
 
-  at = if has_to { first.end + 1 } else { first.end }
+  at = try @after_range_joint(first.end)
   last = try @month_at(at)
 
   // After numbers, a month's name by itself is someone's name, as in "31.3.26 - May Ltd".
   is_lone_name = last.year is none and last.end == at + 1
   if is_lone_name and @named_month_at(start) is none { none } else { last }
+}
+
+// Where a range's second date would begin, if its first has `end`.
+fn Name.after_range_joint(self, end: Int) -> Int? {
+  if @word(end) == "to" { return end + 1 }
+  if @has_range_mark_before(end) { end } else { none }
 }
 
 // An underscore often stands for a space, as in "Mrs_May_2026-09-30", so it only joins two dates of
