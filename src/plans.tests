@@ -1,8 +1,8 @@
 // Tests of owed places, through the real server.
 import server/scenarios { TestClient }
 import ./firm {
-  add_client, add_file, add_files, add_late_client, confirmation, late_papers, log_in, month_files,
-  places_in, roll, with_server,
+  add_client, add_file, add_files, add_late_client, column, confirmation, late_papers, log_in,
+  month_files, places_in, roll, with_server,
 }
 
 with scenarios
@@ -143,5 +143,76 @@ test "a season outlasts its late paper, which may come before the roll" {
     expect roll(boss, closing).status() == 201
     _ = boss.delete("{next}/documents/{late}")
     expect places_in(boss.get(next)) == wanted
+  })
+}
+
+// ## Renewals that slip past the year's end
+
+// Gives each year from 2024 its files, and rolls it. Returns the path of the client's years.
+fn add_history(staff: TestClient, file_names: [List<Text>], first_month: Int = 1) -> Text {
+  years = "{add_client(staff, "Acme", first_year: 2024, first_month)}/years"
+  for at, names in file_names {
+    add_files(staff, "{years}/{2024 + at}", names)
+    expect roll(staff, "{years}/{2024 + at}").status() == 201
+  }
+
+  years
+}
+
+fn insurance(dates: [Text]) -> List<Text> { dates.map(date => "Insurance {date}.pdf") }
+
+test "a renewal that comes after the year's end starts no second series" {
+  with_server(() => {
+    boss = log_in("boss")
+    history: List<List<Text>> = [["30.12.24"], ["30.12.25"], [], ["2.1.27", "30.12.27"]]
+    years = add_history(boss, history.map(dates => insurance(dates)))
+    expect column(boss.get("{years}/2027"), "documents", "period") == ["2027-01", "2027-12"]
+    expect places_in(boss.get("{years}/2028")) == ["Insurance 2028-12"]
+
+    add_files(boss, "{years}/2028", insurance(["30.12.28"]))
+    _ = roll(boss, "{years}/2028")
+    expect places_in(boss.get("{years}/2029")) == ["Insurance 2029-12"]
+  })
+}
+
+test "a renewal that stays late is asked for once" {
+  with_server(() => {
+    boss = log_in("boss")
+    history: List<List<Text>> = [["30.12.24"], ["30.12.25"], [], ["2.1.27"]]
+    years = add_history(boss, history.map(dates => insurance(dates)))
+    expect places_in(boss.get("{years}/2028"))
+      == ["Insurance 2027-12 from 2027", "Insurance 2028-12"]
+
+    add_files(boss, "{years}/2028", insurance(["2.1.28"]))
+    expect places_in(boss.get("{years}/2028")) == ["Insurance 2028-12"]
+    expect boss.get("/owed").int_at("items.size") == 0
+  })
+}
+
+test "a renewal that comes before its year has begun recurs" {
+  with_server(() => {
+    boss = log_in("boss")
+    years = add_history(boss, [insurance(["2.1.24"]), insurance(["2.1.25"])])
+    add_files(boss, "{years}/2026", insurance(["30.12.25"]))
+    expect column(boss.get("{years}/2026/roll-forward"), "recurs", "period") == ["2025-12"]
+    _ = roll(boss, "{years}/2026")
+    expect places_in(boss.get("{years}/2027")) == ["Insurance 2027-01"]
+  })
+}
+
+test "the year's end that a renewal slips past is the client's own" {
+  with_server(() => {
+    boss = log_in("boss")
+    history: List<List<Text>> = [["2025-03"], ["2026-03"], [], ["2027-04", "2028-03"]]
+    years = add_history(boss, history.map(dates => insurance(dates)), first_month: 4)
+    expect places_in(boss.get("{years}/2028")) == ["Insurance 2029-03"]
+  })
+}
+
+test "a renewal that slips within a year moves its series" {
+  with_server(() => {
+    boss = log_in("boss")
+    years = add_history(boss, ["2024-06", "2025-06", "2026-07"].map(date => insurance([date])))
+    expect places_in(boss.get("{years}/2027")) == ["Insurance 2027-07"]
   })
 }
