@@ -1,5 +1,7 @@
 // Tests of owed places, through the real server.
+import time
 import server/scenarios { TestClient }
+import ./calendar { Period }
 import ./firm {
   add_client, add_file, add_files, add_late_client, column, confirmation, late_papers, log_in,
   month_files, places_in, roll, with_server,
@@ -215,4 +217,44 @@ test "a renewal that slips within a year moves its series" {
     years = add_history(boss, ["2024-06", "2025-06", "2026-07"].map(date => insurance([date])))
     expect places_in(boss.get("{years}/2027")) == ["Insurance 2027-07"]
   })
+}
+
+// One year's renewal. A late one is sent to the next year's folder, where it's owed.
+data Renewal { slips: Bool, is_late: Bool, has_two_pages: Bool }
+
+test "however its renewals slip past a year's edge, a series is asked for just once a year" (
+  first_month: time.Month,
+  is_at_year_end: Bool,
+  covers_a_year: Bool,
+  drawn: [Renewal; 4],
+) {
+  months = FinancialYear { year: 2024, first_month }.period()
+  whole = if is_at_year_end { months } else { shifted(months, -11) }
+  first = if covers_a_year { whole } else { Period.of_month(whole.last) }
+
+  // It takes two years to make the series.
+  var renewals = List.filled(2, Renewal { slips: false, is_late: false, has_two_pages: false })
+  renewals.extend(drawn)
+  with_server(() => {
+    boss = log_in("boss")
+    years = "{add_client(boss, "Acme", first_year: 2024, first_month)}/years"
+    var waiting = List<Text>()
+    for at, renewal in renewals {
+      (year, due) = (2024 + at, shifted(first, 12 * at))
+      dated = shifted(due, if not renewal.slips { 0 } else if is_at_year_end { 1 } else { -1 })
+      pages = insurance(["{dated}"])
+        + if renewal.has_two_pages { ["insurance {dated}.jpg"] } else { [] }
+      add_files(boss, "{years}/{year}", waiting + if renewal.is_late { [] } else { pages })
+      waiting = if renewal.is_late { pages } else { [] }
+
+      _ = roll(boss, "{years}/{year}")
+      owed: List<Text> = if renewal.is_late { ["Insurance {due} from {year}"] } else { [] }
+      next: List<Text> = if at == 0 { [] } else { ["Insurance {shifted(due, 12)}"] }
+      expect places_in(boss.get("{years}/{year + 1}")) == owed + next
+    }
+  })
+}
+
+fn shifted(period: Period, months: Int) -> Period {
+  period.plus_months(months) else panic("it's on the calendar")
 }
