@@ -35,7 +35,7 @@ Documents
 - A lasting document has no start date. It's in force on every day up to and including its end date.
 - Frozen years' files count toward a client's quota for good.
 - For a document that never ends, use 9999-12-31.
-- A late document for a frozen year goes in the open one. It counts toward its series by its period.
+- A late document for a frozen year goes in the open one. It counts toward its series by its period, unless it's a yearly one that slipped past a year's end, as below.
 - A new upload with no `period` parameter and no year in its name's date is for twelve months earlier than it reads, if it would then itself fill an owed place that's empty. A yearly one may be a month out, as usual. A year at either end of a range counts as a year. An upload from before the roll is never moved, and nor is one that's already stored.
 
 Names
@@ -63,6 +63,7 @@ Series and places
 - A yearly series needs two years running, including the one that's closing.
 - A series with exactly one place in `never_received` is judged as if that paper had come, in the folder that first expected it. So it counts for nothing once that folder is no longer studied. Owed places alone don't make a document recur.
 - A yearly document may come a month early or late, but two in one financial year aren't two years running. Its place is twelve months after the last one, so "Tax return 2025" in 2026's folder asks for 2026's return in 2027's.
+- A document that fills a yearly place from a month out, where their periods end in different financial years, counts toward its series as if it had that place's period. That goes for early and late ones, in every folder that's studied, and for others there with its title and period. It still shows its own period.
 - A lasting document can also be part of a series, as an insurance policy is. It carries over, and its renewal gets a place.
 - A yearly document that's a month from each of two places fills the earlier, if that's still empty. Where their ids don't begin with a month, as in a folder that an older release built, it may fill either.
 - Documents with the same title and period fill only one place between them.

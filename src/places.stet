@@ -49,7 +49,21 @@ pub fn still_empty(places: [(Text, Place)], documents: [(Text, Document)]) -> Li
     }
   }
 
-  var unused = Set<(Text, Period)>()
+  match_up(places, documents).empty
+}
+
+// The title key and period of a document that fills a place from a month out, and that place's
+// period.
+pub type Slips = Map<(Text, Period), Period>
+
+pub fn slips_in(places: [(Text, Place)], documents: [(Text, Document)]) -> Slips {
+  match_up(places, documents).slips
+}
+
+data Matching { empty: List<(Text, Place)>, slips: Slips }
+
+fn match_up(places: [(Text, Place)], documents: [(Text, Document)]) -> Matching {
+  var unused = Set<(Text, Period)>(), slips = Slips()
   for at, (_, document) in documents {
     invariant every (_, seen) in documents[..at] {
       if seen.can_fill_place() { unused.has((seen.upload.title.key, seen.upload.period)) }
@@ -60,8 +74,9 @@ pub fn still_empty(places: [(Text, Place)], documents: [(Text, Document)]) -> Li
     }
   }
 
-  without_exact_match = fill(places, edit unused, _ => 0)
-  fill(without_exact_match, edit unused, place => place.cadence.slack)
+  without_exact_match = fill(places, edit unused, edit slips, _ => 0)
+  empty = fill(without_exact_match, edit unused, edit slips, place => place.cadence.slack)
+  Matching { empty, slips }
 }
 
 pub spec fn has_no_twins(places: [(Text, Place)]) -> Bool {
@@ -72,6 +87,7 @@ pub spec fn has_no_twins(places: [(Text, Place)]) -> Bool {
 fn fill(
   places: [(Text, Place)],
   edit unused: Set<(Text, Period)>,
+  edit slips: Slips,
   slack: fn(Place) -> Int,
 ) -> List<(Text, Place)> {
   spec is_exact = has_no_twins(places) and every (_, place) in places { slack(place) == 0 }
@@ -99,6 +115,7 @@ fn fill(
     if nearby(place.period, slack(place)).first_where(period => unused.has((title_key, period)))
         is some(period) {
       _ = unused.swap_remove((title_key, period))
+      if period != place.period { slips[(title_key, period)] = place.period }
     } else {
       left.push((id, place))
     }

@@ -1,6 +1,7 @@
 // Decides what a new year's folder gets from the old one. Nothing here reads or saves any data.
-import ./calendar { FinancialYear }
-import ./documents { Document }
+import ./calendar { FinancialYear, Period }
+import ./documents { Document, Upload }
+import ./places { Slips }
 import ./series { Filing, Place }
 
 // What becomes of a document in the year that's closing. One that lapses stays where it is. One
@@ -33,11 +34,22 @@ pub fn filings_in(
   year: Int,
   documents: [(Text, Document)],
   year_before: [(Text, Document)],
+  slips: Slips,
+  new_year: FinancialYear,
 ) -> List<Filing> {
   lasting = Set.of(year_before.filter_map(((id, document)) => document.ends.map(_ => id)))
   documents.filter(((id, _)) => not lasting.has(id)).map(((_, document)) => {
-    Filing { title: document.upload.title, period: document.upload.period, filed_in: year }
+    upload = document.upload
+    Filing { title: upload.title, period: counted_period(upload, slips, new_year), filed_in: year }
   })
+}
+
+// A renewal that slips into another financial year counts as if it had its place's period, or that
+// year would seem to have two renewals, and its own none.
+fn counted_period(upload: Upload, slips: Slips, new_year: FinancialYear) -> Period {
+  due = slips.get((upload.title.key, upload.period)) else return upload.period
+  is_same_year = new_year.years_until(due.last) == new_year.years_until(upload.period.last)
+  if is_same_year { upload.period } else { due }
 }
 
 // One late paper doesn't end a series. So a series' only missing paper counts as if it had come, in

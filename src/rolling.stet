@@ -38,7 +38,9 @@ pub fn State.plan(self, access: Access, new_year: FinancialYear) -> Plan {
   presumed = presumed_filings(never_received, new_year.year - 1)
   history = years_back.map(back => {
     year = new_year.year - back
-    filings_in(year, @documents_in(access, year), @documents_in(access, year - 1))
+    documents = @documents_in(access, year)
+    slips = slips_in(@places_in(access, year), documents)
+    filings_in(year, documents, @documents_in(access, year - 1), slips, new_year)
       + presumed.filter(filing => filing.filed_in == year)
   })
 

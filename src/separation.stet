@@ -159,5 +159,14 @@ pub proof fn plans_agree(one: State, other: State, access: Access, new_year: Fin
     walks_agree(one.documents, other.documents, access.client_id, year)
   }
 
+  prove every year: Int {
+    identical(
+      rows_in(one.places, access.client_id, year),
+      rows_in(other.places, access.client_id, year),
+    )
+  } by {
+    walks_agree(one.places, other.places, access.client_id, year)
+  }
+
   folders_agree(one, other, access, new_year.year - 1)
 }

@@ -11,7 +11,7 @@ import server/store
 import ./calendar { FinancialYear, Year }
 import ./documents { Document, Incoming, Upload }
 import ./paging { PageWanted }
-import ./places { has_no_twins, place_id, place_ids_near, still_empty }
+import ./places { has_no_twins, place_id, place_ids_near, slips_in, still_empty }
 import ./plans { Plan, filings_in, presumed_filings }
 import ./roles { Role }
 import ./series { Filing, Place }
