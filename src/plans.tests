@@ -3,8 +3,8 @@ import time
 import server/scenarios { TestClient }
 import ./calendar { Period }
 import ./firm {
-  add_client, add_file, add_files, add_late_client, column, confirmation, late_papers, log_in,
-  month_files, places_in, roll, with_server,
+  add_client, add_file, add_files, add_late_client, all_year, column, confirmation, late_papers,
+  log_in, month_files, places_in, roll, with_server,
 }
 
 with scenarios
@@ -257,4 +257,49 @@ test "however its renewals slip past a year's edge, a series is asked for just o
 
 fn shifted(period: Period, months: Int) -> Period {
   period.plus_months(months) else panic("it's on the calendar")
+}
+
+// ## A season's off months
+
+const winter: List<Int> = [1, 2, 11, 12]
+const summer: List<Int> = [3, 4, 5, 6, 7, 8, 9, 10]
+
+fn gritting(year: Int, months: [Int], suffix: Str = "") -> List<Text> {
+  months.map(month => "Gritting {year}-{month.zero_pad(2)}{suffix}")
+}
+
+test "a season's off months are shown to the partner and frozen, but aren't owed" {
+  with_server(() => {
+    boss = log_in("boss")
+    years = add_history(boss, [[], gritting(2025, winter, ".pdf")])
+    add_files(boss, "{years}/2026", gritting(2026, winter, ".pdf"))
+    shown = boss.get("{years}/2026/roll-forward")
+    expect places_in(shown, "never_received") == gritting(2026, summer)
+    expect places_in(shown) == gritting(2027, winter)
+
+    expect roll(boss, "{years}/2026").status() == 201
+    expect places_in(boss.get("{years}/2027")) == gritting(2027, winter)
+    expect boss.get("/owed").int_at("items.size") == 0
+    expect places_in(boss.get("{years}/2026")) == gritting(2026, summer)
+  })
+}
+
+test "off months that were already owed stay so" {
+  with_server(() => {
+    boss = log_in("boss")
+    history = [(2024, all_year), (2025, winter), (2026, winter)]
+    years = add_history(boss, history.map(((year, months)) => gritting(year, months, ".pdf")))
+    expect places_in(boss.get("{years}/2027"))
+      == gritting(2025, summer, " from 2025") + gritting(2027, winter)
+  })
+}
+
+test "one year's missing months make no season, and are owed" {
+  with_server(() => {
+    boss = log_in("boss")
+    years =
+      add_history(boss, [[], gritting(2025, all_year, ".pdf"), gritting(2026, winter, ".pdf")])
+    expect places_in(boss.get("{years}/2027"))
+      == gritting(2026, summer, " from 2026") + gritting(2027, all_year)
+  })
 }
