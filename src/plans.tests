@@ -1,4 +1,5 @@
 // Tests of owed places, through the real server.
+import json { Json }
 import time
 import server/scenarios { TestClient }
 import ./calendar { Period }
@@ -302,4 +303,55 @@ test "one year's missing months make no season, and are owed" {
     expect places_in(boss.get("{years}/2027"))
       == gritting(2026, summer, " from 2026") + gritting(2027, all_year)
   })
+}
+
+type SeasonLength = Int where 3 <= it <= 8
+type PaperLength = Int where 1 <= it <= 2
+
+// The papers of this length that end in these months of the year, counted from 0.
+fn bills(title: Str, year: FinancialYear, months: [Int], length: Int) -> List<Text> {
+  months.map(month => {
+    last = Period.of_month(year.month(month))
+    "{title} {shifted(last, 1 - length).first}..{last}.pdf"
+  })
+}
+
+data Missing is Json { title: Text, period: Period, owed_from: Int? }
+
+test "whatever its season, a series owes none of its off months, and all else that's missing" (
+  first_month: time.Month,
+  start: time.Month,
+  count: SeasonLength,
+  length: PaperLength,
+  was_all_year: Bool,
+) {
+  season = List.filled_by(count, at => (start + at) % 12)
+  every_month = all_year.map(month => month - 1)
+  files = [2024, 2025, 2026].map(number => {
+    year = FinancialYear { year: calendar.Year(number), first_month }
+    earliest: List<Int> = if was_all_year { every_month } else { [] }
+
+    // These two lack the same months in 2026, but have no season.
+    others = if number == 2026 { season } else { every_month }
+    bills("Gritting", year, if number == 2024 { earliest } else { season }, length)
+      + bills("Gritting", year, others, 3 - length)
+      + bills("Wages", year, others, length)
+  })
+
+  with_server(() => {
+    boss = log_in("boss")
+    years = add_history(boss, files, first_month)
+    (frozen, next) = (missing_in(boss, "{years}/2026"), missing_in(boss, "{years}/2027"))
+    real = frozen.filter(place => {
+      place.title != "Gritting" or place.period.month_count() != length or place.owed_from == 2025
+    })
+
+    expect next.filter(place => place.owed_from is not none)
+      == real.map(place => Missing { ..place, owed_from: place.owed_from else 2026 })
+    expect real.size >= 2 * (12 - count)
+  })
+}
+
+fn missing_in(staff: TestClient, folder: Str) -> List<Missing> {
+  json.decode<List<Missing>>(staff.get(folder).json_at("empty_places"))
 }
