@@ -14,7 +14,7 @@
 7. A date of three numbers, joined by dots or by hyphens, gives the same title and period as that date written like 2026-03-05.
 8. A managing partner is removed only by the one whom `ADMIN_NAME` names, so one always remains.
 9. Sending last year's lasting document again never fills a place, in the preview or in the folder.
-10. A paper that's still missing when its year is frozen is asked for in the open year, exactly once, until a document fills its place or staff remove it.
+10. A paper that's still missing when its year is frozen is asked for in the open year, exactly once, until a document fills its place or staff remove it. The one exception is a season's off months, below.
 11. A filing that gets 204 leaves its place filled.
 12. Filing changes one document's title and period, in one folder, and nothing else that's stored.
 13. In names like "March 25th, 2026" and "Feb 25 - Mar 24, 2026", the day of the month never changes the title or the period.
@@ -69,6 +69,7 @@ Series and places
 - Documents with the same title and period fill only one place between them.
 - A place is filled only by a document in its own folder, and is empty again if that's removed.
 - A place that's still empty is frozen with its year, and the new folder gets it too, as an owed place. Its `owed_from` is the year whose folder first expected it. It stands in for any place that a series asks for with the same title and period. Rolls that an older release did have no owed places.
+- A roll that finds a series seasonal doesn't bring forward its empty places that end outside the season, unless they're already owed. They stay in `never_received`, and stay empty in the frozen year.
 - `onward=true` also removes each place of that series and folder that has a later period, and was empty before the request. The place that's named needn't be empty.
 - `GET /owed` lists just the clients whose open year has an empty owed place. Only its last page is short, however many places are owed.
 

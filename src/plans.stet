@@ -2,7 +2,7 @@
 import ./calendar { FinancialYear, Period }
 import ./documents { Document, Upload }
 import ./places { Slips }
-import ./series { Filing, Place }
+import ./series { Filing, Place, Seasons }
 
 // What becomes of a document in the year that's closing. One that lapses stays where it is. One
 // that's already there would carry over, but staff have given it an end date in the new year.
@@ -27,7 +27,14 @@ pub spec fn Decision.is_right(
   }
 }
 
-pub data Plan { decisions: List<Decision>, places: List<Place> }
+pub data Plan { decisions: List<Decision>, places: List<Place>, seasons: Seasons }
+
+// The only kind of empty place that isn't brought forward.
+pub spec fn Plan.lets_off(self, missing: Place) -> Bool {
+  missing.owed_from is none
+    and @seasons.get(missing.series_key()) is some(months)
+    and not months.has(missing.period.last.month)
+}
 
 // A lease doesn't recur by being in a second folder, whether it was carried or uploaded there.
 pub fn filings_in(
@@ -65,10 +72,17 @@ pub fn presumed_filings(never_received: [Place], closing_year: Int) -> List<Fili
   })
 }
 
+// One year shows no season, so the next expects every month. The off months' papers never existed.
+fn without_off_months(never_received: [Place], seasons: Seasons) -> List<Place> {
+  never_received.filter(place => {
+    months = seasons.get(place.series_key()) else return true
+    place.owed_from is not none or months.has(place.period.last.month)
+  })
+}
+
 // An owed place stands in for one that's `due` with the same title and period.
-fn with_owed_places(due: [Place], never_received: [Place], closing_year: Int) -> List<Place> {
-  owed =
-    never_received.map(place => Place { ..place, owed_from: place.first_expected(closing_year) })
+fn with_owed_places(due: [Place], missing: [Place], closing_year: Int) -> List<Place> {
+  owed = missing.map(place => Place { ..place, owed_from: place.first_expected(closing_year) })
   asked_for = Set.of(owed.map(place => (place.title.key, place.period)))
   owed + due.filter(place => not asked_for.has((place.title.key, place.period)))
 }
@@ -89,13 +103,20 @@ pub fn Plan.new(
       and result.decisions[at].is_right(document, early.get(id), new_year)
   }
 
+  claim identical(result.seasons, series.find_seasons(history, new_year))
   claim every missing in never_received {
-    result.places.has(Place { ..missing, owed_from: missing.owed_from else (new_year.year - 1) })
+    result.lets_off(missing) or result.places.has(Place {
+      ..missing,
+      owed_from: missing.owed_from else (new_year.year - 1),
+    })
   }
 
   due = series.places_for(history, new_year)
   var recurring = Set.of(due.map(place => place.series_key()))
-  recurring.extend(series.seasonal_series(history, new_year))
+
+  // These recur even if they need no place, because the whole season was filed in advance.
+  seasons = series.find_seasons(history, new_year)
+  recurring.extend(seasons.keys())
   decisions = closing.map(((id, document)) => {
     if not document.lasts_into(new_year) {
       does_recur = recurring.has(document.series_key())
@@ -107,5 +128,6 @@ pub fn Plan.new(
     }
   })
 
-  Plan { decisions, places: with_owed_places(due, never_received, new_year.year - 1) }
+  missing = without_off_months(never_received, seasons)
+  Plan { decisions, places: with_owed_places(due, missing, new_year.year - 1), seasons }
 }

@@ -562,11 +562,11 @@ test "a seasonal series gets a place for just its own months" {
     _ = roll(boss, "{years}/2025")
     shown = boss.get("{years}/2026/roll-forward")
 
-    // One year didn't show a season, so 2026 expected every month, and the missing ones are owed.
+    // One year didn't show a season, so 2026 expected every month. Wages still have none, so their
+    // missing months are owed.
     gritting = monthly_places("Gritting")
     expect empty_places(shown)
-      == months_of(2026)[2..10].map(month => "Gritting monthly {month}")
-        + gritting[..2]
+      == gritting[..2]
         + gritting[10..]
         + monthly_places("Pitch fee")[5..8]
         + months_of(2026)[..3].map(month => "Wages monthly {month}")

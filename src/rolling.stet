@@ -30,7 +30,10 @@ pub fn State.plan(self, access: Access, new_year: FinancialYear) -> Plan {
   }
 
   claim every (_, missing) in @folder(access, new_year.year - 1).empty_places {
-    result.places.has(Place { ..missing, owed_from: missing.owed_from else (new_year.year - 1) })
+    result.lets_off(missing) or result.places.has(Place {
+      ..missing,
+      owed_from: missing.owed_from else (new_year.year - 1),
+    })
   }
 
   closing = @folder(access, new_year.year - 1)
@@ -119,11 +122,14 @@ pub fn State.roll_forward(edit self, access: Access, year: Year) -> Bool {
       and @asks_for_nothing_twice(client_id, year + 1)
   }
 
-  // No missing paper is forgotten. Each is owed, from the year that first expected it.
-  claim if succeeds and result {
+  // No missing paper is forgotten. Apart from a season's off months, each is owed, from the year
+  // that first expected it.
+  claim if succeeds and result and (old @clients).row(client_id) is some(before) {
+    plan = (old self).plan(access, before.financial_year(year + 1))
     every (_, missing) in (old self).folder(access, year).empty_places {
       owed = Place { ..missing, owed_from: missing.owed_from else year }
-      @places.row((client_id, year + 1, place_id(client_id, owed))) == owed
+      plan.lets_off(missing)
+        or @places.row((client_id, year + 1, place_id(client_id, owed))) == owed
     }
   }
 

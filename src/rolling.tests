@@ -300,8 +300,16 @@ fn Ledger.roll_forward(edit self, staff: TestClient) {
 
   // The model doesn't recognize series, so it asks the server for the places that aren't owed.
   planned = json.decode<List<Asked>>(staff.get("{closing}/roll-forward").json_at("empty_places"))
-  @places = planned.filter(place => place.owed_from is none)
-    + @empty_places().map(place => Asked { ..place, owed_from: place.owed_from else @open_year })
+  due = planned.filter(place => place.owed_from is none)
+
+  // A monthly series that asks for eight months at most has a season, and owes none of the others.
+  months = due.filter(place => place.cadence == "monthly").map(place => place.period.month)
+  missing = @empty_places().filter(place => {
+    not (1 <= months.size <= 8) or months.has(place.period.month) or place.owed_from is not none
+  })
+
+  @places =
+    due + missing.map(place => Asked { ..place, owed_from: place.owed_from else @open_year })
   @received.clear()
   for at, month in replace(edit @early, []) {
     @received.push(send_rent(staff, next, "{month}", "early {at}", month))
@@ -356,4 +364,8 @@ test "whatever is done, a missing paper is asked for once, and frozen years stay
 
 test "once a series has turned yearly, its owed place is filled by a paper that's a month out" {
   work_beside_ledger([[:send_without_year(:nov)], [], [:send(:oct, 1)]])
+}
+
+test "once a series has turned seasonal, its off months aren't owed" {
+  work_beside_ledger([[:send(:oct, 0), :send(:nov, 0), :send(:dec, 0)], [], []])
 }

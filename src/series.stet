@@ -50,12 +50,35 @@ pub fn places_for(history: [Filing], new_year: FinancialYear) -> List<Place> {
   places
 }
 
-// These recur even if they need no place, because the whole season was filed in advance.
-pub fn seasonal_series(history: [Filing], new_year: FinancialYear) -> List<SeriesKey> {
-  history.group_by(filing => SeriesKey(filing.title, filing.period)).filter_map((key, filings) => {
-    rhythm = try find_rhythm(without_strays(one_for_each_period(filings), new_year))
-    rhythm.find_season(filings, new_year).map(_ => key)
-  })
+// Each seasonal series, and the months that its periods end in.
+pub type Seasons = Map<SeriesKey, Set<time.Month>>
+
+pub fn find_seasons(history: [Filing], new_year: FinancialYear) -> Seasons {
+  claim has_every_recent_month(result, history, new_year)
+
+  var seasons = Seasons()
+  for key, filings in history.group_by(filing => SeriesKey(filing.title, filing.period)) {
+    invariant has_every_recent_month(seasons, history, new_year)
+
+    rhythm = find_rhythm(without_strays(one_for_each_period(filings), new_year)) else continue
+    if rhythm.find_season(filings, new_year) is some(months) { seasons[key] = months }
+  }
+
+  seasons
+}
+
+// A month isn't off if a paper came for it in either of the last two years.
+spec fn has_every_recent_month(
+  seasons: Seasons,
+  history: [Filing],
+  new_year: FinancialYear,
+) -> Bool {
+  every filing in history {
+    if seasons.get(SeriesKey(filing.title, filing.period)) is some(months)
+        and -2 <= new_year.years_until(filing.period.last) <= -1 {
+      months.has(filing.period.last.month)
+    }
+  }
 }
 
 // Returns the latest filing for each period, oldest period first.
@@ -131,6 +154,14 @@ fn Rhythm.periods_in(self, year: FinancialYear) -> List<Period> {
 
 // The months of a monthly series that came in the same few, two years running.
 fn Rhythm.find_season(self, filings: [Filing], new_year: FinancialYear) -> Set<time.Month>? {
+  claim if result is some(season) {
+    every filing in filings {
+      if -2 <= new_year.years_until(filing.period.last) <= -1 {
+        season.has(filing.period.last.month)
+      }
+    }
+  }
+
   if @cadence != :monthly { return none }
   months = end_months(filings, new_year, years_back: 1)
   is_repeated = months == end_months(filings, new_year, years_back: 2)
