@@ -277,7 +277,9 @@ fn Ledger.follow(edit self, staff: TestClient, step: Step, contents: Str) {
     }
     :send_early(month, back) => @early.push(@month(month, back))
     :file_scan(pick) => {
-      @file(staff, add_file(staff, folder, "scan0001.pdf", contents).text_at("id"), pick)
+      // With one name, scans that found no place in two years running would make a second series.
+      name = "scan{(@open_year % 100).zero_pad(4)}.pdf"
+      @file(staff, add_file(staff, folder, name, contents).text_at("id"), pick)
     }
     :file_latest(pick) => @file(staff, @received.last()?.id else return, pick)
     :remove_latest => {
@@ -368,4 +370,8 @@ test "once a series has turned yearly, its owed place is filled by a paper that'
 
 test "once a series has turned seasonal, its off months aren't owed" {
   work_beside_ledger([[:send(:oct, 0), :send(:nov, 0), :send(:dec, 0)], [], []])
+}
+
+test "scans that have no place to be filed in are left alone" {
+  work_beside_ledger([[:write_off(11, true), :file_scan(0)], [:file_scan(0)], []])
 }
