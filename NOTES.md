@@ -1,8 +1,7 @@
 # Notes
 
 ## Open questions
-- **Should a folder list its filled places?** Here it lists only the empty ones, as before. So to file a second page in a filled place, staff need to have kept its id from when it was empty.
-- **Should staff be able to file last year's lasting document?** Here that gets 409, whether it was carried or sent again, since rules 9 and 11 can't both hold otherwise. So does a copy that an older release left, though it fills places by its name, since it would count toward no series.
+None.
 
 ## Rules that must always hold
 1. A lasting document carries over if it's still in force on some day of the new year, and nothing else does. If it's already there with an end date, that copy stands in for it.
@@ -30,6 +29,7 @@ Documents
 - Staff correct a document's title and period by filing it in a place. A wrong name, or a filing that belongs in no place, is corrected by removing the document and uploading it again.
 - A filed document keeps its title and period if its place is removed, and when it's carried over. A copy that's uploaded to another year is read by its name.
 - A filing in a frozen year gets 409, whatever document and place it names.
+- Filing last year's lasting document gets 409, since rules 9 and 11 can't both hold otherwise. So does a copy that an older release left, though it fills places by its name, since it would count toward no series.
 - A contact may remove any of their client's documents that's neither lasting nor frozen.
 - A carried document has its own end date in each year. If it was also uploaded to the new year and given an end date there, that date stands, even if it has passed. It then isn't shown as carried. If it has no end date there, the carried one replaces it.
 - A lasting document has no start date. It's in force on every day up to and including its end date.

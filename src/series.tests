@@ -90,6 +90,11 @@ test "two years running make a yearly series, if the second is the year that's c
   expect expected(bills(2024, [3]) + bills(2025, [3])) == []
 }
 
+test "an unfiled scan in two years running makes a yearly series" {
+  expect expected(filed(2025, ["scan0001.pdf"]) + filed(2026, ["scan0001.pdf"]))
+    == ["yearly 2027-01..2027-12"]
+}
+
 test "a late document counts toward a yearly series by its period" {
   expect expected(filed(2026, ["Policy March 2025", "Policy April 2026"])) == ["yearly 2027-04"]
   expect expected(filed(2025, ["Repair Jan 2025"]) + filed(2026, ["Repair Dec 2025"])) == []
