@@ -680,3 +680,19 @@ test "the day of the month never changes the title or the period" (
     }
   }
 }
+
+// ## Times of day
+
+test "a time after a date and the word \"at\" isn't a date" {
+  expect split("Screenshot 2026-03-05 at 10.11.26.pdf") == "Screenshot at 10 11 26: 2026-03"
+  expect split("Screenshot 2026-03-05 at 9.11.26 AM.pdf") == "Screenshot at 9 11 26 AM: 2026-03"
+  expect split("Receipt 5.3.26 at 14.07.27.pdf") == "Receipt at 14 07 27: 2026-03"
+  expect split("Screenshot 2026-03-05 at 10.11.45.pdf") == "Screenshot at 10 11 45: 2026-03"
+}
+
+test "three numbers are a time only after both a date of three numbers and \"at\"" {
+  expect split("Balance as at 10.11.26.pdf") == "Balance as at: 2026-11"
+  expect split("Balance March 2026 at 10.11.26.pdf") == "Balance March 2026 at: 2026-11"
+  expect split("Statement 2026-03-05_10-30-26.pdf") == "Statement: 2026-03..2026-10"
+  expect split("Call 5.3.26 at 10.30 2026-04-01.pdf") == "Call 2026 03 05 at 10 30: 2026-04"
+}
