@@ -696,3 +696,31 @@ test "three numbers are a time only after both a date of three numbers and \"at\
   expect split("Statement 2026-03-05_10-30-26.pdf") == "Statement: 2026-03..2026-10"
   expect split("Call 5.3.26 at 10.30 2026-04-01.pdf") == "Call 2026 03 05 at 10 30: 2026-04"
 }
+
+type Hour = Int where 0 <= it <= 23
+type Minute = Int where 0 <= it <= 59
+
+test "any time of day stays in the title, and leaves its date's period" (
+  year: FolderYear,
+  first_month: time.Month,
+  drawn: DrawnDate,
+  hour: Hour,
+  minute: Minute,
+  pick: u8,
+) {
+  (folder, date) = (FinancialYear { year, first_month }, drawn.near(year))
+  written = spellings(date, year) + ["{date}".replace("-", "_"), "{date}".replace("-", " ")]
+  day = written[Int(pick) % written.size]
+  for second in [minute, (year - 1) % 100, year % 100, (year + 1) % 100] {
+    numbers = ["{hour}", minute.zero_pad(2), second.zero_pad(2)]
+    for (at, joint) in [(" at ", "."), ("_AT_", "-"), ("-at-", "-"), (" at ", "_")] {
+      for after in ["", " PM", " (2)", " {year}", " May Ltd"] {
+        rest = "{at}{numbers.join(joint)}{after}"
+        name = "Scan {day}{rest}.png"
+        reading = read(name, folder)
+        expect (name, reading.period, reading.title.key)
+          == (name, some(Period.of_month(date.year_month())), Title("Scan{rest}").key)
+      }
+    }
+  }
+}
