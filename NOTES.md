@@ -47,6 +47,7 @@ Names
 - A day is any number from 1 to 31, so 31.2.26 is for February.
 - Such a number after a month's name is its day if "st", "nd", "rd" or "th" follows, or if the two begin a range whose end has a month's name, a day and a four-digit year, in that order. A suffix that's a word apart counts only before a four-digit year, so "Mar 25 St Albans" is for 2025.
 - A date's three numbers are no part of another date. A longer run is read as two dates if it can be, and otherwise as the date with the most digits. The 1 in Q1-26-27 is a quarter, and not a day, but "Quarter 1-26-27" has a date, by rule 7.
+- Three numbers that follow a date of three numbers and the word "at" are a time, if the same mark joins all three. They make no date, and stay in the title. That date may also be written like "2026_03_05".
 - A number after a date that has its month or quarter and a four-digit year stays in the title if a space comes between, unless it begins a second date or ends a financial year. So does one after an underscore, if a hyphen or a dot joins the date's own numbers, as in "2026-03_14" but not "Mar-2026_10".
 - A date that leads with its year goes on over a gap that's no wider than its own. So 14 is the day in "2026 03 14" and "2026 March 14", and stays in the title in "2026 03 - 14". In "Visa 2031 March 2026" and "Visa 2031 05 03 2026", the year is 2026.
 - Two digits after "2026-03" begin no range, as in "2026-03 - 14 May Street".

@@ -19,6 +19,7 @@ pub data Reading { title: Title, period: Period?, has_year: Bool }
 // The folder that the file is in supplies whatever its name leaves out, such as a month's year.
 pub fn read(file_name: Str, folder: FinancialYear) -> Reading {
   name = Name(without_extension(file_name), folder)
+    .with_times()
     .with_standard_dates()
     .with_breaks()
     .with_padded_months()
@@ -70,6 +71,7 @@ type Name {
   text: Text,
   words: List<Word>,
   folder: FinancialYear,
+  times: List<Span> = [],
   dates: List<DateMention> = [],
   breaks: List<Int> = [],  // The words that stand apart from the whole date before them.
 }
@@ -83,8 +85,9 @@ data Span { start: Int, end: Int }
 
 fn Span.overlaps(self, other: Span) -> Bool { @start < other.end and other.start < @end }
 
-// Past either end of the name this is "", which is no part of any date.
+// In a time of day, or past either end of the name, this is "", which is no part of any date.
 fn Name.word(self, at: Int) -> Str {
+  if @times.any(span => span.start <= at < span.end) { return "" }
   if @words.get(at) is some(word) { word.text } else { "" }
 }
 
@@ -113,6 +116,22 @@ fn Name.without(self, spans: [Span]) -> Text {
   title
 }
 
+// ## Times of day
+
+// Finds the 10.11.26 of "2026-03-05 at 10.11.26".
+fn Name.with_times(take self) -> Name {
+  for at in 0..@words.size {
+    if @word(at - 1) == "at"
+        and (@date_at(at - 4) is not none or @numbered_month_at(at - 4)?.end == at - 1)
+        and [at, at + 1, at + 2].all(part => number_in(@word(part), 0, 9999) is not none)
+        and @separator_before(at + 1) == @separator_before(at + 2) {
+      @times.push(Span { start: at, end: at + 3 })
+    }
+  }
+
+  self
+}
+
 // ## Dates of three numbers
 
 data DateMention { span: Span, year: Year, month: time.Month, day: time.Day }
@@ -129,7 +148,7 @@ fn Name.with_standard_dates(self) -> Name {
   }
 
   text.add(@text[copied_until..])
-  Name { ..Name(text, @folder), dates }
+  Name { ..Name(text, @folder), times: @times, dates }
 }
 
 // A longer run of numbers can be cut into dates in several ways. This prefers two dates side by
@@ -307,7 +326,7 @@ fn Name.with_padded_months(take self) -> Name {
     }
   }
 
-  Name { ..Name(text, @folder), dates: @dates, breaks: @breaks }
+  Name { ..self, words: words_of(text), text }
 }
 
 fn Name.is_short_month(self, at: Int) -> Bool {
