@@ -193,12 +193,8 @@ pub data Folder { documents: List<(Text, Document)>, empty_places: List<(Text, P
 
 pub fn State.folder(self, access: Access, year: Int) -> Folder {
   documents = @documents_in(access, year)
-  Folder { empty_places: still_empty(@places_in(access, year), documents), documents }
-}
-
-// A year's places, filled or not, each with its id.
-fn State.places_in(self, access: Access, year: Int) -> List<(Text, Place)> {
-  rows_in(@places, access.client_id, year).map(((key, place)) => (key.2, place))
+  expected = rows_in(@places, access.client_id, year).map(((key, place)) => (key.2, place))
+  Folder { empty_places: still_empty(expected, documents), documents }
 }
 
 // The open year's owed places that are still empty.

@@ -42,13 +42,25 @@ pub fn State.plan(self, access: Access, new_year: FinancialYear) -> Plan {
   history = years_back.map(back => {
     year = new_year.year - back
     documents = @documents_in(access, year)
-    slips = slips_in(@places_in(access, year), documents)
+    slips = slips_in(@places_beside_yearly(access.client_id, year), documents)
     filings_in(year, documents, @documents_in(access, year - 1), slips, new_year)
       + presumed.filter(filing => filing.filed_in == year)
   })
 
   early = Map.of_pairs(@documents_in(access, new_year.year))
   Plan(closing.documents, never_received, early, history.flat_map(filings => filings), new_year)
+}
+
+// A folder's yearly places, and any others with their titles, which compete for the same documents.
+// The rest can be far more, and aren't copied.
+fn State.places_beside_yearly(self, client_id: Str, year: Int) -> List<(Text, Place)> {
+  titles = Set.of(@yearly_places(client_id, year).map(((_, place)) => place.title.key))
+  if titles.is_empty() { return [] }
+  rows_where(@places, client_id, year, place => titles.has(place.title.key))
+}
+
+fn State.yearly_places(self, client_id: Str, year: Int) -> List<(Text, Place)> {
+  rows_where(@places, client_id, year, place => place.cadence == :yearly)
 }
 
 // Builds the next year's folder and freezes `year`. Returns false, and changes nothing, if that

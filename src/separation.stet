@@ -145,6 +145,25 @@ pub proof fn late_papers_agree(one: State, other: State, access: Access, year: Y
   }
 }
 
+proof fn yearly_titles_agree(one: State, other: State, client_id: Str, year: Int) {
+  require one.agrees_on_year(client_id, year, other)
+  claim identical(
+    one.places_beside_yearly(client_id, year),
+    other.places_beside_yearly(client_id, year),
+  )
+
+  same_members_sorted(
+    one.yearly_places(client_id, year),
+    other.yearly_places(client_id, year),
+    (earlier, later) => earlier.0 < later.0,
+  )
+  same_members_sorted(
+    one.places_beside_yearly(client_id, year),
+    other.places_beside_yearly(client_id, year),
+    (earlier, later) => earlier.0 < later.0,
+  )
+}
+
 // So a roll forward can't put anything that it learned from another client in the new folder.
 pub proof fn plans_agree(one: State, other: State, access: Access, new_year: FinancialYear) {
   require one.agrees_on(access.client_id, other)
@@ -161,11 +180,11 @@ pub proof fn plans_agree(one: State, other: State, access: Access, new_year: Fin
 
   prove every year: Int {
     identical(
-      rows_in(one.places, access.client_id, year),
-      rows_in(other.places, access.client_id, year),
+      one.places_beside_yearly(access.client_id, year),
+      other.places_beside_yearly(access.client_id, year),
     )
   } by {
-    walks_agree(one.places, other.places, access.client_id, year)
+    yearly_titles_agree(one, other, access.client_id, year)
   }
 
   folders_agree(one, other, access, new_year.year - 1)
