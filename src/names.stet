@@ -259,11 +259,8 @@ fn Name.break_after_trailing_year(self, start: Int, year: Int) -> Int? {
 // Such a date goes on over any gap that's no wider than its own, as in "2026 03 14".
 fn Name.break_after_leading_year(self, start: Int) -> Int? {
   own_gap = @gap_before(start + 1)
-  ends = @leading_year_ends(start)
-  @break_after(Span {
-    start,
-    end: try ends.first_where(at => @gap_before(at).is_wider_than(own_gap)),
-  })
+  end = try @leading_year_ends(start).first_where(at => @gap_before(at).is_wider_than(own_gap))
+  @break_after(Span { start, end })
 }
 
 // Where a date that begins with this year could stop: after its month or quarter, or after its day.
