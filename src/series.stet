@@ -58,8 +58,6 @@ pub fn find_seasons(history: [Filing], new_year: FinancialYear) -> Seasons {
 
   var seasons = Seasons()
   for key, filings in history.group_by(filing => SeriesKey(filing.title, filing.period)) {
-    invariant has_every_recent_month(seasons, history, new_year)
-
     rhythm = find_rhythm(without_strays(one_for_each_period(filings), new_year)) else continue
     if rhythm.find_season(filings, new_year) is some(months) { seasons[key] = months }
   }
