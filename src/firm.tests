@@ -1,6 +1,7 @@
 // Helpers for the tests that run the real server on a simulated network, disk and clock.
 import json { Json }
 import server/scenarios { Reply, TestClient, anonymous, as_user }
+import ./calendar { Period }
 import ./main
 
 pub fn with_server(scene: fn()) {
@@ -46,8 +47,9 @@ pub fn add_files(person: TestClient, folder: Str, names: [Text]) {
 
 pub const all_year: List<Int> = [1, 2, 3, 4, 5, 6, 7, 8, 9, 10, 11, 12]
 
-pub fn month_files(title: Str, year: Int, months: [Int]) -> List<Text> {
-  months.map(month => "{title} {year}-{month.zero_pad(2)}.pdf")
+// Names like "Rent 2026-03.pdf".
+pub fn month_files(title: Str, year: Int, months: [Int], after_date: Str = "") -> List<Text> {
+  months.map(month => "{title} {year}-{month.zero_pad(2)}{after_date}.pdf")
 }
 
 // One field of each item in a reply's list.
@@ -55,14 +57,25 @@ pub fn column(reply: Reply, list: Str, field: Str = "name") -> List<Text> {
   List.filled_by(reply.int_at("{list}.size"), at => reply.text_at("{list}.{at}.{field}"))
 }
 
-data ShownPlace is Json { title: Text, period: Text, owed_from: Int? }
+pub data ShownPlace is Json { title: Text, cadence: Text, period: Period, owed_from: Int? }
 
-// A reply's places, each like "Rent 2027-01", or "Rent 2026-12 from 2026" if it's owed.
+pub fn read_places(reply: Reply, list: Str = "empty_places") -> List<ShownPlace> {
+  json.decode<List<ShownPlace>>(reply.json_at(list))
+}
+
+// Those places as text, like "Rent monthly 2027-01", with "from 2026" after one that's owed.
 pub fn places_in(reply: Reply, list: Str = "empty_places") -> List<Text> {
-  json.decode<List<ShownPlace>>(reply.json_at(list)).map(place => {
-    "{place.title} {place.period}" + (place.owed_from.map(year => " from {year}") else "")
+  read_places(reply, list).map(place => {
+    "{place.title} {place.cadence} {place.period}{owed_note(place.owed_from)}"
   })
 }
+
+// What `places_in` gives for these months of a monthly series.
+pub fn month_places(title: Str, year: Int, months: [Int], owed_from: Int? = none) -> List<Text> {
+  months.map(month => "{title} monthly {year}-{month.zero_pad(2)}{owed_note(owed_from)}")
+}
+
+fn owed_note(owed_from: Int?) -> Text { owed_from.map(year => " from {year}") else "" }
 
 // Uploads a document, marks it as lasting, and returns its id.
 pub fn add_lasting(staff: TestClient, folder: Str, name: Str, ends: Str) -> Text {
@@ -98,9 +111,9 @@ pub fn add_late_client(staff: TestClient, name: Str = "Acme") -> Text {
 
 // What that client owes once 2026 is rolled.
 pub const late_papers: List<Text> = [
-  "Bank statement 2026-12 from 2026",
-  "Stocktake 2026-01..2026-12 from 2026",
-  "VAT 2026-09..2026-11 from 2026",
+  "Bank statement monthly 2026-12 from 2026",
+  "Stocktake yearly 2026-01..2026-12 from 2026",
+  "VAT quarterly 2026-09..2026-11 from 2026",
 ]
 
 // Returns the path of a client whose 2026 is open, and has an empty place for each month's "Bank".

@@ -1,7 +1,8 @@
 import server/scenarios { TestClient }
 import ./firm {
   add_bank_client, add_client, add_file, add_files, add_lasting, add_late_client, add_person,
-  all_year, column, file_in, late_papers, log_in, month_files, places_in, roll, with_server,
+  all_year, column, file_in, late_papers, log_in, month_files, month_places, places_in, roll,
+  with_server,
 }
 
 with scenarios
@@ -129,7 +130,10 @@ test "last year's policy, sent again, isn't taken for the one that's owed" {
     _ = add_lasting(boss, "{years}/2025", "Policy.pdf", "2026-03-31")
     for year in 2024..=2026 { _ = roll(boss, "{years}/{year}") }
     folder = "{years}/2027"
-    wanted: List<Text> = ["Policy 2026-01..2026-12 from 2026", "Policy 2027-01..2027-12"]
+    wanted: List<Text> = [
+      "Policy yearly 2026-01..2026-12 from 2026",
+      "Policy yearly 2027-01..2027-12",
+    ]
     expect places_in(boss.get(folder)) == wanted
 
     expect add_file(boss, folder, "Policy.pdf").text_at("period") == "2027-01..2027-12"
@@ -154,7 +158,7 @@ test "a yearly paper with no year may be a month out, but is moved only to fill 
 
     // Two papers for one month would fill only one place between them.
     expect add_file(boss, folder, "Audit July", "two").text_at("period") == "2027-07"
-    expect owed_in(boss, folder) == ["Audit 2026-08 from 2026"]
+    expect owed_in(boss, folder) == ["Audit yearly 2026-08 from 2026"]
   })
 }
 
@@ -169,7 +173,7 @@ test "a paper isn't moved before the roll, by two years, or to a place that isn'
     _ = roll(boss, "{years}/2026")
     expect add_file(boss, "{years}/2027", "Bank statement December").body == early.body
     expect add_file(boss, "{years}/2027", "Tax").text_at("period") == "2027-01..2027-12"
-    expect places_in(boss.get("{years}/2027")).has("Tax 2026-01..2026-12")
+    expect places_in(boss.get("{years}/2027")).has("Tax yearly 2026-01..2026-12")
     expect owed_in(boss, "{years}/2027") == late_papers
 
     _ = roll(boss, "{years}/2027")
@@ -201,22 +205,21 @@ test "a series is written off from one place onward, owed or not" {
     _ = roll(boss, closing)
     missing = places_in(al.get(closing))
     expect missing
-      == ["09", "10", "11", "12"].map(month => "Card 2026-{month}")
-        + ["Rent 2026-11", "Rent 2026-12"]
-    wanted = missing.map(place => "{place} from 2026")
-      + all_year.map(month => "Rent 2027-{month.zero_pad(2)}")
+      == month_places("Card", 2026, all_year[8..]) + month_places("Rent", 2026, [11, 12])
+    wanted = missing.map(place => "{place} from 2026") + month_places("Rent", 2027, all_year)
     expect places_in(al.get(folder)) == wanted
 
-    card = place_path(al, folder, "Card 2026-10 from 2026")
+    card = place_path(al, folder, "Card monthly 2026-10 from 2026")
     expect cleo.login.delete("{card}?onward=true").status() == 403
     expect al.delete("{card}?onward=soon").status() == 400
     for status in [204, 404] { expect al.delete("{card}?onward=true").status() == status }
     expect places_in(al.get(folder)) == wanted[..1] + wanted[4..]
 
-    _ = al.delete("{place_path(al, folder, "Rent 2026-12 from 2026")}?onward=true")
-    left: List<Text> = ["Card 2026-09 from 2026", "Rent 2026-11 from 2026"]
+    _ = al.delete("{place_path(al, folder, "Rent monthly 2026-12 from 2026")}?onward=true")
+    left: List<Text> = ["Card monthly 2026-09 from 2026", "Rent monthly 2026-11 from 2026"]
     expect places_in(al.get(folder)) == left
-    expect al.delete("{place_path(al, closing, "Card 2026-09")}?onward=true").status() == 409
+    expect al.delete("{place_path(al, closing, "Card monthly 2026-09")}?onward=true").status()
+      == 409
     expect places_in(al.get(closing)) == missing
 
     _ = roll(boss, folder)
@@ -236,7 +239,8 @@ test "onward is true or false, and false removes just one place" {
   with_server(() => {
     boss = log_in("boss")
     folder = add_tenant(boss)
-    (wanted, january) = (places_in(boss.get(folder)), place_path(boss, folder, "Rent 2027-01"))
+    (wanted, january) =
+      (places_in(boss.get(folder)), place_path(boss, folder, "Rent monthly 2027-01"))
     for value in ["", "1", "0", "on", "yes", "TRUE", "true&onward=soon"] {
       expect (value, boss.delete("{january}?onward={value}").status()) == (value, 400)
     }
@@ -250,11 +254,11 @@ test "writing off may begin at a filled place, and spares later filled ones and 
   with_server(() => {
     boss = log_in("boss")
     folder = add_tenant(boss)
-    january = place_path(boss, folder, "Rent 2027-01")
+    january = place_path(boss, folder, "Rent monthly 2027-01")
     ids = ["Rent Jan", "Rent May"].map(name => add_file(boss, folder, name).text_at("id"))
     expect boss.delete("{january}?onward=true").status() == 204
     for id in ids { _ = boss.delete("{folder}/documents/{id}") }
-    expect places_in(boss.get(folder)) == ["Rent 2027-01..2027-12", "Rent 2027-05"]
+    expect places_in(boss.get(folder)) == ["Rent yearly 2027-01..2027-12", "Rent monthly 2027-05"]
   })
 }
 

@@ -1,11 +1,10 @@
 // Tests of owed places, through the real server.
-import json { Json }
 import time
 import server/scenarios { TestClient }
 import ./calendar { Period }
 import ./firm {
-  add_client, add_file, add_files, add_late_client, all_year, column, confirmation, late_papers,
-  log_in, month_files, places_in, roll, with_server,
+  ShownPlace, add_client, add_file, add_files, add_late_client, all_year, column, confirmation,
+  late_papers, log_in, month_files, month_places, places_in, read_places, roll, with_server,
 }
 
 with scenarios
@@ -26,7 +25,7 @@ test "an owed place is brought forward until it's filled or removed" {
     _ = roll(boss, "{years}/2026")
     (frozen, folder) = (boss.get("{years}/2026").body, boss.get("{years}/2027"))
     owed = ["2026-04..2026-06", "2026-07..2026-09", "2026-10..2026-12"].map(
-      period => "VAT {period} from 2026"
+      period => "VAT quarterly {period} from 2026"
     )
     expect places_in(folder) == owed and folder.text_at("empty_places.0.cadence") == "quarterly"
 
@@ -53,7 +52,7 @@ test "a paper that's owed, and that its series asks for too, has just the owed p
     expect boss.get("{years}/2026/roll-forward").int_at("recurs.size") == 4
     expect roll(boss, "{years}/2026").status() == 201
     expect places_in(boss.get("{years}/2027"))
-      == ["Audit 2026-06 from 2026", "Audit 2026-12 from 2026"]
+      == ["Audit yearly 2026-06 from 2026", "Audit yearly 2026-12 from 2026"]
   })
 }
 
@@ -68,9 +67,9 @@ test "three series that each lack their last paper all recur, and those papers a
     expect places_in(shown, "never_received").map(place => "{place} from 2026") == late_papers
 
     quarters = ["2026-12..2027-02", "2027-03..2027-05", "2027-06..2027-08", "2027-09..2027-11"]
-    due = List.filled_by(12, at => "Bank statement 2027-{(at + 1).zero_pad(2)}")
-      + ["Stocktake 2027-01..2027-12"]
-      + quarters.map(quarter => "VAT {quarter}")
+    due = month_places("Bank statement", 2027, all_year)
+      + ["Stocktake yearly 2027-01..2027-12"]
+      + quarters.map(quarter => "VAT quarterly {quarter}")
     expect places_in(shown) == (late_papers + due).sorted()
 
     body = confirmation(boss, "{years}/2026")
@@ -89,7 +88,7 @@ fn add_stocktaker(staff: TestClient) -> Text {
   years
 }
 
-fn stocktake(year: Int) -> Text { "Stocktake {year}-01..{year}-12" }
+fn stocktake(year: Int) -> Text { "Stocktake yearly {year}-01..{year}-12" }
 fn owed_stocktake(year: Int) -> Text { "{stocktake(year)} from {year}" }
 
 test "a series goes on if one paper is missing, owed or not, but not if two are" {
@@ -133,14 +132,14 @@ test "a season outlasts its late paper, which may come before the roll" {
 
     (closing, next) = ("{years}/2026", "{years}/2027")
     add_files(boss, closing, month_files("Pitch fee", 2026, [6, 7]))
-    wanted = ["2026-08 from 2026", "2027-06", "2027-07", "2027-08"].map(fee => "Pitch fee {fee}")
+    wanted = ["Pitch fee monthly 2026-08 from 2026"] + month_places("Pitch fee", 2027, [6, 7, 8])
     expect places_in(boss.get("{closing}/roll-forward")) == wanted
 
     stale = confirmation(boss, closing)
     late = add_file(boss, next, "Pitch fee 2026-08.pdf").text_at("id")
     expect boss.post("{closing}/roll-forward", stale).status() == 409
     shown = boss.get("{closing}/roll-forward")
-    expect places_in(shown, "never_received") == ["Pitch fee 2026-08"]
+    expect places_in(shown, "never_received") == ["Pitch fee monthly 2026-08"]
     expect places_in(shown) == wanted[1..]
 
     expect roll(boss, closing).status() == 201
@@ -170,11 +169,11 @@ test "a renewal that comes after the year's end starts no second series" {
     history: List<List<Text>> = [["30.12.24"], ["30.12.25"], [], ["2.1.27", "30.12.27"]]
     years = add_history(boss, history.map(dates => insurance(dates)))
     expect column(boss.get("{years}/2027"), "documents", "period") == ["2027-01", "2027-12"]
-    expect places_in(boss.get("{years}/2028")) == ["Insurance 2028-12"]
+    expect places_in(boss.get("{years}/2028")) == ["Insurance yearly 2028-12"]
 
     add_files(boss, "{years}/2028", insurance(["30.12.28"]))
     _ = roll(boss, "{years}/2028")
-    expect places_in(boss.get("{years}/2029")) == ["Insurance 2029-12"]
+    expect places_in(boss.get("{years}/2029")) == ["Insurance yearly 2029-12"]
   })
 }
 
@@ -184,10 +183,10 @@ test "a renewal that stays late is asked for once" {
     history: List<List<Text>> = [["30.12.24"], ["30.12.25"], [], ["2.1.27"]]
     years = add_history(boss, history.map(dates => insurance(dates)))
     expect places_in(boss.get("{years}/2028"))
-      == ["Insurance 2027-12 from 2027", "Insurance 2028-12"]
+      == ["Insurance yearly 2027-12 from 2027", "Insurance yearly 2028-12"]
 
     add_files(boss, "{years}/2028", insurance(["2.1.28"]))
-    expect places_in(boss.get("{years}/2028")) == ["Insurance 2028-12"]
+    expect places_in(boss.get("{years}/2028")) == ["Insurance yearly 2028-12"]
     expect boss.get("/owed").int_at("items.size") == 0
   })
 }
@@ -199,7 +198,7 @@ test "a renewal that comes before its year has begun recurs" {
     add_files(boss, "{years}/2026", insurance(["30.12.25"]))
     expect column(boss.get("{years}/2026/roll-forward"), "recurs", "period") == ["2025-12"]
     _ = roll(boss, "{years}/2026")
-    expect places_in(boss.get("{years}/2027")) == ["Insurance 2027-01"]
+    expect places_in(boss.get("{years}/2027")) == ["Insurance yearly 2027-01"]
   })
 }
 
@@ -208,7 +207,7 @@ test "the year's end that a renewal slips past is the client's own" {
     boss = log_in("boss")
     history: List<List<Text>> = [["2025-03"], ["2026-03"], [], ["2027-04", "2028-03"]]
     years = add_history(boss, history.map(dates => insurance(dates)), first_month: 4)
-    expect places_in(boss.get("{years}/2028")) == ["Insurance 2029-03"]
+    expect places_in(boss.get("{years}/2028")) == ["Insurance yearly 2029-03"]
   })
 }
 
@@ -216,7 +215,7 @@ test "a renewal that slips within a year moves its series" {
   with_server(() => {
     boss = log_in("boss")
     years = add_history(boss, ["2024-06", "2025-06", "2026-07"].map(date => insurance([date])))
-    expect places_in(boss.get("{years}/2027")) == ["Insurance 2027-07"]
+    expect places_in(boss.get("{years}/2027")) == ["Insurance yearly 2027-07"]
   })
 }
 
@@ -249,8 +248,8 @@ test "however its renewals slip past a year's edge, a series is asked for just o
       waiting = if renewal.is_late { pages } else { [] }
 
       _ = roll(boss, "{years}/{year}")
-      owed: List<Text> = if renewal.is_late { ["Insurance {due} from {year}"] } else { [] }
-      next: List<Text> = if at == 0 { [] } else { ["Insurance {shifted(due, 12)}"] }
+      owed: List<Text> = if renewal.is_late { ["Insurance yearly {due} from {year}"] } else { [] }
+      next: List<Text> = if at == 0 { [] } else { ["Insurance yearly {shifted(due, 12)}"] }
       expect places_in(boss.get("{years}/{year + 1}")) == owed + next
     }
   })
@@ -265,23 +264,19 @@ fn shifted(period: Period, months: Int) -> Period {
 const winter: List<Int> = [1, 2, 11, 12]
 const summer: List<Int> = [3, 4, 5, 6, 7, 8, 9, 10]
 
-fn gritting(year: Int, months: [Int], suffix: Str = "") -> List<Text> {
-  months.map(month => "Gritting {year}-{month.zero_pad(2)}{suffix}")
-}
-
 test "a season's off months are shown to the partner and frozen, but aren't owed" {
   with_server(() => {
     boss = log_in("boss")
-    years = add_history(boss, [[], gritting(2025, winter, ".pdf")])
-    add_files(boss, "{years}/2026", gritting(2026, winter, ".pdf"))
+    years = add_history(boss, [[], month_files("Gritting", 2025, winter)])
+    add_files(boss, "{years}/2026", month_files("Gritting", 2026, winter))
     shown = boss.get("{years}/2026/roll-forward")
-    expect places_in(shown, "never_received") == gritting(2026, summer)
-    expect places_in(shown) == gritting(2027, winter)
+    expect places_in(shown, "never_received") == month_places("Gritting", 2026, summer)
+    expect places_in(shown) == month_places("Gritting", 2027, winter)
 
     expect roll(boss, "{years}/2026").status() == 201
-    expect places_in(boss.get("{years}/2027")) == gritting(2027, winter)
+    expect places_in(boss.get("{years}/2027")) == month_places("Gritting", 2027, winter)
     expect boss.get("/owed").int_at("items.size") == 0
-    expect places_in(boss.get("{years}/2026")) == gritting(2026, summer)
+    expect places_in(boss.get("{years}/2026")) == month_places("Gritting", 2026, summer)
   })
 }
 
@@ -289,19 +284,25 @@ test "off months that were already owed stay so" {
   with_server(() => {
     boss = log_in("boss")
     history = [(2024, all_year), (2025, winter), (2026, winter)]
-    years = add_history(boss, history.map(((year, months)) => gritting(year, months, ".pdf")))
+    years =
+      add_history(boss, history.map(((year, months)) => month_files("Gritting", year, months)))
     expect places_in(boss.get("{years}/2027"))
-      == gritting(2025, summer, " from 2025") + gritting(2027, winter)
+      == month_places("Gritting", 2025, summer, owed_from: 2025)
+        + month_places("Gritting", 2027, winter)
   })
 }
 
 test "one year's missing months make no season, and are owed" {
   with_server(() => {
     boss = log_in("boss")
-    years =
-      add_history(boss, [[], gritting(2025, all_year, ".pdf"), gritting(2026, winter, ".pdf")])
+    years = add_history(boss, [
+      [],
+      month_files("Gritting", 2025, all_year),
+      month_files("Gritting", 2026, winter),
+    ])
     expect places_in(boss.get("{years}/2027"))
-      == gritting(2026, summer, " from 2026") + gritting(2027, all_year)
+      == month_places("Gritting", 2026, summer, owed_from: 2026)
+        + month_places("Gritting", 2027, all_year)
   })
 }
 
@@ -315,8 +316,6 @@ fn bills(title: Str, year: FinancialYear, months: [Int], length: Int) -> List<Te
     "{title} {shifted(last, 1 - length).first}..{last}.pdf"
   })
 }
-
-data Missing is Json { title: Text, period: Period, owed_from: Int? }
 
 test "whatever its season, a series owes none of its off months, and all else that's missing" (
   first_month: time.Month,
@@ -341,17 +340,13 @@ test "whatever its season, a series owes none of its off months, and all else th
   with_server(() => {
     boss = log_in("boss")
     years = add_history(boss, files, first_month)
-    (frozen, next) = (missing_in(boss, "{years}/2026"), missing_in(boss, "{years}/2027"))
+    (frozen, next) = (read_places(boss.get("{years}/2026")), read_places(boss.get("{years}/2027")))
     real = frozen.filter(place => {
       place.title != "Gritting" or place.period.month_count() != length or place.owed_from == 2025
     })
 
     expect next.filter(place => place.owed_from is not none)
-      == real.map(place => Missing { ..place, owed_from: place.owed_from else 2026 })
+      == real.map(place => ShownPlace { ..place, owed_from: place.owed_from else 2026 })
     expect real.size >= 2 * (12 - count)
   })
-}
-
-fn missing_in(staff: TestClient, folder: Str) -> List<Missing> {
-  json.decode<List<Missing>>(staff.get(folder).json_at("empty_places"))
 }

@@ -1,7 +1,7 @@
-import server/scenarios { Reply, TestClient }
+import server/scenarios { TestClient }
 import ./firm {
   add_bank_client, add_client, add_file, add_files, add_lasting, add_person, all_year, column,
-  confirmation, file_in, log_in, month_files, places_in, roll, with_server,
+  confirmation, file_in, log_in, month_files, month_places, places_in, roll, with_server,
 }
 
 with scenarios
@@ -85,7 +85,8 @@ test "a lease that was also uploaded early is in the new year once" {
     _ = roll(boss, closing)
     expect column(boss.get(next), "documents", "ends") == ["2027-01-01", "2030-01-01"]
     expect places_in(boss.get("{next}/roll-forward"))
-      == column(boss.get(next), "empty_places", "period").map(period => "VAT {period} from 2027")
+      == column(boss.get(next), "empty_places", "period")
+        .map(period => "VAT quarterly {period} from 2027")
   })
 }
 
@@ -195,7 +196,7 @@ test "yearly papers that each come a month late fill all their places" {
       _ = add_file(boss, next, "Audit {month}")
     }
 
-    expect empty_places(boss.get(next)) == []
+    expect places_in(boss.get(next)) == []
   })
 }
 
@@ -224,7 +225,7 @@ test "last year's policy, uploaded early, leaves its renewal's place empty in th
     _ = add_file(boss, next, "Insurance.pdf")
 
     shown = boss.get("{closing}/roll-forward")
-    expect empty_places(shown) == ["Insurance yearly 2027-01..2027-12"]
+    expect places_in(shown) == ["Insurance yearly 2027-01..2027-12"]
     expect roll(boss, closing).status() == 201
     expect boss.get(next).json_at("empty_places") == shown.json_at("empty_places")
   })
@@ -260,7 +261,7 @@ test "an early upload that could fill either of two places fills the one that wa
     _ = add_file(boss, next, "{title} July")
 
     shown = boss.get("{closing}/roll-forward")
-    expect empty_places(shown) == ["{title} yearly 2027-08"]
+    expect places_in(shown) == ["{title} yearly 2027-08"]
     expect roll(boss, closing).status() == 201
     expect boss.get(next).json_at("empty_places") == shown.json_at("empty_places")
   })
@@ -305,12 +306,12 @@ test "last year's policy, sent again after the roll, doesn't pass for its renewa
     _ = roll(boss, closing)
     expect add_file(boss, next, "Policy.pdf").status() == 201
     expect column(boss.get(next), "documents") == ["Policy.pdf"]
-    expect empty_places(boss.get(next)) == renewal
+    expect places_in(boss.get(next)) == renewal
     scenarios.start([])
-    expect empty_places(boss.get(next)) == renewal
+    expect places_in(boss.get(next)) == renewal
 
     _ = add_file(boss, next, "Policy.pdf", contents: "the renewal")
-    expect empty_places(boss.get(next)) == []
+    expect places_in(boss.get(next)) == []
   })
 }
 
@@ -321,9 +322,9 @@ test "last year's policy, already there with an end date, doesn't pass for its r
     _ = add_lasting(boss, next, "Policy.pdf", "2027-03-31")
     shown = boss.get("{closing}/roll-forward")
     expect column(shown, "already_there") == ["Policy.pdf"]
-    expect empty_places(shown) == renewal
+    expect places_in(shown) == renewal
     expect roll(boss, closing).status() == 201
-    expect empty_places(boss.get(next)) == renewal
+    expect places_in(boss.get(next)) == renewal
   })
 }
 
@@ -334,7 +335,7 @@ test "an early copy fills a place if last year's is no longer lasting by the rol
     id = add_file(boss, next, "Policy.pdf").text_at("id")
     expect boss.delete("{closing}/documents/{id}/lasting").status() == 204
     expect roll(boss, closing).status() == 201
-    expect empty_places(boss.get(next)) == []
+    expect places_in(boss.get(next)) == []
   })
 }
 
@@ -347,20 +348,8 @@ fn add_client_with(staff: TestClient, file_names: [Text]) -> (Text, Text) {
   ("{acme}/years/2026", "{acme}/years/2027")
 }
 
-fn empty_places(reply: Reply) -> List<Text> {
-  List.filled_by(reply.int_at("empty_places.size"), at => {
-    ["title", "cadence", "period"]
-      .map(field => reply.text_at("empty_places.{at}.{field}"))
-      .join(" ")
-  })
-}
-
 fn months_of(year: Year) -> List<time.YearMonth> {
   List.filled_by(12, at => time.YearMonth { year, month: at + 1 })
-}
-
-fn monthly_places(title: Str) -> List<Text> {
-  months_of(2027).map(month => "{title} monthly {month}")
 }
 
 test "statements with two-digit years recur, and uploads dated in any way fill their places" {
@@ -372,14 +361,14 @@ test "statements with two-digit years recur, and uploads dated in any way fill t
     (closing, next) = add_client_with(boss, file_names)
     shown = boss.get("{closing}/roll-forward")
     expect column(shown, "recurs") == file_names
-    expect empty_places(shown) == monthly_places("Bank statement")
+    expect places_in(shown) == month_places("Bank statement", 2027, all_year)
 
     _ = roll(boss, closing)
     for date in ["28-01-27", "3.2.2027", "March 2027"] {
       _ = add_file(boss, next, "Bank statement {date}.pdf")
     }
 
-    expect empty_places(boss.get(next)) == monthly_places("Bank statement")[3..]
+    expect places_in(boss.get(next)) == month_places("Bank statement", 2027, all_year[3..])
   })
 }
 
@@ -390,7 +379,7 @@ test "bills with one-digit days and months recur" {
     (closing, _) = add_client_with(boss, file_names)
     shown = boss.get("{closing}/roll-forward")
     expect column(shown, "recurs", "period") == ["2026-09", "2026-10", "2026-11"]
-    expect empty_places(shown) == monthly_places("Phone bill")
+    expect places_in(shown) == month_places("Phone bill", 2027, all_year)
   })
 }
 
@@ -408,8 +397,10 @@ test "a flat's number isn't taken for part of the date beside it" {
     }
 
     (closing, _) = add_client_with(boss, file_names)
-    expect empty_places(boss.get("{closing}/roll-forward"))
-      == ["Flat 1", "Flat 12", "Flat 2", "Flat 3"].flat_map(title => monthly_places(title))
+    expect places_in(boss.get("{closing}/roll-forward"))
+      == ["Flat 1", "Flat 12", "Flat 2", "Flat 3"].flat_map(
+        title => month_places(title, 2027, all_year)
+      )
   })
 }
 
@@ -421,7 +412,7 @@ test "bank downloads named for their first and last days recur" {
     (closing, _) = add_client_with(boss, file_names)
     shown = boss.get("{closing}/roll-forward")
     expect column(shown, "recurs", "period") == months_of(2026).map(month => "{month}")
-    expect empty_places(shown) == monthly_places("statement")
+    expect places_in(shown) == month_places("statement", 2027, all_year)
   })
 }
 
@@ -432,7 +423,7 @@ test "quarters named for their first and last days recur, however those are writ
       add_client_with(boss, ["VAT_2026-07-01_2026-09-30.pdf", "VAT 1.10.26 to 31.12.26.pdf"])
     shown = boss.get("{closing}/roll-forward")
     expect column(shown, "recurs", "period") == ["2026-07..2026-09", "2026-10..2026-12"]
-    expect empty_places(shown) == [
+    expect places_in(shown) == [
       "VAT quarterly 2027-01..2027-03",
       "VAT quarterly 2027-04..2027-06",
       "VAT quarterly 2027-07..2027-09",
@@ -448,7 +439,7 @@ test "quarters with two-digit years recur, and the next year's fill their places
     _ = roll(boss, closing)
     expect column(boss.get(next), "empty_places", "title") == ["VAT", "VAT", "VAT", "VAT"]
     for quarter in 1..=4 { _ = add_file(boss, next, "VAT Q{quarter} 27.pdf") }
-    expect empty_places(boss.get(next)) == []
+    expect places_in(boss.get(next)) == []
   })
 }
 
@@ -458,9 +449,9 @@ test "months of one digit recur, and the next year's fill their places" {
     (closing, next) =
       add_client_with(boss, months_of(2026).map(month => "Bank {month.month}-2026.pdf"))
     _ = roll(boss, closing)
-    expect empty_places(boss.get(next)) == monthly_places("Bank")
+    expect places_in(boss.get(next)) == month_places("Bank", 2027, all_year)
     for month in 1..=12 { _ = add_file(boss, next, "Bank {month}.2027.pdf") }
-    expect empty_places(boss.get(next)) == []
+    expect places_in(boss.get(next)) == []
   })
 }
 
@@ -473,31 +464,31 @@ test "months that are named with their financial year recur, and the next year's
     }
 
     _ = roll(boss, "{years}/2026")
-    due = (months_of(2027)[3..] + months_of(2028)[..3]).map(month => "Payroll monthly {month}")
-    expect empty_places(boss.get("{years}/2027")) == due
+    due = month_places("Payroll", 2027, all_year[3..]) + month_places("Payroll", 2028, [1, 2, 3])
+    expect places_in(boss.get("{years}/2027")) == due
     _ = add_file(boss, "{years}/2027", "Payroll March 2027-28.pdf")
-    expect empty_places(boss.get("{years}/2027")) == due[..11]
+    expect places_in(boss.get("{years}/2027")) == due[..11]
   })
-}
-
-fn rents(year: Year, house: Int) -> List<Text> {
-  months_of(year).map(month => "Rent {month} - {house} High Street.pdf")
 }
 
 test "one house's papers don't fill another's places" {
   with_server(() => {
     boss = log_in("boss")
     years = "{add_client(boss, "Acme")}/years"
-    add_files(boss, "{years}/2026", rents(2026, 14) + rents(2026, 16))
-    _ = roll(boss, "{years}/2026")
-    expect empty_places(boss.get("{years}/2027"))
-      == monthly_places("Rent 14 High Street") + monthly_places("Rent 16 High Street")
+    for house in [14, 16] {
+      add_files(boss, "{years}/2026", month_files("Rent", 2026, all_year, " - {house} High Street"))
+    }
 
-    add_files(boss, "{years}/2027", rents(2027, 14))
+    _ = roll(boss, "{years}/2026")
+    expect places_in(boss.get("{years}/2027"))
+      == month_places("Rent 14 High Street", 2027, all_year)
+        + month_places("Rent 16 High Street", 2027, all_year)
+
+    add_files(boss, "{years}/2027", month_files("Rent", 2027, all_year, " - 14 High Street"))
     _ = roll(boss, "{years}/2027")
-    owed = months_of(2027).map(month => "Rent 16 High Street {month} from 2027")
+    owed = month_places("Rent 16 High Street", 2027, all_year, owed_from: 2027)
     expect places_in(boss.get("{years}/2028"))
-      == months_of(2028).map(month => "Rent 14 High Street {month}") + owed
+      == month_places("Rent 14 High Street", 2028, all_year) + owed
     expect places_in(boss.get("/owed"), "items.0.owed") == owed
   })
 }
@@ -509,7 +500,7 @@ fn expect_to_recur(staff: TestClient, title: Str, names: [Text], periods: [calen
 
   _ = roll(staff, closing)
   due = periods.filter_map(period => period.plus_months(12))
-  expect places_in(staff.get(next)) == due.map(period => "{title} {period}")
+  expect places_in(staff.get(next)) == due.map(period => "{title} monthly {period}")
 
   add_files(staff, next, names.map(name => name.replace("2026", "2027")))
   expect places_in(staff.get(next)) == []
@@ -543,35 +534,29 @@ test "card statements recur whatever their days, and the next year's fill their 
 
 // ## Seasons
 
-fn add_months(staff: TestClient, folder: Str, title: Str, months: [time.YearMonth]) {
-  for month in months { _ = add_file(staff, folder, "{title} {month}.pdf") }
-}
-
 test "a seasonal series gets a place for just its own months" {
   with_server(() => {
     boss = log_in("boss")
     years = "{add_client(boss, "Acme", first_year: 2025)}/years"
     for year in [2025, 2026] {
-      (folder, months) = ("{years}/{year}", months_of(year))
-      add_months(boss, folder, "Pitch fee", months[5..8])
-      add_months(boss, folder, "Gritting", months[..2] + months[10..])
-      add_months(boss, folder, "Wages", months[3..])
+      folder = "{years}/{year}"
+      add_files(boss, folder, month_files("Pitch fee", year, [6, 7, 8]))
+      add_files(boss, folder, month_files("Gritting", year, [1, 2, 11, 12]))
+      add_files(boss, folder, month_files("Wages", year, all_year[3..]))
     }
 
-    add_months(boss, "{years}/2026", "Van hire", months_of(2026)[5..8])
+    add_files(boss, "{years}/2026", month_files("Van hire", 2026, [6, 7, 8]))
     _ = roll(boss, "{years}/2025")
     shown = boss.get("{years}/2026/roll-forward")
 
     // One year didn't show a season, so 2026 expected every month. Wages still have none, so their
     // missing months are owed.
-    gritting = monthly_places("Gritting")
-    expect empty_places(shown)
-      == gritting[..2]
-        + gritting[10..]
-        + monthly_places("Pitch fee")[5..8]
-        + months_of(2026)[..3].map(month => "Wages monthly {month}")
-        + monthly_places("Wages")
-    expect column(shown, "lapses") == months_of(2026)[5..8].map(month => "Van hire {month}.pdf")
+    expect places_in(shown)
+      == month_places("Gritting", 2027, [1, 2, 11, 12])
+        + month_places("Pitch fee", 2027, [6, 7, 8])
+        + month_places("Wages", 2026, [1, 2, 3], owed_from: 2026)
+        + month_places("Wages", 2027, all_year)
+    expect column(shown, "lapses") == month_files("Van hire", 2026, [6, 7, 8])
   })
 }
 
@@ -580,11 +565,11 @@ test "a season that was all filed in advance recurs, with no places" {
     boss = log_in("boss")
     closing = "{add_client(boss, "Acme")}/years/2026"
     for year in 2025..=2027 {
-      add_months(boss, closing, "Pitch fee", months_of(year)[5..8])
+      add_files(boss, closing, month_files("Pitch fee", year, [6, 7, 8]))
     }
 
     shown = boss.get("{closing}/roll-forward")
-    expect shown.int_at("recurs.size") == 9 and empty_places(shown) == []
+    expect shown.int_at("recurs.size") == 9 and places_in(shown) == []
   })
 }
 
@@ -598,7 +583,7 @@ test "a year's scans keep their series going once they're filed" {
     ids = scans.map(name => add_file(boss, closing, name, contents: name).text_at("id"))
     unfiled = boss.get("{closing}/roll-forward")
     expect column(unfiled, "lapses") == scans
-    expect places_in(unfiled) == months_of(2026).map(month => "Bank {month} from 2026")
+    expect places_in(unfiled) == month_places("Bank", 2026, all_year, owed_from: 2026)
 
     stale = confirmation(boss, closing)
     for at, place in column(boss.get(closing), "empty_places", "id") {
@@ -609,8 +594,7 @@ test "a year's scans keep their series going once they're filed" {
     shown = boss.get("{closing}/roll-forward")
     expect column(shown, "recurs") == scans
     expect column(shown, "lapses") == [] and places_in(shown, "never_received") == []
-    expect empty_places(shown) == monthly_places("Bank")
-    expect places_in(shown) == months_of(2027).map(month => "Bank {month}")
+    expect places_in(shown) == month_places("Bank", 2027, all_year)
   })
 }
 
@@ -639,14 +623,14 @@ test "a photo is filed in an owed place, and the frozen year stays as it was" {
     add_files(boss, closed, month_files("Bank", 2026, all_year[..11]))
     _ = roll(boss, closed)
     frozen = boss.get(closed)
-    expect places_in(frozen) == ["Bank 2026-12"]
+    expect places_in(frozen) == ["Bank monthly 2026-12"]
     expect boss.get(folder).int_at("empty_places.size") == 13
 
     id = add_file(boss, folder, "IMG_4412.jpg").text_at("id")
     owed = boss.get("/owed").text_at("items.0.owed.0.id")
     expect file_in(boss, folder, id, owed).status() == 204
     expect column(boss.get(folder), "documents", "period") == ["2026-12"]
-    expect empty_places(boss.get(folder)) == monthly_places("Bank")
+    expect places_in(boss.get(folder)) == month_places("Bank", 2027, all_year)
     expect boss.get("/owed").int_at("items.size") == 0
     expect boss.get(closed).body == frozen.body
   })
@@ -671,6 +655,6 @@ test "a filed policy keeps its end date, carries over, and its renewal gets a pl
     folder = boss.get("{years}/2027")
     expect ["name", "period", "carried_from"].flat_map(field => column(folder, "documents", field))
       == ["scan0001.pdf", "2026-01..2026-12", "2026"]
-    expect empty_places(folder) == renewal
+    expect places_in(folder) == renewal
   })
 }

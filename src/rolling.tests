@@ -3,7 +3,8 @@ import json { Json }
 import time { YearMonth }
 import server/scenarios { Reply, TestClient }
 import ./firm {
-  add_client, add_file, add_files, column, confirmation, file_in, log_in, roll, with_server,
+  add_client, add_file, add_files, column, confirmation, file_in, log_in, places_in, roll,
+  with_server,
 }
 
 with scenarios
@@ -120,8 +121,6 @@ test "whatever was filed, a partner gets the folder that was previewed" (
 
 // ## Last year's papers, sent again
 
-data Wanted is Json { title: Text, period: Text }
-
 // Returns what 2027 is waiting for in the preview, after the roll, and after the `late` papers.
 // With `are_fresh`, its papers have new bytes, and those that were lasting in 2026 aren't sent.
 fn wanted_in_2027(
@@ -130,7 +129,7 @@ fn wanted_in_2027(
   early: [Handling],
   late: [Handling],
   are_fresh: Bool,
-) -> List<List<Wanted>> {
+) -> List<List<Text>> {
   years = "{add_client(staff, "Acme", first_year: 2025)}/years"
   for (name, _) in papers { _ = add_file(staff, "{years}/2025", name, "the one before") }
   _ = roll(staff, "{years}/2025")
@@ -148,9 +147,7 @@ fn wanted_in_2027(
   }
 
   send_again(staff, "{years}/2027", closing, late, are_fresh)
-  [shown, rolled, staff.get("{years}/2027")].map(
-    reply => json.decode<List<Wanted>>(reply.json_at("empty_places"))
-  )
+  [shown, rolled, staff.get("{years}/2027")].map(reply => places_in(reply))
 }
 
 fn send_again(

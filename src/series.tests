@@ -1,4 +1,5 @@
 import time
+import ./firm { all_year, month_files }
 
 fn filed(year: calendar.Year, file_names: [Text], first_month: time.Month = 1) -> List<Filing> {
   folder = FinancialYear { year, first_month }
@@ -9,7 +10,7 @@ fn filed(year: calendar.Year, file_names: [Text], first_month: time.Month = 1) -
 }
 
 fn bills(year: calendar.Year, months: [Int]) -> List<Filing> {
-  filed(year, months.map(month => "Bill {year}-{month.zero_pad(2)}.pdf"))
+  filed(year, month_files("Bill", year, months))
 }
 
 // What's expected in 2027.
@@ -21,8 +22,6 @@ fn expected(history: [Filing], first_month: time.Month = 1) -> List<Text> {
 fn in_2027(cadence: Str, months: [Int]) -> List<Text> {
   months.map(month => "{cadence} 2027-{month.zero_pad(2)}")
 }
-
-const all_year: List<Int> = [1, 2, 3, 4, 5, 6, 7, 8, 9, 10, 11, 12]
 
 test "three months running make a monthly series, whatever their order, gaps or repeats" {
   expect expected(bills(2026, [10, 11, 12])) == in_2027("monthly", all_year)
