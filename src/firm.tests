@@ -94,19 +94,43 @@ pub fn roll(staff: TestClient, folder: Str) -> Reply {
   staff.post("{folder}/roll-forward", confirmation(staff, folder))
 }
 
-// Returns the path of a client whose 2026 is open, and lacks the last paper of each of three
-// series.
+pub fn file_in(person: TestClient, folder: Str, id: Str, place_id: Str) -> Reply {
+  person.put("{folder}/documents/{id}/place", json.object().put("place", place_id).finish())
+}
+
+// ## Clients with a past
+
+// Adds a client, and uploads one list of files to each year from `first_year`. The last of those
+// years is left open, and the others are rolled in turn. Returns the client's path.
+pub fn add_history(
+  staff: TestClient,
+  first_year: Int,
+  history: [List<Text>],
+  first_month: Int = 1,
+  name: Str = "Acme",
+) -> Text {
+  client = add_client(staff, name, first_year, first_month)
+  for at, file_names in history {
+    year = first_year + at
+    if at > 0 {
+      expect roll(staff, "{client}/years/{year - 1}").status() == 201
+    }
+
+    add_files(staff, "{client}/years/{year}", file_names)
+  }
+
+  client
+}
+
+// This client's 2026 is open, and lacks the last paper of each of three series.
 pub fn add_late_client(staff: TestClient, name: Str = "Acme") -> Text {
-  client = add_client(staff, name, first_year: 2025)
   months = "January February March April May June July August September October November December"
   statements = months.words().map(month => "Bank statement {month}")
   returns = ["Dec-Feb", "Mar-May", "Jun-Aug", "Sep-Nov"].map(quarter => "VAT {quarter}")
-  add_files(staff, "{client}/years/2025", (statements + returns).map(paper => "{paper} 2025.pdf"))
-  add_files(staff, "{client}/years/2025", ["Stocktake 2024.xlsx", "Stocktake 2025.xlsx"])
-  _ = roll(staff, "{client}/years/2025")
-  received = statements[..11] + returns[..3]
-  add_files(staff, "{client}/years/2026", received.map(paper => "{paper} 2026.pdf"))
-  client
+  in_2025 = (statements + returns).map(paper => "{paper} 2025.pdf")
+    + ["Stocktake 2024.xlsx", "Stocktake 2025.xlsx"]
+  in_2026 = (statements[..11] + returns[..3]).map(paper => "{paper} 2026.pdf")
+  add_history(staff, 2025, [in_2025, in_2026], name: name)
 }
 
 // What that client owes once 2026 is rolled.
@@ -116,14 +140,7 @@ pub const late_papers: List<Text> = [
   "VAT quarterly 2026-09..2026-11 from 2026",
 ]
 
-// Returns the path of a client whose 2026 is open, and has an empty place for each month's "Bank".
+// This client's 2026 is open, and has an empty place for each month's "Bank".
 pub fn add_bank_client(staff: TestClient, name: Str = "Acme") -> Text {
-  client = add_client(staff, name, first_year: 2025)
-  add_files(staff, "{client}/years/2025", month_files("Bank", 2025, all_year))
-  _ = roll(staff, "{client}/years/2025")
-  client
-}
-
-pub fn file_in(person: TestClient, folder: Str, id: Str, place_id: Str) -> Reply {
-  person.put("{folder}/documents/{id}/place", json.object().put("place", place_id).finish())
+  add_history(staff, 2025, [month_files("Bank", 2025, all_year), []], name: name)
 }

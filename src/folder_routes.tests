@@ -1,8 +1,8 @@
 import server/scenarios { TestClient }
 import ./firm {
-  add_bank_client, add_client, add_file, add_files, add_lasting, add_late_client, add_person,
-  all_year, column, file_in, late_papers, log_in, month_files, month_places, places_in, roll,
-  with_server,
+  add_bank_client, add_client, add_file, add_files, add_history, add_lasting, add_late_client,
+  add_person, all_year, column, file_in, late_papers, log_in, month_files, month_places, places_in,
+  roll, with_server,
 }
 
 with scenarios
@@ -125,8 +125,7 @@ fn owed_in(person: TestClient, folder: Str) -> List<Text> {
 test "last year's policy, sent again, isn't taken for the one that's owed" {
   with_server(() => {
     boss = log_in("boss")
-    years = "{add_client(boss, "Acme", first_year: 2024)}/years"
-    add_files(boss, "{years}/2024", ["Policy.pdf"])
+    years = "{add_history(boss, 2024, [["Policy.pdf"]])}/years"
     _ = add_lasting(boss, "{years}/2025", "Policy.pdf", "2026-03-31")
     for year in 2024..=2026 { _ = roll(boss, "{years}/{year}") }
     folder = "{years}/2027"
@@ -146,13 +145,8 @@ test "last year's policy, sent again, isn't taken for the one that's owed" {
 test "a yearly paper with no year may be a month out, but is moved only to fill a place" {
   with_server(() => {
     boss = log_in("boss")
-    years = "{add_client(boss, "Acme", first_year: 2024)}/years"
-    for year in [2024, 2025] {
-      add_files(boss, "{years}/{year}", ["Audit June", "Audit August"])
-    }
-
-    for year in 2024..=2026 { _ = roll(boss, "{years}/{year}") }
-    folder = "{years}/2027"
+    audits: List<Text> = ["Audit June", "Audit August"]
+    folder = "{add_history(boss, 2024, [audits, audits, [], []])}/years/2027"
     expect add_file(boss, folder, "Audit April").text_at("period") == "2027-04"
     expect add_file(boss, folder, "Audit July", "one").text_at("period") == "2026-07"
 
@@ -192,14 +186,12 @@ fn place_path(person: TestClient, folder: Str, place: Str) -> Text {
 test "a series is written off from one place onward, owed or not" {
   with_server(() => {
     boss = log_in("boss")
-    acme = add_client(boss, "Acme", first_year: 2025)
+    in_2025 = month_files("Card", 2025, all_year) + month_files("Rent", 2025, all_year)
+    cards = month_files("Card", 2026, all_year[..8])
+    acme = add_history(boss, 2025, [in_2025, cards + month_files("Rent", 2026, all_year[..10])])
     (al, cleo) = (add_person(boss, "al", "accountant").login, add_person(boss, "cleo", "client"))
     _ = boss.put("{acme}/contacts/{cleo.id}", "")
-    (first, closing, folder) = ("{acme}/years/2025", "{acme}/years/2026", "{acme}/years/2027")
-    for title in ["Card", "Rent"] { add_files(al, first, month_files(title, 2025, all_year)) }
-    _ = roll(boss, first)
-    cards = month_files("Card", 2026, all_year[..8])
-    add_files(al, closing, cards + month_files("Rent", 2026, all_year[..10]))
+    (closing, folder) = ("{acme}/years/2026", "{acme}/years/2027")
     expect column(al.get("{closing}/roll-forward"), "lapses") == cards
 
     _ = roll(boss, closing)
@@ -229,10 +221,8 @@ test "a series is written off from one place onward, owed or not" {
 
 // Returns the path of 2027's folder, which expects each month's rent and a summary of the year's.
 fn add_tenant(staff: TestClient) -> Text {
-  years = "{add_client(staff, "Acme")}/years"
-  add_files(staff, "{years}/2026", ["Rent Oct", "Rent Nov", "Rent Dec", "Rent 2025", "Rent 2026"])
-  _ = roll(staff, "{years}/2026")
-  "{years}/2027"
+  rents: List<Text> = ["Rent Oct", "Rent Nov", "Rent Dec", "Rent 2025", "Rent 2026"]
+  "{add_history(staff, 2026, [rents, []])}/years/2027"
 }
 
 test "onward is true or false, and false removes just one place" {
@@ -354,9 +344,8 @@ test "last year's policy can't be filed as its renewal, however it got here" {
   (ends, is_early) = (each("2026-12-31", "2027-03-31"), each(false, true))
   with_server(() => {
     boss = log_in("boss")
-    years = "{add_client(boss, "Acme")}/years"
+    years = "{add_history(boss, 2026, [["Policy 2025.pdf"]])}/years"
     (closing, folder) = ("{years}/2026", "{years}/2027")
-    add_files(boss, closing, ["Policy 2025.pdf"])
     id = add_lasting(boss, closing, "Policy 2026.pdf", ends)
     if is_early { _ = add_lasting(boss, folder, "Policy 2026.pdf", ends) }
     _ = roll(boss, closing)

@@ -1,26 +1,19 @@
 // Tests of owed places, through the real server.
 import time
-import server/scenarios { TestClient }
+import server/scenarios
 import ./calendar { Period }
 import ./firm {
-  ShownPlace, add_client, add_file, add_files, add_late_client, all_year, column, confirmation,
-  late_papers, log_in, month_files, month_places, places_in, read_places, roll, with_server,
+  ShownPlace, add_client, add_file, add_files, add_history, add_late_client, all_year, column,
+  confirmation, late_papers, log_in, month_files, month_places, places_in, read_places, roll,
+  with_server,
 }
 
 with scenarios
 
-// Returns the path of a client's years. 2026 is open, and has none of its four VAT returns.
-fn add_vat_payer(staff: TestClient) -> Text {
-  years = "{add_client(staff, "Acme", first_year: 2025)}/years"
-  add_files(staff, "{years}/2025", ["VAT Q3.pdf", "VAT Q4.pdf"])
-  _ = roll(staff, "{years}/2025")
-  years
-}
-
 test "an owed place is brought forward until it's filled or removed" {
   with_server(() => {
     boss = log_in("boss")
-    years = add_vat_payer(boss)
+    years = "{add_history(boss, 2025, [["VAT Q3.pdf", "VAT Q4.pdf"], []])}/years"
     add_files(boss, "{years}/2027", ["VAT Q1 2026.pdf"])
     _ = roll(boss, "{years}/2026")
     (frozen, folder) = (boss.get("{years}/2026").body, boss.get("{years}/2027"))
@@ -43,12 +36,8 @@ test "an owed place is brought forward until it's filled or removed" {
 test "a paper that's owed, and that its series asks for too, has just the owed place" {
   with_server(() => {
     boss = log_in("boss")
-    years = "{add_client(boss, "Acme", first_year: 2025)}/years"
     audits = month_files("Audit", 2024, [6, 12]) + month_files("Audit", 2025, [6, 12])
-    add_files(boss, "{years}/2025", audits)
-    _ = roll(boss, "{years}/2025")
-    add_files(boss, "{years}/2026", audits)
-
+    years = "{add_history(boss, 2025, [audits, audits])}/years"
     expect boss.get("{years}/2026/roll-forward").int_at("recurs.size") == 4
     expect roll(boss, "{years}/2026").status() == 201
     expect places_in(boss.get("{years}/2027"))
@@ -80,13 +69,8 @@ test "three series that each lack their last paper all recur, and those papers a
   })
 }
 
-// Returns the path of a client's years. 2027 is open, and 2026's stocktake is owed.
-fn add_stocktaker(staff: TestClient) -> Text {
-  years = "{add_client(staff, "Acme", first_year: 2025)}/years"
-  add_files(staff, "{years}/2025", ["Stocktake 2024.xlsx", "Stocktake 2025.xlsx"])
-  for year in [2025, 2026] { _ = roll(staff, "{years}/{year}") }
-  years
-}
+// After this history from 2025, 2027 is open, and 2026's stocktake is owed.
+const stocktakes: List<List<Text>> = [["Stocktake 2024.xlsx", "Stocktake 2025.xlsx"], [], []]
 
 fn stocktake(year: Int) -> Text { "Stocktake yearly {year}-01..{year}-12" }
 fn owed_stocktake(year: Int) -> Text { "{stocktake(year)} from {year}" }
@@ -101,7 +85,7 @@ test "a series goes on if one paper is missing, owed or not, but not if two are"
   with_server(() => {
     boss = log_in("boss")
     for (sent, expected) in cases {
-      years = add_stocktaker(boss)
+      years = "{add_history(boss, 2025, stocktakes)}/years"
       add_files(boss, "{years}/2027", sent)
       _ = roll(boss, "{years}/2027")
       expect places_in(boss.get("{years}/2028")) == expected
@@ -113,7 +97,7 @@ test "a missing paper counts only while the folder that first expected it is stu
   closing = each(2028, 2029)
   with_server(() => {
     boss = log_in("boss")
-    years = add_stocktaker(boss)
+    years = "{add_history(boss, 2025, stocktakes)}/years"
     for year in 2027..closing { _ = roll(boss, "{years}/{year}") }
     add_files(boss, "{years}/{closing}", ["Stocktake 2027.xlsx"])
     due: List<Text> = if closing == 2028 { [stocktake(2028)] } else { [] }
@@ -124,14 +108,10 @@ test "a missing paper counts only while the folder that first expected it is stu
 test "a season outlasts its late paper, which may come before the roll" {
   with_server(() => {
     boss = log_in("boss")
-    years = "{add_client(boss, "Acme", first_year: 2024)}/years"
-    for year in [2024, 2025] {
-      add_files(boss, "{years}/{year}", month_files("Pitch fee", year, [6, 7, 8]))
-      _ = roll(boss, "{years}/{year}")
-    }
-
+    history = [2024, 2025].map(year => month_files("Pitch fee", year, [6, 7, 8]))
+      + [month_files("Pitch fee", 2026, [6, 7])]
+    years = "{add_history(boss, 2024, history)}/years"
     (closing, next) = ("{years}/2026", "{years}/2027")
-    add_files(boss, closing, month_files("Pitch fee", 2026, [6, 7]))
     wanted = ["Pitch fee monthly 2026-08 from 2026"] + month_places("Pitch fee", 2027, [6, 7, 8])
     expect places_in(boss.get("{closing}/roll-forward")) == wanted
 
@@ -150,24 +130,13 @@ test "a season outlasts its late paper, which may come before the roll" {
 
 // ## Renewals that slip past the year's end
 
-// Gives each year from 2024 its files, and rolls it. Returns the path of the client's years.
-fn add_history(staff: TestClient, file_names: [List<Text>], first_month: Int = 1) -> Text {
-  years = "{add_client(staff, "Acme", first_year: 2024, first_month)}/years"
-  for at, names in file_names {
-    add_files(staff, "{years}/{2024 + at}", names)
-    expect roll(staff, "{years}/{2024 + at}").status() == 201
-  }
-
-  years
-}
-
 fn insurance(dates: [Text]) -> List<Text> { dates.map(date => "Insurance {date}.pdf") }
 
 test "a renewal that comes after the year's end starts no second series" {
   with_server(() => {
     boss = log_in("boss")
-    history: List<List<Text>> = [["30.12.24"], ["30.12.25"], [], ["2.1.27", "30.12.27"]]
-    years = add_history(boss, history.map(dates => insurance(dates)))
+    history: List<List<Text>> = [["30.12.24"], ["30.12.25"], [], ["2.1.27", "30.12.27"], []]
+    years = "{add_history(boss, 2024, history.map(dates => insurance(dates)))}/years"
     expect column(boss.get("{years}/2027"), "documents", "period") == ["2027-01", "2027-12"]
     expect places_in(boss.get("{years}/2028")) == ["Insurance yearly 2028-12"]
 
@@ -180,8 +149,8 @@ test "a renewal that comes after the year's end starts no second series" {
 test "a renewal that stays late is asked for once" {
   with_server(() => {
     boss = log_in("boss")
-    history: List<List<Text>> = [["30.12.24"], ["30.12.25"], [], ["2.1.27"]]
-    years = add_history(boss, history.map(dates => insurance(dates)))
+    history: List<List<Text>> = [["30.12.24"], ["30.12.25"], [], ["2.1.27"], []]
+    years = "{add_history(boss, 2024, history.map(dates => insurance(dates)))}/years"
     expect places_in(boss.get("{years}/2028"))
       == ["Insurance yearly 2027-12 from 2027", "Insurance yearly 2028-12"]
 
@@ -194,8 +163,8 @@ test "a renewal that stays late is asked for once" {
 test "a renewal that comes before its year has begun recurs" {
   with_server(() => {
     boss = log_in("boss")
-    years = add_history(boss, [insurance(["2.1.24"]), insurance(["2.1.25"])])
-    add_files(boss, "{years}/2026", insurance(["30.12.25"]))
+    history = ["2.1.24", "2.1.25", "30.12.25"].map(date => insurance([date]))
+    years = "{add_history(boss, 2024, history)}/years"
     expect column(boss.get("{years}/2026/roll-forward"), "recurs", "period") == ["2025-12"]
     _ = roll(boss, "{years}/2026")
     expect places_in(boss.get("{years}/2027")) == ["Insurance yearly 2027-01"]
@@ -205,16 +174,17 @@ test "a renewal that comes before its year has begun recurs" {
 test "the year's end that a renewal slips past is the client's own" {
   with_server(() => {
     boss = log_in("boss")
-    history: List<List<Text>> = [["2025-03"], ["2026-03"], [], ["2027-04", "2028-03"]]
-    years = add_history(boss, history.map(dates => insurance(dates)), first_month: 4)
-    expect places_in(boss.get("{years}/2028")) == ["Insurance yearly 2029-03"]
+    history: List<List<Text>> = [["2025-03"], ["2026-03"], [], ["2027-04", "2028-03"], []]
+    acme = add_history(boss, 2024, history.map(dates => insurance(dates)), first_month: 4)
+    expect places_in(boss.get("{acme}/years/2028")) == ["Insurance yearly 2029-03"]
   })
 }
 
 test "a renewal that slips within a year moves its series" {
   with_server(() => {
     boss = log_in("boss")
-    years = add_history(boss, ["2024-06", "2025-06", "2026-07"].map(date => insurance([date])))
+    history: List<List<Text>> = [["2024-06"], ["2025-06"], ["2026-07"], []]
+    years = "{add_history(boss, 2024, history.map(dates => insurance(dates)))}/years"
     expect places_in(boss.get("{years}/2027")) == ["Insurance yearly 2027-07"]
   })
 }
@@ -267,8 +237,8 @@ const summer: List<Int> = [3, 4, 5, 6, 7, 8, 9, 10]
 test "a season's off months are shown to the partner and frozen, but aren't owed" {
   with_server(() => {
     boss = log_in("boss")
-    years = add_history(boss, [[], month_files("Gritting", 2025, winter)])
-    add_files(boss, "{years}/2026", month_files("Gritting", 2026, winter))
+    history = [2025, 2026].map(year => month_files("Gritting", year, winter))
+    years = "{add_history(boss, 2025, history)}/years"
     shown = boss.get("{years}/2026/roll-forward")
     expect places_in(shown, "never_received") == month_places("Gritting", 2026, summer)
     expect places_in(shown) == month_places("Gritting", 2027, winter)
@@ -283,9 +253,10 @@ test "a season's off months are shown to the partner and frozen, but aren't owed
 test "off months that were already owed stay so" {
   with_server(() => {
     boss = log_in("boss")
-    history = [(2024, all_year), (2025, winter), (2026, winter)]
-    years =
-      add_history(boss, history.map(((year, months)) => month_files("Gritting", year, months)))
+    history = [month_files("Gritting", 2024, all_year)]
+      + [2025, 2026].map(year => month_files("Gritting", year, winter))
+    years = "{add_history(boss, 2024, history)}/years"
+    expect roll(boss, "{years}/2026").status() == 201
     expect places_in(boss.get("{years}/2027"))
       == month_places("Gritting", 2025, summer, owed_from: 2025)
         + month_places("Gritting", 2027, winter)
@@ -295,11 +266,9 @@ test "off months that were already owed stay so" {
 test "one year's missing months make no season, and are owed" {
   with_server(() => {
     boss = log_in("boss")
-    years = add_history(boss, [
-      [],
-      month_files("Gritting", 2025, all_year),
-      month_files("Gritting", 2026, winter),
-    ])
+    history = [month_files("Gritting", 2025, all_year), month_files("Gritting", 2026, winter)]
+    years = "{add_history(boss, 2025, history)}/years"
+    expect roll(boss, "{years}/2026").status() == 201
     expect places_in(boss.get("{years}/2027"))
       == month_places("Gritting", 2026, summer, owed_from: 2026)
         + month_places("Gritting", 2027, all_year)
@@ -339,7 +308,8 @@ test "whatever its season, a series owes none of its off months, and all else th
 
   with_server(() => {
     boss = log_in("boss")
-    years = add_history(boss, files, first_month)
+    years = "{add_history(boss, 2024, files, first_month)}/years"
+    expect roll(boss, "{years}/2026").status() == 201
     (frozen, next) = (read_places(boss.get("{years}/2026")), read_places(boss.get("{years}/2027")))
     real = frozen.filter(place => {
       place.title != "Gritting" or place.period.month_count() != length or place.owed_from == 2025

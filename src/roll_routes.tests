@@ -1,7 +1,7 @@
 import server/scenarios { TestClient }
 import ./firm {
-  add_bank_client, add_client, add_file, add_files, add_lasting, add_person, all_year, column,
-  confirmation, file_in, log_in, month_files, month_places, places_in, roll, with_server,
+  add_bank_client, add_client, add_file, add_files, add_history, add_lasting, add_person, all_year,
+  column, confirmation, file_in, log_in, month_files, month_places, places_in, roll, with_server,
 }
 
 with scenarios
@@ -181,16 +181,8 @@ test "a yearly policy that's still in force carries over, and its renewal gets a
 test "yearly papers that each come a month late fill all their places" {
   with_server(() => {
     boss = log_in("boss")
-    acme = add_client(boss, "Acme", first_year: 2025)
-    for year in [2025, 2026] {
-      for month in ["April", "June", "August", "October"] {
-        _ = add_file(boss, "{acme}/years/{year}", "Audit {month}")
-      }
-
-      _ = roll(boss, "{acme}/years/{year}")
-    }
-
-    next = "{acme}/years/2027"
+    audits = ["April", "June", "August", "October"].map(month => "Audit {month}")
+    next = "{add_history(boss, 2025, [audits, audits, []])}/years/2027"
     expect boss.get(next).int_at("empty_places.size") == 4
     for month in ["May", "July", "September", "November"] {
       _ = add_file(boss, next, "Audit {month}")
@@ -200,14 +192,27 @@ test "yearly papers that each come a month late fill all their places" {
   })
 }
 
+test "the same file in two years makes a series, if it isn't a lasting one" {
+  with_server(() => {
+    boss = log_in("boss")
+    years = "{add_client(boss, "Acme", first_year: 2025)}/years"
+    for year in [2025, 2026] {
+      _ = add_file(boss, "{years}/{year}", "Audit June", contents: "the same")
+      _ = roll(boss, "{years}/{year}")
+    }
+
+    expect places_in(boss.get("{years}/2027")) == ["Audit yearly 2027-06"]
+  })
+}
+
 test "the closing year and the two before it are studied, and no other" {
   (first_year, expected) = each((2024, 1), (2023, 0))
   with_server(() => {
     boss = log_in("boss")
-    acme = add_client(boss, "Acme", first_year)
-    _ = add_file(boss, "{acme}/years/{first_year}", "Tax return 2024.pdf")
-    for year in first_year..2026 { _ = roll(boss, "{acme}/years/{year}") }
-    _ = add_file(boss, "{acme}/years/2026", "Tax return 2025.pdf")
+    var history = List.filled(2026 - first_year + 1, List<Text>())
+    history[0].push("Tax return 2024.pdf")
+    history[2026 - first_year].push("Tax return 2025.pdf")
+    acme = add_history(boss, first_year, history)
     expect boss.get("{acme}/years/2026/roll-forward").int_at("empty_places.size") == expected
   })
 }
@@ -217,10 +222,8 @@ test "the closing year and the two before it are studied, and no other" {
 test "last year's policy, uploaded early, leaves its renewal's place empty in the preview too" {
   with_server(() => {
     boss = log_in("boss")
-    acme = add_client(boss, "Acme", first_year: 2025)
+    acme = add_history(boss, 2025, [["Insurance.pdf"], []])
     (closing, next) = ("{acme}/years/2026", "{acme}/years/2027")
-    _ = add_file(boss, "{acme}/years/2025", "Insurance.pdf", contents: "the policy before")
-    _ = roll(boss, "{acme}/years/2025")
     _ = add_lasting(boss, closing, "Insurance.pdf", "2027-03-31")
     _ = add_file(boss, next, "Insurance.pdf")
 
@@ -253,11 +256,9 @@ test "an early upload that could fill either of two places fills the one that wa
   title = each("Audit", "Licence", "Policy", "Survey")
   with_server(() => {
     boss = log_in("boss")
-    acme = add_client(boss, "Acme", first_year: 2025)
+    papers = ["June", "August"].map(month => "{title} {month}")
+    acme = add_history(boss, 2025, [papers, papers])
     (closing, next) = ("{acme}/years/2026", "{acme}/years/2027")
-    for month in ["June", "August"] { _ = add_file(boss, "{acme}/years/2025", "{title} {month}") }
-    _ = roll(boss, "{acme}/years/2025")
-    for month in ["June", "August"] { _ = add_file(boss, closing, "{title} {month}") }
     _ = add_file(boss, next, "{title} July")
 
     shown = boss.get("{closing}/roll-forward")
@@ -292,9 +293,7 @@ const renewal: List<Text> = ["Policy yearly 2027-01..2027-12"]
 
 // Returns the paths of 2026's folder, whose policy is the second of a series, and 2027's.
 fn add_insured(staff: TestClient, ends: Str) -> (Text, Text) {
-  acme = add_client(staff, "Acme", first_year: 2025)
-  _ = add_file(staff, "{acme}/years/2025", "Policy.pdf", contents: "the policy before")
-  _ = roll(staff, "{acme}/years/2025")
+  acme = add_history(staff, 2025, [["Policy.pdf"], []])
   _ = add_lasting(staff, "{acme}/years/2026", "Policy.pdf", ends)
   ("{acme}/years/2026", "{acme}/years/2027")
 }
@@ -341,13 +340,6 @@ test "an early copy fills a place if last year's is no longer lasting by the rol
 
 // ## Dates in numbers
 
-// Returns the paths of 2026's folder, which has these files, and 2027's.
-fn add_client_with(staff: TestClient, file_names: [Text]) -> (Text, Text) {
-  acme = add_client(staff, "Acme")
-  for name in file_names { _ = add_file(staff, "{acme}/years/2026", name) }
-  ("{acme}/years/2026", "{acme}/years/2027")
-}
-
 fn months_of(year: Year) -> List<time.YearMonth> {
   List.filled_by(12, at => time.YearMonth { year, month: at + 1 })
 }
@@ -358,7 +350,8 @@ test "statements with two-digit years recur, and uploads dated in any way fill t
     boss = log_in("boss")
     file_names =
       months_of(2026).map(month => "Bank statement 28{joint}{month.month.zero_pad(2)}{joint}26.pdf")
-    (closing, next) = add_client_with(boss, file_names)
+    years = "{add_history(boss, 2026, [file_names])}/years"
+    (closing, next) = ("{years}/2026", "{years}/2027")
     shown = boss.get("{closing}/roll-forward")
     expect column(shown, "recurs") == file_names
     expect places_in(shown) == month_places("Bank statement", 2027, all_year)
@@ -376,7 +369,7 @@ test "bills with one-digit days and months recur" {
   with_server(() => {
     boss = log_in("boss")
     file_names = ["5.9.2026", "6.10.2026", "4.11.2026"].map(date => "Phone bill {date}.pdf")
-    (closing, _) = add_client_with(boss, file_names)
+    closing = "{add_history(boss, 2026, [file_names])}/years/2026"
     shown = boss.get("{closing}/roll-forward")
     expect column(shown, "recurs", "period") == ["2026-09", "2026-10", "2026-11"]
     expect places_in(shown) == month_places("Phone bill", 2027, all_year)
@@ -396,7 +389,7 @@ test "a flat's number isn't taken for part of the date beside it" {
       ]
     }
 
-    (closing, _) = add_client_with(boss, file_names)
+    closing = "{add_history(boss, 2026, [file_names])}/years/2026"
     expect places_in(boss.get("{closing}/roll-forward"))
       == ["Flat 1", "Flat 12", "Flat 2", "Flat 3"].flat_map(
         title => month_places(title, 2027, all_year)
@@ -409,7 +402,7 @@ test "bank downloads named for their first and last days recur" {
     boss = log_in("boss")
     file_names =
       months_of(2026).map(month => "statement_{month.first_day()}_{month.last_day()}.pdf")
-    (closing, _) = add_client_with(boss, file_names)
+    closing = "{add_history(boss, 2026, [file_names])}/years/2026"
     shown = boss.get("{closing}/roll-forward")
     expect column(shown, "recurs", "period") == months_of(2026).map(month => "{month}")
     expect places_in(shown) == month_places("statement", 2027, all_year)
@@ -419,8 +412,8 @@ test "bank downloads named for their first and last days recur" {
 test "quarters named for their first and last days recur, however those are written" {
   with_server(() => {
     boss = log_in("boss")
-    (closing, _) =
-      add_client_with(boss, ["VAT_2026-07-01_2026-09-30.pdf", "VAT 1.10.26 to 31.12.26.pdf"])
+    file_names: List<Text> = ["VAT_2026-07-01_2026-09-30.pdf", "VAT 1.10.26 to 31.12.26.pdf"]
+    closing = "{add_history(boss, 2026, [file_names])}/years/2026"
     shown = boss.get("{closing}/roll-forward")
     expect column(shown, "recurs", "period") == ["2026-07..2026-09", "2026-10..2026-12"]
     expect places_in(shown) == [
@@ -435,8 +428,8 @@ test "quarters named for their first and last days recur, however those are writ
 test "quarters with two-digit years recur, and the next year's fill their places" {
   with_server(() => {
     boss = log_in("boss")
-    (closing, next) = add_client_with(boss, [1, 2, 3, 4].map(quarter => "VAT Q{quarter} 26.pdf"))
-    _ = roll(boss, closing)
+    file_names = [1, 2, 3, 4].map(quarter => "VAT Q{quarter} 26.pdf")
+    next = "{add_history(boss, 2026, [file_names, []])}/years/2027"
     expect column(boss.get(next), "empty_places", "title") == ["VAT", "VAT", "VAT", "VAT"]
     for quarter in 1..=4 { _ = add_file(boss, next, "VAT Q{quarter} 27.pdf") }
     expect places_in(boss.get(next)) == []
@@ -446,9 +439,8 @@ test "quarters with two-digit years recur, and the next year's fill their places
 test "months of one digit recur, and the next year's fill their places" {
   with_server(() => {
     boss = log_in("boss")
-    (closing, next) =
-      add_client_with(boss, months_of(2026).map(month => "Bank {month.month}-2026.pdf"))
-    _ = roll(boss, closing)
+    file_names = all_year.map(month => "Bank {month}-2026.pdf")
+    next = "{add_history(boss, 2026, [file_names, []])}/years/2027"
     expect places_in(boss.get(next)) == month_places("Bank", 2027, all_year)
     for month in 1..=12 { _ = add_file(boss, next, "Bank {month}.2027.pdf") }
     expect places_in(boss.get(next)) == []
@@ -458,12 +450,9 @@ test "months of one digit recur, and the next year's fill their places" {
 test "months that are named with their financial year recur, and the next year's fill them" {
   with_server(() => {
     boss = log_in("boss")
-    years = "{add_client(boss, "Acme", first_month: 4)}/years"
-    for month in "April May June July Aug Sept Oct Nov Dec Jan Feb March".words() {
-      _ = add_file(boss, "{years}/2026", "Payroll {month} 2026-27.pdf")
-    }
-
-    _ = roll(boss, "{years}/2026")
+    months = "April May June July Aug Sept Oct Nov Dec Jan Feb March".words()
+    file_names = months.map(month => "Payroll {month} 2026-27.pdf")
+    years = "{add_history(boss, 2026, [file_names, []], first_month: 4)}/years"
     due = month_places("Payroll", 2027, all_year[3..]) + month_places("Payroll", 2028, [1, 2, 3])
     expect places_in(boss.get("{years}/2027")) == due
     _ = add_file(boss, "{years}/2027", "Payroll March 2027-28.pdf")
@@ -474,12 +463,9 @@ test "months that are named with their financial year recur, and the next year's
 test "one house's papers don't fill another's places" {
   with_server(() => {
     boss = log_in("boss")
-    years = "{add_client(boss, "Acme")}/years"
-    for house in [14, 16] {
-      add_files(boss, "{years}/2026", month_files("Rent", 2026, all_year, " - {house} High Street"))
-    }
-
-    _ = roll(boss, "{years}/2026")
+    file_names =
+      [14, 16].flat_map(house => month_files("Rent", 2026, all_year, " - {house} High Street"))
+    years = "{add_history(boss, 2026, [file_names, []])}/years"
     expect places_in(boss.get("{years}/2027"))
       == month_places("Rent 14 High Street", 2027, all_year)
         + month_places("Rent 16 High Street", 2027, all_year)
@@ -495,7 +481,8 @@ test "one house's papers don't fill another's places" {
 
 // Each of 2026's names is for its period, and the same names with 2027 fill the places they make.
 fn expect_to_recur(staff: TestClient, title: Str, names: [Text], periods: [calendar.Period]) {
-  (closing, next) = add_client_with(staff, names)
+  years = "{add_history(staff, 2026, [names])}/years"
+  (closing, next) = ("{years}/2026", "{years}/2027")
   expect column(staff.get(closing), "documents", "period") == periods.map(period => "{period}")
 
   _ = roll(staff, closing)
@@ -563,11 +550,8 @@ test "a seasonal series gets a place for just its own months" {
 test "a season that was all filed in advance recurs, with no places" {
   with_server(() => {
     boss = log_in("boss")
-    closing = "{add_client(boss, "Acme")}/years/2026"
-    for year in 2025..=2027 {
-      add_files(boss, closing, month_files("Pitch fee", year, [6, 7, 8]))
-    }
-
+    fees = [2025, 2026, 2027].flat_map(year => month_files("Pitch fee", year, [6, 7, 8]))
+    closing = "{add_history(boss, 2026, [fees])}/years/2026"
     shown = boss.get("{closing}/roll-forward")
     expect shown.int_at("recurs.size") == 9 and places_in(shown) == []
   })
@@ -639,13 +623,8 @@ test "a photo is filed in an owed place, and the frozen year stays as it was" {
 test "a filed policy keeps its end date, carries over, and its renewal gets a place" {
   with_server(() => {
     boss = log_in("boss")
-    years = "{add_client(boss, "Acme", first_year: 2025)}/years"
+    years = "{add_history(boss, 2025, [["Policy 2024.pdf", "Policy 2025.pdf"], []])}/years"
     closing = "{years}/2026"
-    for name in ["Policy 2024.pdf", "Policy 2025.pdf"] {
-      _ = add_file(boss, "{years}/2025", name, contents: name)
-    }
-
-    _ = roll(boss, "{years}/2025")
     id = add_lasting(boss, closing, "scan0001.pdf", "2027-03-31")
     place = boss.get(closing).text_at("empty_places.0.id")
     expect file_in(boss, closing, id, place).status() == 204

@@ -3,7 +3,7 @@ import json { Json }
 import time { YearMonth }
 import server/scenarios { Reply, TestClient }
 import ./firm {
-  add_client, add_file, add_files, column, confirmation, file_in, log_in, places_in, roll,
+  add_client, add_file, add_history, column, confirmation, file_in, log_in, places_in, roll,
   with_server,
 }
 
@@ -130,9 +130,8 @@ fn wanted_in_2027(
   late: [Handling],
   are_fresh: Bool,
 ) -> List<List<Text>> {
-  years = "{add_client(staff, "Acme", first_year: 2025)}/years"
-  for (name, _) in papers { _ = add_file(staff, "{years}/2025", name, "the one before") }
-  _ = roll(staff, "{years}/2025")
+  in_2025 = Set.of(papers.map(((name, _)) => name)).keys()
+  years = "{add_history(staff, 2025, [in_2025, []])}/years"
 
   // These come first, so that 2026's end dates aren't known yet.
   send_again(staff, "{years}/2027", closing, early, are_fresh)
@@ -337,8 +336,7 @@ type YearsWork = List<Step> where it.size <= 8
 fn work_beside_ledger(work: [YearsWork]) {
   with_server(() => {
     boss = log_in("boss")
-    years = "{add_client(boss, "Acme", first_year: 2025)}/years"
-    add_files(boss, "{years}/2025", ["Rent Oct", "Rent Nov", "Rent Dec"])
+    years = "{add_history(boss, 2025, [["Rent Oct", "Rent Nov", "Rent Dec"]])}/years"
     var ledger = Ledger { years, open_year: 2025 }, frozen = Map<Int, Text>()
     for steps in work {
       closing = copy ledger.open_year
