@@ -1,6 +1,10 @@
 pub fn date(text: Str) -> Date { Date.parse(text) else panic("that isn't a date") }
 pub fn period(text: Str) -> Period { Period.read(text) else panic("that isn't a period") }
 
+pub fn shifted(period: Period, months: Int) -> Period {
+  period.plus_months(months) else panic("it's on the calendar")
+}
+
 const from_january = FinancialYear { year: 2027, first_month: 1 }
 const from_march = FinancialYear { year: 2027, first_month: 3 }
 

@@ -1,11 +1,10 @@
-// Tests of owed places, through the real server.
+// Tests of owed places, and of renewals that slip, through the real server.
 import time
 import server/scenarios
-import ./calendar { Period }
+import ./calendar { Period, shifted }
 import ./firm {
-  ShownPlace, add_client, add_file, add_files, add_history, add_late_client, all_year, column,
-  confirmation, late_papers, log_in, month_files, month_places, places_in, read_places, roll,
-  with_server,
+  add_client, add_files, add_history, add_late_client, all_year, column, confirmation, late_papers,
+  log_in, month_files, month_places, places_in, roll, with_server,
 }
 
 with scenarios
@@ -105,29 +104,6 @@ test "a missing paper counts only while the folder that first expected it is stu
   })
 }
 
-test "a season outlasts its late paper, which may come before the roll" {
-  with_server(() => {
-    boss = log_in("boss")
-    history = [2024, 2025].map(year => month_files("Pitch fee", year, [6, 7, 8]))
-      + [month_files("Pitch fee", 2026, [6, 7])]
-    years = "{add_history(boss, 2024, history)}/years"
-    (closing, next) = ("{years}/2026", "{years}/2027")
-    wanted = ["Pitch fee monthly 2026-08 from 2026"] + month_places("Pitch fee", 2027, [6, 7, 8])
-    expect places_in(boss.get("{closing}/roll-forward")) == wanted
-
-    stale = confirmation(boss, closing)
-    late = add_file(boss, next, "Pitch fee 2026-08.pdf").text_at("id")
-    expect boss.post("{closing}/roll-forward", stale).status() == 409
-    shown = boss.get("{closing}/roll-forward")
-    expect places_in(shown, "never_received") == ["Pitch fee monthly 2026-08"]
-    expect places_in(shown) == wanted[1..]
-
-    expect roll(boss, closing).status() == 201
-    _ = boss.delete("{next}/documents/{late}")
-    expect places_in(boss.get(next)) == wanted
-  })
-}
-
 // ## Renewals that slip past the year's end
 
 fn insurance(dates: [Text]) -> List<Text> { dates.map(date => "Insurance {date}.pdf") }
@@ -222,101 +198,5 @@ test "however its renewals slip past a year's edge, a series is asked for just o
       next: List<Text> = if at == 0 { [] } else { ["Insurance yearly {shifted(due, 12)}"] }
       expect places_in(boss.get("{years}/{year + 1}")) == owed + next
     }
-  })
-}
-
-fn shifted(period: Period, months: Int) -> Period {
-  period.plus_months(months) else panic("it's on the calendar")
-}
-
-// ## A season's off months
-
-const winter: List<Int> = [1, 2, 11, 12]
-const summer: List<Int> = [3, 4, 5, 6, 7, 8, 9, 10]
-
-test "a season's off months are shown to the partner and frozen, but aren't owed" {
-  with_server(() => {
-    boss = log_in("boss")
-    history = [2025, 2026].map(year => month_files("Gritting", year, winter))
-    years = "{add_history(boss, 2025, history)}/years"
-    shown = boss.get("{years}/2026/roll-forward")
-    expect places_in(shown, "never_received") == month_places("Gritting", 2026, summer)
-    expect places_in(shown) == month_places("Gritting", 2027, winter)
-
-    expect roll(boss, "{years}/2026").status() == 201
-    expect places_in(boss.get("{years}/2027")) == month_places("Gritting", 2027, winter)
-    expect boss.get("/owed").int_at("items.size") == 0
-    expect places_in(boss.get("{years}/2026")) == month_places("Gritting", 2026, summer)
-  })
-}
-
-test "off months that were already owed stay so" {
-  with_server(() => {
-    boss = log_in("boss")
-    history = [month_files("Gritting", 2024, all_year)]
-      + [2025, 2026].map(year => month_files("Gritting", year, winter))
-    years = "{add_history(boss, 2024, history)}/years"
-    expect roll(boss, "{years}/2026").status() == 201
-    expect places_in(boss.get("{years}/2027"))
-      == month_places("Gritting", 2025, summer, owed_from: 2025)
-        + month_places("Gritting", 2027, winter)
-  })
-}
-
-test "one year's missing months make no season, and are owed" {
-  with_server(() => {
-    boss = log_in("boss")
-    history = [month_files("Gritting", 2025, all_year), month_files("Gritting", 2026, winter)]
-    years = "{add_history(boss, 2025, history)}/years"
-    expect roll(boss, "{years}/2026").status() == 201
-    expect places_in(boss.get("{years}/2027"))
-      == month_places("Gritting", 2026, summer, owed_from: 2026)
-        + month_places("Gritting", 2027, all_year)
-  })
-}
-
-type SeasonLength = Int where 3 <= it <= 8
-type PaperLength = Int where 1 <= it <= 2
-
-// The papers of this length that end in these months of the year, counted from 0.
-fn bills(title: Str, year: FinancialYear, months: [Int], length: Int) -> List<Text> {
-  months.map(month => {
-    last = Period.of_month(year.month(month))
-    "{title} {shifted(last, 1 - length).first}..{last}.pdf"
-  })
-}
-
-test "whatever its season, a series owes none of its off months, and all else that's missing" (
-  first_month: time.Month,
-  start: time.Month,
-  count: SeasonLength,
-  length: PaperLength,
-  was_all_year: Bool,
-) {
-  season = List.filled_by(count, at => (start + at) % 12)
-  every_month = all_year.map(month => month - 1)
-  files = [2024, 2025, 2026].map(number => {
-    year = FinancialYear { year: calendar.Year(number), first_month }
-    earliest: List<Int> = if was_all_year { every_month } else { [] }
-
-    // These two lack the same months in 2026, but have no season.
-    others = if number == 2026 { season } else { every_month }
-    bills("Gritting", year, if number == 2024 { earliest } else { season }, length)
-      + bills("Gritting", year, others, 3 - length)
-      + bills("Wages", year, others, length)
-  })
-
-  with_server(() => {
-    boss = log_in("boss")
-    years = "{add_history(boss, 2024, files, first_month)}/years"
-    expect roll(boss, "{years}/2026").status() == 201
-    (frozen, next) = (read_places(boss.get("{years}/2026")), read_places(boss.get("{years}/2027")))
-    real = frozen.filter(place => {
-      place.title != "Gritting" or place.period.month_count() != length or place.owed_from == 2025
-    })
-
-    expect next.filter(place => place.owed_from is not none)
-      == real.map(place => ShownPlace { ..place, owed_from: place.owed_from else 2026 })
-    expect real.size >= 2 * (12 - count)
   })
 }
