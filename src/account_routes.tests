@@ -37,6 +37,15 @@ test "a new password replaces the old one" {
   })
 }
 
+test "logging out ends just the token that was sent" {
+  with_server(() => {
+    first = add_person(firm.log_in("boss"), "al", "accountant").login
+    second = firm.log_in("al")
+    expect first.post("/logout", "").status() == 204
+    expect first.get("/clients").status() == 401 and second.get("/clients").status() == 200
+  })
+}
+
 test "removing someone withdraws their invitation" {
   with_server(() => {
     boss = firm.log_in("boss")

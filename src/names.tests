@@ -47,6 +47,7 @@ expect split("Card 26 Feb - 25 Mar 2026.pdf") == "Card: 2026-02..2026-03"
 expect split("Tax return 2025.pdf") == "Tax return: 2025-01..2025-12"
 expect split("2025 payroll December.csv") == "payroll: 2025-12"
 expect split("P&L_June.pdf") == "P&L: 2026-06"
+expect split("O'Brien & Co March 2026.pdf") == "O'Brien & Co: 2026-03"
 expect split("Rent.Mar") == "Rent: 2026-03"
 expect split("VAT.Q2") == "VAT: 2026-04..2026-06"
 expect split("2026-03.pdf") == ": 2026-03"
@@ -204,6 +205,29 @@ test "any name can be read" (file_name: Text, folder: FinancialYear) {
   // A date that stays in the title can grow by four bytes, from 5.3.26 to 2026 03 05.
   most_dates = (file_name.count(".") + file_name.count("-")) / 2
   expect read(file_name, folder).title.text.size <= file_name.size + 4 * max(most_dates - 1, 0)
+}
+
+// ## Limits
+
+test "a number or a month's name that ends a title can be taken for part of the date after it" {
+  expect split("Anna May - 20260331.pdf") == "Anna: 2025-05..2026-03"
+  expect split("Anna May to 2026-03-31.pdf") == "Anna: 2025-05..2026-03"
+  expect split("Anna May 2026 11.pdf") == "Anna 11: 2026-05"
+  expect split("Visa 2031-Dec 2026.pdf") == "Visa 2026: 2031-12"
+
+  for date in ["2026-03", "- 2026-03-31", "- 31.3.26"] {
+    expect split("Anna May {date}.pdf") == "Anna May: 2026-03"
+  }
+
+  expect split("Visa 2031 2026-12.pdf") == "Visa 2031: 2026-12"
+}
+
+test "some ways of writing a date or a range aren't read" {
+  expect split("Bank 31032026.pdf") == "Bank 31032026"
+  expect split("Bank 03-26.pdf") == "Bank 03 26"
+  expect split("VAT 1Q26.pdf") == "VAT 1Q26"
+  expect split("Bank 6 April 2026 to 5 May 2026.pdf") == "Bank 6 April 2026 to 5: 2026-05"
+  expect split("Bank 6.4.26 to 5.5.26.pdf") == "Bank: 2026-04..2026-05"
 }
 
 // ## Any date, in any numbers

@@ -104,6 +104,21 @@ test "a missing paper counts only while the folder that first expected it is stu
   })
 }
 
+test "a series lapses if its last four papers go to the next year's folder before the roll" {
+  with_server(() => {
+    boss = log_in("boss")
+    on_time = month_files("Bank", 2026, all_year[..8])
+    years = "{add_history(boss, 2025, [month_files("Bank", 2025, all_year), on_time])}/years"
+    add_files(boss, "{years}/2027", month_files("Bank", 2026, all_year[8..]))
+    shown = boss.get("{years}/2026/roll-forward")
+    expect column(shown, "lapses") == on_time
+    expect places_in(shown, "never_received") == month_places("Bank", 2026, all_year[8..])
+
+    expect roll(boss, "{years}/2026").status() == 201
+    expect places_in(boss.get("{years}/2027")) == []
+  })
+}
+
 // ## Renewals that slip past the year's end
 
 fn insurance(dates: [Text]) -> List<Text> { dates.map(date => "Insurance {date}.pdf") }
@@ -162,6 +177,38 @@ test "a renewal that slips within a year moves its series" {
     history: List<List<Text>> = [["2024-06"], ["2025-06"], ["2026-07"], []]
     years = "{add_history(boss, 2024, history.map(dates => insurance(dates)))}/years"
     expect places_in(boss.get("{years}/2027")) == ["Insurance yearly 2027-07"]
+  })
+}
+
+test "two papers a month apart for one renewal give two places" {
+  with_server(() => {
+    boss = log_in("boss")
+    history: List<List<Text>> = [["30.3.25"], ["30.3.26", "2.4.26"], []]
+    years = "{add_history(boss, 2025, history.map(dates => insurance(dates)))}/years"
+    expect places_in(boss.get("{years}/2027"))
+      == ["Insurance yearly 2027-03", "Insurance yearly 2027-04"]
+  })
+}
+
+test "a paper that fills its own month's place isn't also a renewal that slipped" {
+  with_server(() => {
+    boss = log_in("boss")
+    history = [
+      month_files("Fee", 2024, [12]),
+      month_files("Fee", 2025, [12]),
+      month_files("Fee", 2026, [8, 9, 10]),
+      month_files("Fee", 2027, [1, 8, 9, 10, 12]),
+    ]
+
+    years = "{add_history(boss, 2024, history)}/years"
+    expect roll(boss, "{years}/2027").status() == 201
+    missing: List<Int> = [2, 3, 4, 5, 6, 7, 11]
+    yearly: List<Text> = ["Fee yearly 2026-12 from 2026"]
+    expect places_in(boss.get("{years}/2027")) == yearly + month_places("Fee", 2027, missing)
+    expect places_in(boss.get("{years}/2028"))
+      == yearly
+        + month_places("Fee", 2027, missing, owed_from: 2027)
+        + month_places("Fee", 2028, all_year)
   })
 }
 

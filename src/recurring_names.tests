@@ -188,3 +188,43 @@ test "card statements recur whatever their days, and the next year's fill their 
     }
   })
 }
+
+// ## Limits
+
+test "a name whose date isn't read is for the folder's whole year" {
+  with_server(() => {
+    boss = log_in("boss")
+    acme = add_history(boss, 2026, [["Bank 31032026.pdf", "Bank 03-26.pdf", "VAT 1Q26.pdf"]])
+    expect column(boss.get("{acme}/years/2026"), "documents", "period")
+      == ["2026-01..2026-12", "2026-01..2026-12", "2026-01..2026-12"]
+  })
+}
+
+test "a financial year beside a full date stays in the title, so the next year's fill no places" {
+  months = "January February March April May June July August September October November December"
+  with_server(() => {
+    boss = log_in("boss")
+    in_2026 = months.words().map(month => "FY26 Accounts {month} 2026.pdf")
+    next = "{add_history(boss, 2026, [in_2026, []])}/years/2027"
+    wanted = month_places("FY26 Accounts", 2027, all_year)
+    expect places_in(boss.get(next)) == wanted
+
+    add_files(boss, next, months.words().map(month => "FY27 Accounts {month} 2027.pdf"))
+    expect places_in(boss.get(next)) == wanted
+  })
+}
+
+test "quarters lapse if their financial year is named for its end" {
+  with_server(() => {
+    boss = log_in("boss")
+    file_names = [1, 2, 3, 4].map(quarter => "VAT Q{quarter} FY26.pdf")
+    years = "{add_history(boss, 2025, [file_names], first_month: 7)}/years"
+    shown = boss.get("{years}/2025/roll-forward")
+    expect column(shown, "lapses") == file_names
+    expect column(shown, "lapses", "period")
+      == ["2026-07..2026-09", "2026-10..2026-12", "2027-01..2027-03", "2027-04..2027-06"]
+
+    expect roll(boss, "{years}/2025").status() == 201
+    expect places_in(boss.get("{years}/2026")) == []
+  })
+}

@@ -75,6 +75,31 @@ test "a second confirmation adds nothing, and doesn't bring back what was remove
   })
 }
 
+test "confirming a frozen year again gets 200, whatever id is sent" {
+  with_server(() => {
+    boss = log_in("boss")
+    years = "{add_history(boss, 2026, [["VAT Q3.pdf", "VAT Q4.pdf"], []])}/years"
+    rolled = boss.get("{years}/2027").body
+    again = boss.post("{years}/2026/roll-forward", `{"preview":"made-up"}`)
+    expect again.status() == 200
+    expect again.int_at("frozen_year") == 2026 and again.int_at("new_year") == 2027
+    expect boss.get("{years}/2027").body == rolled
+  })
+}
+
+test "the last year can't be previewed or confirmed, and stays open" {
+  with_server(() => {
+    boss = log_in("boss")
+    last = "{add_client(boss, "Acme", first_year: 9998)}/years/9998"
+    path = "{last}/roll-forward"
+    for reply in [boss.get(path), boss.post(path, `{"preview":"made-up"}`)] {
+      expect reply.status() == 409 and reply.text_at("error") == "last_year"
+    }
+
+    expect boss.get(last).text_at("status") == "open"
+  })
+}
+
 test "a lease that was also uploaded early is in the new year once" {
   with_server(() => {
     boss = log_in("boss")
