@@ -4,8 +4,9 @@ import server/attachments
 import server/http
 import ./calendar { FinancialYear, Period }
 import ./fingerprints
-import ./names { Title }
+import ./names/names
 import ./series { Place, SeriesKey }
+import ./titles { Title }
 
 pub type FileName = Text
   where not it.is_blank()

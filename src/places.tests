@@ -2,7 +2,7 @@ import time
 import server/attachments
 import ./calendar { FinancialYear }
 import ./documents { Incoming, Label }
-import ./names { Title }
+import ./titles { Title }
 
 fn upload(name: Str, carried_from: Int? = none) -> (Text, Document) {
   folder = FinancialYear { year: 2027, first_month: 1 }

@@ -2,7 +2,7 @@
 import json { Json }
 import time
 import ./calendar { FinancialYear, Period }
-import ./names { Title }
+import ./titles { Title }
 
 // `slack` is how many months early or late one may be, as a renewal dated 30 March and then 2 April
 // is.

@@ -1,5 +1,6 @@
 import time
 import ./firm { all_year, month_files }
+import ./names/names
 
 fn filed(year: calendar.Year, file_names: [Text], first_month: time.Month = 1) -> List<Filing> {
   folder = FinancialYear { year, first_month }

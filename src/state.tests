@@ -2,7 +2,7 @@
 // would notice if a rule were weakened or removed.
 import server/attachments
 import ./documents { Label, Upload }
-import ./names { Title }
+import ./titles { Title }
 import ./views
 
 const acme = Client { name: "Acme", first_month: 1, first_year: 2025, open_year: 2027 }

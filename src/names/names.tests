@@ -198,9 +198,6 @@ test "a reading says whether the name's date has a year" {
   for date in undated { expect not read("Bill {date}.pdf", folder).has_year }
 }
 
-expect Title("RELEVÉ_bancaire").key == Title("Releve\u{301} Bancaire").key
-expect Title("Flat 1").key != Title("Flat 2").key
-
 test "any name can be read" (file_name: Text, folder: FinancialYear) {
   // A date that stays in the title can grow by four bytes, from 5.3.26 to 2026 03 05.
   most_dates = (file_name.count(".") + file_name.count("-")) / 2
