@@ -31,7 +31,9 @@ fn Name.compact_month_at(self, at: Int) -> MonthMention? {
 
 // Reads 2026-03, 2026-03-31, 03-2026, 31_03_2026 or 03 31 2026. If it can, the day comes first.
 fn Name.numbered_month_at(self, at: Int) -> MonthMention? {
-  (first, second, third) = (@word(at), @later_word(at + 1), @later_word(at + 2))
+  if @stands_apart(at + 1) { return none }
+  (first, second) = (@word(at), @word(at + 1))
+  third = if @stands_apart(at + 2) { "" } else { @word(at + 2) }
   if @full_year(first) is some(year) {
     end = if two_digits(third, 31) is none { at + 2 } else { at + 3 }
     return MonthMention { month: try two_digits(second, 12), year, end }
@@ -51,11 +53,11 @@ fn Name.numbered_month_at(self, at: Int) -> MonthMention? {
 fn Name.named_month_at(self, start: Int) -> MonthMention? {
   at = @skip_day(start)
   month = try month_named(@word(at))
-  if @breaks.has(at + 1) { return MonthMention { month, year: none, end: at + 1 } }
+  if @stands_apart(at + 1) { return MonthMention { month, year: none, end: at + 1 } }
 
   // In "26 Feb - 25 Mar", 25 is March's day.
   if @short_year(@word(at + 1)) is some(year)
-      and not @is_surely_day(at + 1)
+      and @day_at(at + 1)?.is_certain != true
       and @full_year(@word(at + 2)) is none
       and not (month_named(@word(at + 2)) is not none and @separator_before(at + 2) == " ") {
     return MonthMention { month, year, end: at + 2 }
@@ -64,26 +66,35 @@ fn Name.named_month_at(self, start: Int) -> MonthMention? {
   end = if at == start { @skip_day(at + 1) } else { at + 1 }
 
   // A financial year is left for `find_year`, since the month may be in its second calendar year.
-  year = if @begins_financial_year(end) { none } else { @full_year(@later_word(end)) }
+  year = if @stands_apart(end) or @begins_financial_year(end) {
+    none
+  } else {
+    @full_year(@word(end))
+  }
+
   MonthMention { month, year, end: if year is none { end } else { end + 1 } }
-}
-
-// In "Q3 25 Oct 2026", 25 begins a date, so it isn't a year.
-fn Name.begins_date(self, at: Int) -> Bool {
-  @numbered_month_at(at) is not none or month_named(@word(@skip_day(at))) is not none
-}
-
-// "March 2026-27" has a financial year, but "28 March 2026-27 April 2026" has two dates.
-fn Name.begins_financial_year(self, at: Int) -> Bool {
-  @year_at(at)?.is_financial == true and not @begins_date(at + 1)
 }
 
 fn Name.month_at(self, at: Int) -> MonthMention? {
   // A date's numbers don't begin another, so "2026-03-05 2025 return" isn't for May 2025.
   if @dates.any(date => date.span.start < at < date.span.end) { return none }
+  month = try (@compact_month_at(at) else @numbered_month_at(at) else @named_month_at(at))
 
-  // Nor does the day in "March_05_2026_27".
-  is_day = month_named(@word(at - 1)) is not none and @skip_day(at) > at
-  if is_day and @begins_financial_year(at + 1) { return none }
-  @compact_month_at(at) else @numbered_month_at(at) else @named_month_at(at)
+  // In "March_05_2026_27", 05 is March's day, and so isn't May.
+  if @day_at(at)?.follows_month == true and @begins_financial_year(at + 1) { none } else { month }
+}
+
+// ## Where a date begins
+
+// Any month will do, with or without a year. This keeps the 25 of "Q3 25 Oct" from being a year.
+fn Name.begins_any_date(self, at: Int) -> Bool {
+  @numbered_month_at(at) is not none or month_named(@word(@skip_day(at))) is not none
+}
+
+// This asks for a year too. It's for what follows a whole date, where "14 May" could as well be the
+// start of an address.
+fn Name.begins_date_with_year(self, at: Int) -> Bool {
+  @month_at(at)?.year is not none
+    or @trailing_year(at) is not none
+    or (@full_year(@word(at)) is not none and not @leading_year_ends(at).is_empty())
 }

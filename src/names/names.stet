@@ -1,5 +1,8 @@
 // Splits a file's name into what it is and when it's for, so that "Bank statement March 2026.pdf"
 // and "bank_statement_2026-04.PDF" are seen to be two of a kind.
+//
+// passes.stet prepares a name, and periods.stet then chooses its period. Both ask days.stet,
+// months.stet and years.stet what can be read at a position, with methods such as `month_at`.
 part days, months, passes, periods, years
 
 import time { YearMonth }
@@ -12,6 +15,12 @@ pub data Reading { title: Title, period: Period?, has_year: Bool }
 
 // The folder that the file is in supplies whatever its name leaves out, such as a month's year.
 pub fn read(file_name: Str, folder: FinancialYear) -> Reading {
+  // Each pass relies on the ones before it:
+  // 1. Times are hidden first, or 10.11.26 would be rewritten as a date.
+  // 2. Dates of three numbers are put in one form, so that no later pass sees their spelling.
+  // 3. Breaks are found after whole dates, which 5.3.26 is only once it has its four-digit year.
+  // 4. A lone digit is padded to a month only if no other date has it, and breaks say where those
+  //    dates stop.
   name = Name(without_extension(file_name), folder)
     .with_times()
     .with_standard_dates()
@@ -37,9 +46,11 @@ type Name {
   text: Text,
   words: List<Word>,
   folder: FinancialYear,
-  times: List<Span> = [],
+
+  // The passes fill these in. None of them changes a word's position.
+  times: List<Span> = [],  // Only `word` reads this.
   dates: List<DateMention> = [],
-  breaks: List<Int> = [],  // The words that stand apart from the whole date before them.
+  breaks: List<Int> = [],  // Only `stands_apart` reads this.
 }
 
 fn Name.new(text: Str, folder: FinancialYear) -> Name {
@@ -57,10 +68,9 @@ fn Name.word(self, at: Int) -> Str {
   if @words.get(at) is some(word) { word.text } else { "" }
 }
 
-// The word, if a date that began earlier may go on to it.
-fn Name.later_word(self, at: Int) -> Str {
-  if @breaks.has(at) { "" } else { @word(at) }
-}
+// Whether there's a break between this word and a whole date before it. Unlike a time, such a word
+// isn't hidden, since it may begin something of its own. So a reader asks before it goes on to one.
+fn Name.stands_apart(self, at: Int) -> Bool { @breaks.has(at) }
 
 fn Name.separator_before(self, at: Int) -> Str {
   if 0 < at < @words.size { @text[@words[at - 1].end..@words[at].start] } else { "" }

@@ -153,7 +153,7 @@ fn Name.leading_year_ends(self, start: Int) -> List<Int> {
   if @numbered_month_at(start) is some(month) { return [start + 2, month.end] }
   end = if @quarter_at(start + 1) is some(quarter) {
     quarter.span.end
-  } else if month_named(@word(start + 1)) is not none and not @is_surely_day(start + 2) {
+  } else if month_named(@word(start + 1)) is not none and @day_at(start + 2)?.is_certain != true {
     start + 2
   } else {
     return []
@@ -172,14 +172,7 @@ fn Name.break_after(self, date: Span) -> Int? {
     :space | :wide => true
   }
 
-  if is_apart and not @begins_second_date(at) { at } else { none }
-}
-
-// With no year, "14 May" could as well be the start of an address.
-fn Name.begins_second_date(self, at: Int) -> Bool {
-  @month_at(at)?.year is not none
-    or @trailing_year(at) is not none
-    or (@full_year(@word(at)) is not none and not @leading_year_ends(at).is_empty())
+  if is_apart and not @begins_date_with_year(at) { at } else { none }
 }
 
 // This is true of 2026-03 and 14.Mar.2026, and not of 2026_03 or Mar-2026.

@@ -22,14 +22,21 @@ fn Name.short_year(self, word: Str) -> Year? {
 // Reads 2026, FY2026, FY26, 2026-27 or 2026-2027. A quarter stands for the FY in Q3 26.
 fn Name.year_at(self, start: Int) -> YearMention? {
   at = if @word(start) == "fy" { start + 1 } else { start }
-  has_prefix =
-    at > start or (@word(at).size == 2 and @quarter_at(at - 2) is not none and not @begins_date(at))
+  has_prefix = at > start
+    or (@word(at).size == 2 and @quarter_at(at - 2) is not none and not @begins_any_date(at))
   number = try (@full_year(@word(at)) else if has_prefix { @short_year(@word(at)) } else { none })
   next_year = "{number + 1}"
   names_next = @word(at + 1) == next_year or @word(at + 1) == next_year[2..]
-  if @breaks.has(at) and not names_next { return none }
+
+  // The 2031 of "Visa 2026-03 2031" is the title's.
+  if @stands_apart(at) and not names_next { return none }
   end = if names_next { at + 2 } else { at + 1 }
   YearMention { span: Span { start, end }, number, is_financial: has_prefix or names_next }
+}
+
+// "March 2026-27" has a financial year, but "28 March 2026-27 April 2026" has two dates.
+fn Name.begins_financial_year(self, at: Int) -> Bool {
+  @year_at(at)?.is_financial == true and not @begins_any_date(at + 1)
 }
 
 fn Name.find_year(self) -> YearMention? {
