@@ -43,7 +43,7 @@ pub fn Document.a_year_earlier(self) -> Document? {
   Document { ..self, upload: Upload { ..@upload, period: try @upload.period.plus_months(-12) } }
 }
 
-pub fn Document.filed_in(self, place: Place) -> Document {
+pub fn Document.after_filing(self, place: Place) -> Document {
   Document { ..self, upload: Upload { ..@upload, title: place.title, period: place.period } }
 }
 

@@ -163,7 +163,7 @@ pub fn State.file_document(edit self, access: Access, year: Year, id: Str, targe
     fail error.conflict("Last year's lasting document can't be filed.", code: "from_last_year")
   }
 
-  @documents.put(access.key(year, id), document.filed_in(place))
+  @documents.put(access.key(year, id), document.after_filing(place))
   proof its_own_paper_fills_a_place(self, access, year, id, target_id)
 }
 

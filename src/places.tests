@@ -54,13 +54,13 @@ data Run { spelling: Spelling, start: Start, length: Length, gap: series.Cadence
 
 // A roll forward panics if two of its places have the same id.
 test "no history plans two places with the same id" (runs: List<Run>, first_month: time.Month) {
-  var history = List<series.Filing>()
+  var history = List<series.Paper>()
   for run in runs {
     title = Title(["Rent", "RENT!", "VAT"][Int(run.spelling)])
     first = calendar.period("2024-01..2024-{run.length.zero_pad(2)}")
     for at in 0..run.count {
       period = first.plus_months(run.start + at * run.gap.months) else panic("it's on the calendar")
-      history.push(series.Filing { title, period, filed_in: min(period.first.year, 2026) })
+      history.push(series.Paper { title, period, folder_year: min(period.first.year, 2026) })
     }
   }
 

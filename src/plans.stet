@@ -2,7 +2,7 @@
 import ./calendar { FinancialYear, Period }
 import ./documents { Document, Upload }
 import ./places { Slips }
-import ./series { Filing, Place, Seasons }
+import ./series { Paper, Place, Seasons }
 
 // What becomes of a document in the year that's closing. One that lapses stays where it is. One
 // that's already there would carry over, but staff have given it an end date in the new year.
@@ -37,17 +37,21 @@ pub spec fn Plan.lets_off(self, missing: Place) -> Bool {
 }
 
 // A lease doesn't recur by being in a second folder, whether it was carried or uploaded there.
-pub fn filings_in(
+pub fn papers_in(
   year: Int,
   documents: [(Text, Document)],
   year_before: [(Text, Document)],
   slips: Slips,
   new_year: FinancialYear,
-) -> List<Filing> {
+) -> List<Paper> {
   lasting = Set.of(year_before.filter_map(((id, document)) => document.ends.map(_ => id)))
   documents.filter(((id, _)) => not lasting.has(id)).map(((_, document)) => {
     upload = document.upload
-    Filing { title: upload.title, period: counted_period(upload, slips, new_year), filed_in: year }
+    Paper {
+      title: upload.title,
+      period: counted_period(upload, slips, new_year),
+      folder_year: year,
+    }
   })
 }
 
@@ -61,13 +65,13 @@ fn counted_period(upload: Upload, slips: Slips, new_year: FinancialYear) -> Peri
 
 // One late paper doesn't end a series. So a series' only missing paper counts as if it had come, in
 // the folder that first expected it.
-pub fn presumed_filings(never_received: [Place], closing_year: Int) -> List<Filing> {
+pub fn presumed_papers(never_received: [Place], closing_year: Int) -> List<Paper> {
   never_received.group_by(place => place.series_key()).filter_map((_, missing) => {
     [place] = missing else return none
-    Filing {
+    Paper {
       title: place.title,
       period: place.period,
-      filed_in: place.first_expected(closing_year),
+      folder_year: place.first_expected(closing_year),
     }
   })
 }
@@ -94,7 +98,7 @@ pub fn Plan.new(
   closing: [(Text, Document)],
   never_received: [Place],
   early: Map<Text, Document>,
-  history: [Filing],
+  history: [Paper],
   new_year: FinancialYear,
 ) -> Plan {
   claim result.decisions.size == closing.size
@@ -114,7 +118,7 @@ pub fn Plan.new(
   due = series.places_for(history, new_year)
   var recurring = Set.of(due.map(place => place.series_key()))
 
-  // These recur even if they need no place, because the whole season was filed in advance.
+  // These recur even if they need no place, because the whole season was uploaded in advance.
   seasons = series.find_seasons(history, new_year)
   recurring.extend(seasons.keys())
   decisions = closing.map(((id, document)) => {

@@ -35,7 +35,7 @@ table Handling       | ends: Str {
 data Kept is Json { id: Text, ends: Text? = none, carried_from: Int? = none }
 
 // Returns the model of the folder afterward.
-fn file_papers(
+fn upload_papers(
   staff: TestClient,
   folder: Str,
   handlings: [Handling],
@@ -100,7 +100,7 @@ fn roll_beside_model(
   next
 }
 
-test "whatever was filed, a partner gets the folder that was previewed" (
+test "whatever was uploaded, a partner gets the folder that was previewed" (
   first: [Handling; 8],
   second: [Handling; 8],
   early: [Handling; 8],
@@ -108,12 +108,12 @@ test "whatever was filed, a partner gets the folder that was previewed" (
   with_server(() => {
     boss = log_in("boss")
     acme = add_client(boss, "Acme", first_year: 2025)
-    in_2025 = file_papers(boss, "{acme}/years/2025", first, Map())
+    in_2025 = upload_papers(boss, "{acme}/years/2025", first, Map())
     rolled = roll_beside_model(boss, acme, 2025, in_2025, Map())
     frozen = boss.get("{acme}/years/2025").body
 
-    in_2026 = file_papers(boss, "{acme}/years/2026", second, rolled)
-    in_2027 = file_papers(boss, "{acme}/years/2027", early, Map())
+    in_2026 = upload_papers(boss, "{acme}/years/2026", second, rolled)
+    in_2027 = upload_papers(boss, "{acme}/years/2027", early, Map())
     _ = roll_beside_model(boss, acme, 2026, in_2026, in_2027)
     expect boss.get("{acme}/years/2025").body == frozen
   })
@@ -135,7 +135,7 @@ fn wanted_in_2027(
 
   // These come first, so that 2026's end dates aren't known yet.
   send_again(staff, "{years}/2027", closing, early, are_fresh)
-  _ = file_papers(staff, "{years}/2026", closing, Map())
+  _ = upload_papers(staff, "{years}/2026", closing, Map())
   shown = staff.get("{years}/2026/roll-forward")
   expect roll(staff, "{years}/2026").status() == 201
   rolled = staff.get("{years}/2027")
@@ -157,7 +157,7 @@ fn send_again(
   are_fresh: Bool,
 ) {
   if not are_fresh {
-    _ = file_papers(staff, folder, handlings, Map())
+    _ = upload_papers(staff, folder, handlings, Map())
     return
   }
 

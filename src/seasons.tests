@@ -35,7 +35,7 @@ test "a seasonal series gets a place for just its own months" {
   })
 }
 
-test "a season that was all filed in advance recurs, with no places" {
+test "a season that was all uploaded in advance recurs, with no places" {
   with_server(() => {
     boss = log_in("boss")
     fees = [2025, 2026, 2027].flat_map(year => month_files("Pitch fee", year, [6, 7, 8]))

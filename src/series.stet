@@ -21,8 +21,8 @@ const grace_months = 3
 // A series that comes in more months than this is expected all year.
 const max_season_months = 8
 
-// A document that was uploaded to the folder for the year `filed_in`.
-pub data Filing { title: Title, period: Period, filed_in: Int }
+// What's studied of a document. A late or early one's period is outside its `folder_year`.
+pub data Paper { title: Title, period: Period, folder_year: Int }
 
 // A place for a document that's expected. An owed one was still empty when a year was frozen, and
 // `owed_from` is the year whose folder first expected it.
@@ -40,11 +40,11 @@ pub fn SeriesKey.new(title: Title, period: Period) -> SeriesKey {
 
 pub fn Place.series_key(self) -> SeriesKey { SeriesKey(@title, @period) }
 
-// The places that `new_year` needs, given what was filed before it.
-pub fn places_for(history: [Filing], new_year: FinancialYear) -> List<Place> {
+// The places that `new_year` needs, given what was uploaded before it.
+pub fn places_for(history: [Paper], new_year: FinancialYear) -> List<Place> {
   var places = List<Place>()
-  for _, filings in history.group_by(filing => SeriesKey(filing.title, filing.period)) {
-    places.append(places_of_series(one_for_each_period(filings), new_year))
+  for _, papers in history.group_by(paper => SeriesKey(paper.title, paper.period)) {
+    places.append(places_of_series(one_for_each_period(papers), new_year))
   }
 
   places
@@ -53,13 +53,13 @@ pub fn places_for(history: [Filing], new_year: FinancialYear) -> List<Place> {
 // Each seasonal series, and the months that its periods end in.
 pub type Seasons = Map<SeriesKey, Set<time.Month>>
 
-pub fn find_seasons(history: [Filing], new_year: FinancialYear) -> Seasons {
+pub fn find_seasons(history: [Paper], new_year: FinancialYear) -> Seasons {
   claim has_every_recent_month(result, history, new_year)
 
   var seasons = Seasons()
-  for key, filings in history.group_by(filing => SeriesKey(filing.title, filing.period)) {
-    rhythm = find_rhythm(without_strays(one_for_each_period(filings), new_year)) else continue
-    if rhythm.find_season(filings, new_year) is some(months) { seasons[key] = months }
+  for key, papers in history.group_by(paper => SeriesKey(paper.title, paper.period)) {
+    rhythm = find_rhythm(without_strays(one_for_each_period(papers), new_year)) else continue
+    if rhythm.find_season(papers, new_year) is some(months) { seasons[key] = months }
   }
 
   seasons
@@ -68,35 +68,35 @@ pub fn find_seasons(history: [Filing], new_year: FinancialYear) -> Seasons {
 // A month isn't off if a paper came for it in either of the last two years.
 spec fn has_every_recent_month(
   seasons: Seasons,
-  history: [Filing],
+  history: [Paper],
   new_year: FinancialYear,
 ) -> Bool {
-  every filing in history {
-    if seasons.get(SeriesKey(filing.title, filing.period)) is some(months)
-        and -2 <= new_year.years_until(filing.period.last) <= -1 {
-      months.has(filing.period.last.month)
+  every paper in history {
+    if seasons.get(SeriesKey(paper.title, paper.period)) is some(months)
+        and -2 <= new_year.years_until(paper.period.last) <= -1 {
+      months.has(paper.period.last.month)
     }
   }
 }
 
-// Returns the latest filing for each period, oldest period first.
-fn one_for_each_period(filings: [Filing]) -> List<Filing> {
-  var sorted = filings.sorted_by(filing => (filing.period, -filing.filed_in, filing.title.text[..]))
-  sorted.dedup_by(filing => filing.period)
+// Returns the latest paper for each period, oldest period first.
+fn one_for_each_period(papers: [Paper]) -> List<Paper> {
+  var sorted = papers.sorted_by(paper => (paper.period, -paper.folder_year, paper.title.text[..]))
+  sorted.dedup_by(paper => paper.period)
   sorted
 }
 
-fn places_of_series(filings: [Filing], new_year: FinancialYear) -> List<Place> {
-  timely = without_strays(filings, new_year)
-  rhythm = find_rhythm(timely) else return yearly_places(filings, new_year)
+fn places_of_series(papers: [Paper], new_year: FinancialYear) -> List<Place> {
+  timely = without_strays(papers, new_year)
+  rhythm = find_rhythm(timely) else return yearly_places(papers, new_year)
   latest = timely[timely.size - 1]
-  season = rhythm.find_season(filings, new_year)
+  season = rhythm.find_season(papers, new_year)
   silent_months = latest.period.last.months_until(new_year.month(0)) - 1
   if season is none and silent_months > grace_months { return [] }
 
   rhythm.periods_in(new_year)
     .filter(period => season?.has(period.last.month) else true)
-    .filter(period => not filings.any(filing => filing.period == period))
+    .filter(period => not papers.any(paper => paper.period == period))
     .map(period => Place { title: latest.title, cadence: rhythm.cadence, period })
 }
 
@@ -107,8 +107,8 @@ data Rhythm { cadence: Cadence, anchor: Period }
 
 // A mistyped year mustn't hide the rhythm of the rest. So this leaves out what's dated after the
 // new year, and then the latest of what's dated in it, until there's a rhythm.
-fn without_strays(filings: [Filing], new_year: FinancialYear) -> List<Filing> {
-  var timely = filings.filter(filing => filing.period.last <= new_year.period().last)
+fn without_strays(papers: [Paper], new_year: FinancialYear) -> List<Paper> {
+  var timely = papers.filter(paper => paper.period.last <= new_year.period().last)
   while timely.last() is some(latest)
       and latest.period.last >= new_year.month(0)
       and find_rhythm(timely) is none {
@@ -119,9 +119,9 @@ fn without_strays(filings: [Filing], new_year: FinancialYear) -> List<Filing> {
 }
 
 // Only the last twelve months of a series count, so that it can change from one rhythm to another.
-fn find_rhythm(filings: [Filing]) -> Rhythm? {
-  latest = (try filings.last()).period
-  recent = filings.map(filing => filing.period).filter(period => period.months_until(latest) <= 12)
+fn find_rhythm(papers: [Paper]) -> Rhythm? {
+  latest = (try papers.last()).period
+  recent = papers.map(paper => paper.period).filter(period => period.months_until(latest) <= 12)
   rhythms =
     [Cadence.monthly, Cadence.quarterly].filter_map(cadence => match_rhythm(recent, cadence))
   rhythms.max_by(rhythm => rhythm.anchor)
@@ -151,30 +151,28 @@ fn Rhythm.periods_in(self, year: FinancialYear) -> List<Period> {
 }
 
 // The months of a monthly series that came in the same few, two years running.
-fn Rhythm.find_season(self, filings: [Filing], new_year: FinancialYear) -> Set<time.Month>? {
+fn Rhythm.find_season(self, papers: [Paper], new_year: FinancialYear) -> Set<time.Month>? {
   claim if result is some(season) {
-    every filing in filings {
-      if -2 <= new_year.years_until(filing.period.last) <= -1 {
-        season.has(filing.period.last.month)
-      }
+    every paper in papers {
+      if -2 <= new_year.years_until(paper.period.last) <= -1 { season.has(paper.period.last.month) }
     }
   }
 
   if @cadence != :monthly { return none }
-  months = end_months(filings, new_year, years_back: 1)
-  is_repeated = months == end_months(filings, new_year, years_back: 2)
+  months = end_months(papers, new_year, years_back: 1)
+  is_repeated = months == end_months(papers, new_year, years_back: 2)
   if is_repeated and 1 <= months.size <= max_season_months { months } else { none }
 }
 
-fn end_months(filings: [Filing], new_year: FinancialYear, years_back: Int) -> Set<time.Month> {
-  ends = filings.map(filing => filing.period.last)
+fn end_months(papers: [Paper], new_year: FinancialYear, years_back: Int) -> Set<time.Month> {
+  ends = papers.map(paper => paper.period.last)
   Set.of(ends.filter(end => new_year.years_until(end) == -years_back).map(end => end.month))
 }
 
 // ## Yearly series
 
 // There's no slack within a financial year, or its January and its December would make a series.
-// That goes by their periods, since either may have been filed in another year's folder.
+// That goes by their periods, since either may be in another year's folder.
 fn is_year_before(earlier: Period, later: Period, new_year: FinancialYear) -> Bool {
   is_same_year = new_year.years_until(earlier.last) == new_year.years_until(later.last)
   slack = if is_same_year { 0 } else { Cadence.yearly.slack }
@@ -182,17 +180,17 @@ fn is_year_before(earlier: Period, later: Period, new_year: FinancialYear) -> Bo
 }
 
 // Each document is followed by itself, so one that comes every June and December has two places.
-fn yearly_places(filings: [Filing], new_year: FinancialYear) -> List<Place> {
+fn yearly_places(papers: [Paper], new_year: FinancialYear) -> List<Place> {
   var places = List<Place>()
-  for at, filing in filings {
+  for at, paper in papers {
     // No two end in the same month, so those within a year of this one are close by.
     reach = Cadence.yearly.months + Cadence.yearly.slack
-    (earlier, later) = (filings[..at].last_items(reach), filings[at + 1..].first_items(reach))
-    if filing.filed_in == new_year.year - 1
-        and earlier.any(other => is_year_before(other.period, filing.period, new_year))
-        and not later.any(other => is_year_before(filing.period, other.period, new_year))
-        and filing.period.plus_months(Cadence.yearly.months) is some(period) {
-      places.push(Place { title: filing.title, cadence: :yearly, period })
+    (earlier, later) = (papers[..at].last_items(reach), papers[at + 1..].first_items(reach))
+    if paper.folder_year == new_year.year - 1
+        and earlier.any(other => is_year_before(other.period, paper.period, new_year))
+        and not later.any(other => is_year_before(paper.period, other.period, new_year))
+        and paper.period.plus_months(Cadence.yearly.months) is some(period) {
+      places.push(Place { title: paper.title, cadence: :yearly, period })
     }
   }
 

@@ -2,20 +2,20 @@ import time
 import ./firm { all_year, month_files }
 import ./names/names
 
-fn filed(year: calendar.Year, file_names: [Text], first_month: time.Month = 1) -> List<Filing> {
+fn uploaded(year: calendar.Year, file_names: [Text], first_month: time.Month = 1) -> List<Paper> {
   folder = FinancialYear { year, first_month }
   file_names.map(file_name => {
     reading = names.read(file_name, folder)
-    Filing { title: reading.title, period: reading.period else folder.period(), filed_in: year }
+    Paper { title: reading.title, period: reading.period else folder.period(), folder_year: year }
   })
 }
 
-fn bills(year: calendar.Year, months: [Int]) -> List<Filing> {
-  filed(year, month_files("Bill", year, months))
+fn bills(year: calendar.Year, months: [Int]) -> List<Paper> {
+  uploaded(year, month_files("Bill", year, months))
 }
 
 // What's expected in 2027.
-fn expected(history: [Filing], first_month: time.Month = 1) -> List<Text> {
+fn expected(history: [Paper], first_month: time.Month = 1) -> List<Text> {
   places_for(history, FinancialYear { year: 2027, first_month })
     .map(place => "{place.cadence.name} {place.period}")
 }
@@ -54,7 +54,7 @@ test "a series that falls short of a season is judged like any other" {
   expect expected(bills(2024, [6, 7, 8]) + bills(2025, [6, 7, 8])) == []
   expect expected(bills(2025, [6, 7]) + bills(2026, [6, 7])) == in_2027("yearly", [6, 7])
   expect expected(bills(2025, [1, 4, 7]) + bills(2026, [1, 4, 7])) == []
-  expect expected(filed(2026, ["Bill 2027-01", "Bill 2027-02", "Bill 2027-03"]))
+  expect expected(uploaded(2026, ["Bill 2027-01", "Bill 2027-02", "Bill 2027-03"]))
     == in_2027("monthly", all_year[3..])
 }
 
@@ -62,8 +62,8 @@ test "a quarterly series keeps its own months" {
   expect expected(bills(2026, [4, 7, 10])) == in_2027("quarterly", [1, 4, 7, 10])
   expect expected(bills(2026, [1, 4, 7, 10, 11])) == in_2027("quarterly", [1, 4, 7, 10])
   expect expected(bills(2026, [7, 10])) == []
-  expect expected(filed(2026, ["VAT May-Jul", "VAT Aug-Oct"]))[0] == "quarterly 2026-11..2027-01"
-  expect expected(filed(2026, ["VAT Q2", "VAT Q3"], first_month: 4), first_month: 4) == [
+  expect expected(uploaded(2026, ["VAT May-Jul", "VAT Aug-Oct"]))[0] == "quarterly 2026-11..2027-01"
+  expect expected(uploaded(2026, ["VAT Q2", "VAT Q3"], first_month: 4), first_month: 4) == [
     "quarterly 2027-04..2027-06",
     "quarterly 2027-07..2027-09",
     "quarterly 2027-10..2027-12",
@@ -78,43 +78,44 @@ test "a series that has changed its rhythm keeps the new one" {
 }
 
 test "two years running make a yearly series, if the second is the year that's closing" {
-  expect expected(filed(2025, ["Stocktake"]) + filed(2026, ["STOCKTAKE"]))
+  expect expected(uploaded(2025, ["Stocktake"]) + uploaded(2026, ["STOCKTAKE"]))
     == ["yearly 2027-01..2027-12"]
-  expect expected(filed(2025, ["Tax 2024"]) + filed(2026, ["Tax 2025"]))
+  expect expected(uploaded(2025, ["Tax 2024"]) + uploaded(2026, ["Tax 2025"]))
     == ["yearly 2026-01..2026-12"]
-  expect expected(filed(2026, ["Tax 2024", "Tax 2025", "Tax 2026"])) == ["yearly 2027-01..2027-12"]
+  expect expected(uploaded(2026, ["Tax 2024", "Tax 2025", "Tax 2026"]))
+    == ["yearly 2027-01..2027-12"]
   expect expected(bills(2025, [3]) + bills(2026, [4])) == ["yearly 2027-04"]
   expect expected(bills(2025, [6, 12]) + bills(2026, [6, 12])) == in_2027("yearly", [6, 12])
-  expect expected(filed(2026, ["Van purchase 2026"])) == []
+  expect expected(uploaded(2026, ["Van purchase 2026"])) == []
   expect expected(bills(2025, [3]) + bills(2026, [5])) == []
   expect expected(bills(2024, [3]) + bills(2025, [3])) == []
 }
 
 test "an unfiled scan in two years running makes a yearly series" {
-  expect expected(filed(2025, ["scan0001.pdf"]) + filed(2026, ["scan0001.pdf"]))
+  expect expected(uploaded(2025, ["scan0001.pdf"]) + uploaded(2026, ["scan0001.pdf"]))
     == ["yearly 2027-01..2027-12"]
 }
 
 test "a late document counts toward a yearly series by its period" {
-  expect expected(filed(2026, ["Policy March 2025", "Policy April 2026"])) == ["yearly 2027-04"]
-  expect expected(filed(2025, ["Repair Jan 2025"]) + filed(2026, ["Repair Dec 2025"])) == []
+  expect expected(uploaded(2026, ["Policy March 2025", "Policy April 2026"])) == ["yearly 2027-04"]
+  expect expected(uploaded(2025, ["Repair Jan 2025"]) + uploaded(2026, ["Repair Dec 2025"])) == []
 }
 
 test "a year's summary is a series apart from its months" {
-  history = bills(2026, all_year) + filed(2025, ["Bill 2025"]) + filed(2026, ["Bill 2026"])
+  history = bills(2026, all_year) + uploaded(2025, ["Bill 2025"]) + uploaded(2026, ["Bill 2026"])
   expect expected(history) == in_2027("monthly", all_year) + ["yearly 2027-01..2027-12"]
 }
 
 test "what came in advance isn't asked for again, and a date far ahead is ignored" {
-  history = bills(2026, all_year) + filed(2026, ["Bill 2027-01", "Bill 2036-05"])
+  history = bills(2026, all_year) + uploaded(2026, ["Bill 2027-01", "Bill 2036-05"])
   expect expected(history) == in_2027("monthly", all_year[1..])
 }
 
 test "a series still recurs if its last paper is dated a year too late" {
-  history = bills(2026, all_year[..11]) + filed(2026, ["Bill 2027-12"])
+  history = bills(2026, all_year[..11]) + uploaded(2026, ["Bill 2027-12"])
   expect expected(history) == in_2027("monthly", all_year[..11])
   expect expected(bills(2025, all_year) + history) == in_2027("monthly", all_year[..11])
-  expect expected(filed(2026, ["VAT Q1 2026", "VAT Q2 2026", "VAT Q3 2026", "VAT Q4 2027"]))
+  expect expected(uploaded(2026, ["VAT Q1 2026", "VAT Q2 2026", "VAT Q3 2026", "VAT Q4 2027"]))
     == ["quarterly 2027-01..2027-03", "quarterly 2027-04..2027-06", "quarterly 2027-07..2027-09"]
 }
 
@@ -122,11 +123,11 @@ type PaperCount = Int where 3 <= it <= 12
 type SilentMonths = Int where 0 <= it <= 3
 
 // A paper of `length` months in 2026's folder, which ends this long after that year does.
-fn paper(first_month: time.Month, length: Int, months_after: Int) -> Filing {
+fn paper(first_month: time.Month, length: Int, months_after: Int) -> Paper {
   year = FinancialYear { year: 2026, first_month }
   at_year_end = Period { first: year.month(12 - length), last: year.month(11) }
   period = at_year_end.plus_months(months_after) else panic("it's on the calendar")
-  Filing { title: Title("Bill"), period, filed_in: 2026 }
+  Paper { title: Title("Bill"), period, folder_year: 2026 }
 }
 
 test "a paper that's dated ahead costs a steady series no place but its own" (
@@ -150,7 +151,7 @@ test "a paper that's dated ahead costs a steady series no place but its own" (
 type SeasonLength = Int where 3 <= it <= 8
 type PaperLength = Int where 1 <= it <= 2
 
-test "any season gets its own months, wherever it was filed, apart from those that came early" (
+test "any season gets its own months, wherever it was uploaded, apart from those that came early" (
   first_month: time.Month,
   start: time.Month,
   count: SeasonLength,
@@ -159,10 +160,10 @@ test "any season gets its own months, wherever it was filed, apart from those th
 ) {
   // How long after the closing year each is due. A season may span the year's end.
   due = List.filled_by(count, at => (start + at) % 12 + 1).sorted()
-  var history = List<Filing>()
+  var history = List<Paper>()
   for at, ahead in due {
-    filed_in = if was_late[at] { 2026 } else { 2025 }
-    history.push(Filing { ..paper(first_month, length, ahead - 24), filed_in })
+    folder_year = if was_late[at] { 2026 } else { 2025 }
+    history.push(Paper { ..paper(first_month, length, ahead - 24), folder_year })
     history.push(paper(first_month, length, ahead - 12))
   }
 
@@ -176,16 +177,16 @@ test "any season gets its own months, wherever it was filed, apart from those th
 
 type MonthsAgo = Int where 0 <= it < 24
 
-test "filing one of last year's papers late changes no place" (
+test "uploading one of last year's papers late changes no place" (
   first_month: time.Month,
   others: List<MonthsAgo>,
 ) {
   new_year = FinancialYear { year: 2027, first_month }
-  history = others.map(ago => Filing { ..paper(first_month, 1, -ago), filed_in: 2026 - ago / 12 })
+  history = others.map(ago => Paper { ..paper(first_month, 1, -ago), folder_year: 2026 - ago / 12 })
   for ago in 12..24 {
     late = paper(first_month, 1, -ago)
     expect places_for(history + [late], new_year)
-      == places_for(history + [Filing { ..late, filed_in: 2025 }], new_year)
+      == places_for(history + [Paper { ..late, folder_year: 2025 }], new_year)
   }
 }
 

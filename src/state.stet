@@ -12,9 +12,9 @@ import ./calendar { FinancialYear, Year }
 import ./documents { Document, Incoming, Upload }
 import ./paging { PageWanted }
 import ./places { has_no_twins, place_id, place_ids_near, slips_in, still_empty }
-import ./plans { Plan, filings_in, presumed_filings }
+import ./plans { Plan, papers_in, presumed_papers }
 import ./roles { Role }
-import ./series { Filing, Place }
+import ./series { Paper, Place }
 
 pub type ClientName = Text where not it.is_blank() and it.size <= 255, "must have 1 to 255 bytes"
 

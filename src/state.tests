@@ -96,7 +96,7 @@ test "a contact changes only their own client's documents, and no lasting one" {
 }
 
 test "only staff change a document's title or period" {
-  filed = scan(calendar.date("2030-01-01")).filed_in(rent_place())
+  filed = scan(calendar.date("2030-01-01")).after_filing(rent_place())
   expect is_for_staff(state => state.documents.put(("acme", 2027, "lease"), filed))
 }
 
