@@ -5,7 +5,7 @@ import server/http
 import ./calendar { FinancialYear, Period }
 import ./fingerprints
 import ./names/names
-import ./series { Place, SeriesKey }
+import ./series { PaperKey, Place, SeriesKey }
 import ./titles { Title }
 
 pub type FileName = Text
@@ -34,6 +34,10 @@ pub fn Document.can_fill_place(self) -> Bool { @carried_from is none and not @is
 
 pub fn Document.lasts_into(self, year: FinancialYear) -> Bool {
   @ends is some(ends) and calendar.is_in_force(ends, year)
+}
+
+pub fn Document.paper_key(self) -> PaperKey {
+  PaperKey { title_key: @upload.title.key, period: @upload.period }
 }
 
 pub fn Document.series_key(self) -> SeriesKey { SeriesKey(@upload.title, @upload.period) }

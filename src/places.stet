@@ -3,7 +3,7 @@
 import ./calendar { Period }
 import ./documents { Document, Upload }
 import ./fingerprints
-import ./series { Cadence, Place }
+import ./series { Cadence, PaperKey, Place }
 
 // A folder has at most one place for each title and period, since they make up its id. That begins
 // with the period, so that a folder's places are stored, and so filled, oldest first.
@@ -42,7 +42,8 @@ pub fn still_empty(places: [(Text, Place)], documents: [(Text, Document)]) -> Li
   claim if has_no_twins(places) {
     every (_, place) in result {
       every (_, document) in documents {
-        (document.upload.title.key, document.upload.period) != (place.title.key, place.period)
+        document.upload.title.key != place.title.key
+          or document.upload.period != place.period
           or document.carried_from is not none
           or document.is_resent
       }
@@ -52,9 +53,8 @@ pub fn still_empty(places: [(Text, Place)], documents: [(Text, Document)]) -> Li
   match_up(places, documents).empty
 }
 
-// The title key and period of a document that fills a place from a month out, and that place's
-// period.
-pub type Slips = Map<(Text, Period), Period>
+// Each paper that fills a place from a month out, and that place's period.
+pub type Slips = Map<PaperKey, Period>
 
 pub fn slips_in(places: [(Text, Place)], documents: [(Text, Document)]) -> Slips {
   match_up(places, documents).slips
@@ -63,15 +63,13 @@ pub fn slips_in(places: [(Text, Place)], documents: [(Text, Document)]) -> Slips
 data Matching { empty: List<(Text, Place)>, slips: Slips }
 
 fn match_up(places: [(Text, Place)], documents: [(Text, Document)]) -> Matching {
-  var unused = Set<(Text, Period)>(), slips = Slips()
+  var unused = Set<PaperKey>(), slips = Slips()
   for at, (_, document) in documents {
     invariant every (_, seen) in documents[..at] {
-      if seen.can_fill_place() { unused.has((seen.upload.title.key, seen.upload.period)) }
+      if seen.can_fill_place() { unused.has(seen.paper_key()) }
     }
 
-    if document.can_fill_place() {
-      unused.add((document.upload.title.key, document.upload.period))
-    }
+    if document.can_fill_place() { unused.add(document.paper_key()) }
   }
 
   without_exact_match = fill(places, edit unused, edit slips, _ => 0)
@@ -80,13 +78,13 @@ fn match_up(places: [(Text, Place)], documents: [(Text, Document)]) -> Matching 
 }
 
 pub spec fn has_no_twins(places: [(Text, Place)]) -> Bool {
-  places.all_distinct(((_, place)) => (place.title.key, place.period))
+  places.all_distinct(((_, place)) => place.paper_key())
 }
 
 // Returns the places that are left.
 fn fill(
   places: [(Text, Place)],
-  edit unused: Set<(Text, Period)>,
+  edit unused: Set<PaperKey>,
   edit slips: Slips,
   slack: fn(Place) -> Int,
 ) -> List<(Text, Place)> {
@@ -94,28 +92,28 @@ fn fill(
 
   claim (old unused).has_all(unused)
   claim every (id, place) in places {
-    result.has((id, place)) or any period: Period { (old unused).has((place.title.key, period)) }
+    result.has((id, place)) or any key in old unused { key.title_key == place.title.key }
   }
 
   claim every empty in result { places.has(empty) }
   claim if is_exact {
-    every (_, place) in result { not (old unused).has((place.title.key, place.period)) }
+    every (_, place) in result { not (old unused).has(place.paper_key()) }
   }
 
   var left = List<(Text, Place)>()
   for at, (id, place) in places {
     invariant if is_exact {
       (every (_, later) in places[at..] {
-        unused.has((later.title.key, later.period))
-          == (old unused).has((later.title.key, later.period))
-      }) and every (_, empty) in left { not (old unused).has((empty.title.key, empty.period)) }
+        unused.has(later.paper_key()) == (old unused).has(later.paper_key())
+      }) and every (_, empty) in left { not (old unused).has(empty.paper_key()) }
     }
 
-    title_key = place.title.key
-    if nearby(place.period, slack(place)).first_where(period => unused.has((title_key, period)))
+    periods = nearby(place.period, slack(place))
+    if periods.first_where(period => unused.has(PaperKey { title_key: place.title.key, period }))
         is some(period) {
-      _ = unused.swap_remove((title_key, period))
-      if period != place.period { slips[(title_key, period)] = place.period }
+      key = PaperKey { title_key: place.title.key, period }
+      _ = unused.swap_remove(key)
+      if period != place.period { slips[key] = place.period }
     } else {
       left.push((id, place))
     }

@@ -1,6 +1,6 @@
 // Decides what a new year's folder gets from the old one. Nothing here reads or saves any data.
 import ./calendar { FinancialYear, Period }
-import ./documents { Document, Upload }
+import ./documents { Document }
 import ./places { Slips }
 import ./series { Paper, Place, Seasons }
 
@@ -46,10 +46,9 @@ pub fn papers_in(
 ) -> List<Paper> {
   lasting = Set.of(year_before.filter_map(((id, document)) => document.ends.map(_ => id)))
   documents.filter(((id, _)) => not lasting.has(id)).map(((_, document)) => {
-    upload = document.upload
     Paper {
-      title: upload.title,
-      period: counted_period(upload, slips, new_year),
+      title: document.upload.title,
+      period: counted_period(document, slips, new_year),
       folder_year: year,
     }
   })
@@ -57,10 +56,11 @@ pub fn papers_in(
 
 // A renewal that slips into another financial year counts as if it had its place's period, or that
 // year would seem to have two renewals, and its own none.
-fn counted_period(upload: Upload, slips: Slips, new_year: FinancialYear) -> Period {
-  due = slips.get((upload.title.key, upload.period)) else return upload.period
-  is_same_year = new_year.years_until(due.last) == new_year.years_until(upload.period.last)
-  if is_same_year { upload.period } else { due }
+fn counted_period(document: Document, slips: Slips, new_year: FinancialYear) -> Period {
+  own = document.upload.period
+  due = slips.get(document.paper_key()) else return own
+  is_same_year = new_year.years_until(due.last) == new_year.years_until(own.last)
+  if is_same_year { own } else { due }
 }
 
 // One late paper doesn't end a series. So a series' only missing paper counts as if it had come, in
@@ -87,8 +87,8 @@ fn without_off_months(never_received: [Place], seasons: Seasons) -> List<Place> 
 // An owed place stands in for one that's `due` with the same title and period.
 fn with_owed_places(due: [Place], missing: [Place], closing_year: Int) -> List<Place> {
   owed = missing.map(place => Place { ..place, owed_from: place.first_expected(closing_year) })
-  asked_for = Set.of(owed.map(place => (place.title.key, place.period)))
-  owed + due.filter(place => not asked_for.has((place.title.key, place.period)))
+  asked_for = Set.of(owed.map(place => place.paper_key()))
+  owed + due.filter(place => not asked_for.has(place.paper_key()))
 }
 
 // `closing` is the old year's documents, each with its id, and `never_received` is its empty

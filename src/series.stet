@@ -31,6 +31,12 @@ pub data Place { title: Title, cadence: Cadence, period: Period, owed_from: Int?
 // `year` is that of the folder that this place is in.
 pub fn Place.first_expected(self, year: Int) -> Int { @owed_from else year }
 
+// Which paper a document is, or a place asks for. Documents with the same key count as one paper,
+// and a folder has at most one place for each key.
+pub data PaperKey { title_key: Text, period: Period }
+
+pub fn Place.paper_key(self) -> PaperKey { PaperKey { title_key: @title.key, period: @period } }
+
 // What the documents of a series share. The length keeps a year's summary apart from its months.
 pub data SeriesKey { title_key: Text, month_count: Int }
 
