@@ -64,6 +64,6 @@ test "no history plans two places with the same id" (runs: List<Run>, first_mont
     }
   }
 
-  planned = series.places_for(history, FinancialYear { year: 2027, first_month })
+  planned = series.forecast(history, FinancialYear { year: 2027, first_month }).places
   expect Set.of(planned.map(place => place_id("acme", place))).size == planned.size
 }

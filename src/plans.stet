@@ -107,7 +107,7 @@ pub fn Plan.new(
       and result.decisions[at].is_right(document, early.get(id), new_year)
   }
 
-  claim identical(result.seasons, series.find_seasons(history, new_year))
+  claim identical(result.seasons, series.forecast(history, new_year).seasons)
   claim every missing in never_received {
     result.lets_off(missing) or result.places.has(Place {
       ..missing,
@@ -115,12 +115,8 @@ pub fn Plan.new(
     })
   }
 
-  due = series.places_for(history, new_year)
-  var recurring = Set.of(due.map(place => place.series_key()))
-
-  // These recur even if they need no place, because the whole season was uploaded in advance.
-  seasons = series.find_seasons(history, new_year)
-  recurring.extend(seasons.keys())
+  forecast = series.forecast(history, new_year)
+  recurring = forecast.recurring()
   decisions = closing.map(((id, document)) => {
     if not document.lasts_into(new_year) {
       does_recur = recurring.has(document.series_key())
@@ -132,6 +128,7 @@ pub fn Plan.new(
     }
   })
 
-  missing = without_off_months(never_received, seasons)
-  Plan { decisions, places: with_owed_places(due, missing, new_year.year - 1), seasons }
+  missing = without_off_months(never_received, forecast.seasons)
+  places = with_owed_places(forecast.places, missing, new_year.year - 1)
+  Plan { decisions, places, seasons: forecast.seasons }
 }

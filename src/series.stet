@@ -46,29 +46,29 @@ pub fn SeriesKey.new(title: Title, period: Period) -> SeriesKey {
 
 pub fn Place.series_key(self) -> SeriesKey { SeriesKey(@title, @period) }
 
-// The places that `new_year` needs, given what was uploaded before it.
-pub fn places_for(history: [Paper], new_year: FinancialYear) -> List<Place> {
-  var places = List<Place>()
-  for _, papers in history.group_by(paper => SeriesKey(paper.title, paper.period)) {
-    places.append(places_of_series(one_for_each_period(papers), new_year))
-  }
-
-  places
-}
-
 // Each seasonal series, and the months that its periods end in.
 pub type Seasons = Map<SeriesKey, Set<time.Month>>
 
-pub fn find_seasons(history: [Paper], new_year: FinancialYear) -> Seasons {
-  claim has_every_recent_month(result, history, new_year)
+// The places that a new year needs, and the seasons that were found.
+pub data Forecast { places: List<Place>, seasons: Seasons }
 
-  var seasons = Seasons()
+// `history` is the papers that came before `new_year`.
+pub fn forecast(history: [Paper], new_year: FinancialYear) -> Forecast {
+  claim has_every_recent_month(result.seasons, history, new_year)
+
+  var places = List<Place>(), seasons = Seasons()
   for key, papers in history.group_by(paper => SeriesKey(paper.title, paper.period)) {
-    rhythm = find_rhythm(without_strays(one_for_each_period(papers), new_year)) else continue
-    if rhythm.find_season(papers, new_year) is some(months) { seasons[key] = months }
+    Verdict { due, season } = judge_series(papers, new_year)
+    places.append(due)
+    if season is some(months) { seasons[key] = months }
   }
 
-  seasons
+  Forecast { places, seasons }
+}
+
+// A seasonal series recurs even if it needs no place, because it was all uploaded in advance.
+pub fn Forecast.recurring(self) -> Set<SeriesKey> {
+  Set.of(@places.map(place => place.series_key()) + @seasons.keys())
 }
 
 // A month isn't off if a paper came for it in either of the last two years.
@@ -92,18 +92,22 @@ fn one_for_each_period(papers: [Paper]) -> List<Paper> {
   sorted
 }
 
-fn places_of_series(papers: [Paper], new_year: FinancialYear) -> List<Place> {
-  timely = without_strays(papers, new_year)
-  rhythm = find_rhythm(timely) else return yearly_places(papers, new_year)
-  latest = timely[timely.size - 1]
-  season = rhythm.find_season(papers, new_year)
-  silent_months = latest.period.last.months_until(new_year.month(0)) - 1
-  if season is none and silent_months > grace_months { return [] }
+data Verdict { due: List<Place>, season: Set<time.Month>? = none }
 
-  rhythm.periods_in(new_year)
+fn judge_series(all_papers: [Paper], new_year: FinancialYear) -> Verdict {
+  papers = one_for_each_period(all_papers)
+  timely = without_strays(papers, new_year)
+  rhythm = find_rhythm(timely) else return Verdict { due: yearly_places(papers, new_year) }
+  latest = timely[timely.size - 1]
+  season = rhythm.find_season(all_papers, new_year)
+  silent_months = latest.period.last.months_until(new_year.month(0)) - 1
+  if season is none and silent_months > grace_months { return Verdict { due: [] } }
+
+  due = rhythm.periods_in(new_year)
     .filter(period => season?.has(period.last.month) else true)
     .filter(period => not papers.any(paper => paper.period == period))
     .map(period => Place { title: latest.title, cadence: rhythm.cadence, period })
+  Verdict { due, season }
 }
 
 // ## Monthly and quarterly series

@@ -16,7 +16,7 @@ fn bills(year: calendar.Year, months: [Int]) -> List<Paper> {
 
 // What's expected in 2027.
 fn expected(history: [Paper], first_month: time.Month = 1) -> List<Text> {
-  places_for(history, FinancialYear { year: 2027, first_month })
+  forecast(history, FinancialYear { year: 2027, first_month }).places
     .map(place => "{place.cadence.name} {place.period}")
 }
 
@@ -138,11 +138,11 @@ test "a paper that's dated ahead costs a steady series no place but its own" (
   new_year = FinancialYear { year: 2027, first_month }
   for (gap, length) in [(1, 1), (3, 1), (3, 3)] {
     steady = List.filled_by(count, at => paper(first_month, length, -silent - at * gap))
-    due = places_for(steady, new_year)
+    due = forecast(steady, new_year).places
     expect due.size == 12 / gap
     for ahead in 1..=36 {
       stray = paper(first_month, length, ahead)
-      expect (ahead, places_for(steady + [stray], new_year))
+      expect (ahead, forecast(steady + [stray], new_year).places)
         == (ahead, due.filter(place => place.period != stray.period))
     }
   }
@@ -171,7 +171,7 @@ test "any season gets its own months, wherever it was uploaded, apart from those
   places = coming.map(next => Place { title: next.title, cadence: :monthly, period: next.period })
   new_year = FinancialYear { year: 2027, first_month }
   for early in 0..=count {
-    expect places_for(history + coming[..early], new_year) == places[early..]
+    expect forecast(history + coming[..early], new_year).places == places[early..]
   }
 }
 
@@ -185,8 +185,8 @@ test "uploading one of last year's papers late changes no place" (
   history = others.map(ago => Paper { ..paper(first_month, 1, -ago), folder_year: 2026 - ago / 12 })
   for ago in 12..24 {
     late = paper(first_month, 1, -ago)
-    expect places_for(history + [late], new_year)
-      == places_for(history + [Paper { ..late, folder_year: 2025 }], new_year)
+    expect forecast(history + [late], new_year).places
+      == forecast(history + [Paper { ..late, folder_year: 2025 }], new_year).places
   }
 }
 
