@@ -1,7 +1,6 @@
 // Decides what a new year's folder gets from the old one. Nothing here reads or saves any data.
-import ./calendar { FinancialYear, Period }
+import ./calendar { FinancialYear }
 import ./documents { Document }
-import ./places { Slips }
 import ./series { Paper, Place, Seasons }
 
 // What becomes of a document in the year that's closing. One that lapses stays where it is. One
@@ -34,46 +33,6 @@ pub spec fn Plan.lets_off(self, missing: Place) -> Bool {
   missing.owed_from is none
     and @seasons.get(missing.series_key()) is some(months)
     and not months.has(missing.period.last.month)
-}
-
-// A lease doesn't recur by being in a second folder, whether it was carried or uploaded there.
-pub fn papers_in(
-  year: Int,
-  documents: [(Text, Document)],
-  year_before: [(Text, Document)],
-  slips: Slips,
-  new_year: FinancialYear,
-) -> List<Paper> {
-  lasting = Set.of(year_before.filter_map(((id, document)) => document.ends.map(_ => id)))
-  documents.filter(((id, _)) => not lasting.has(id)).map(((_, document)) => {
-    Paper {
-      title: document.upload.title,
-      period: counted_period(document, slips, new_year),
-      folder_year: year,
-    }
-  })
-}
-
-// A renewal that slips into another financial year counts as if it had its place's period, or that
-// year would seem to have two renewals, and its own none.
-fn counted_period(document: Document, slips: Slips, new_year: FinancialYear) -> Period {
-  own = document.upload.period
-  due = slips.get(document.paper_key()) else return own
-  is_same_year = new_year.years_until(due.last) == new_year.years_until(own.last)
-  if is_same_year { own } else { due }
-}
-
-// One late paper doesn't end a series. So a series' only missing paper counts as if it had come, in
-// the folder that first expected it.
-pub fn presumed_papers(never_received: [Place], closing_year: Int) -> List<Paper> {
-  never_received.group_by(place => place.series_key()).filter_map((_, missing) => {
-    [place] = missing else return none
-    Paper {
-      title: place.title,
-      period: place.period,
-      folder_year: place.first_expected(closing_year),
-    }
-  })
 }
 
 // One year shows no season, so the next expects every month. The off months' papers never existed.

@@ -1,10 +1,6 @@
 // Rolling a client's open year forward.
 part of state
 
-// The years that are studied, counted from the new one. Two show a yearly series, and a third
-// allows for a document that came a year late.
-const years_back: List<Int> = [3, 2, 1]
-
 // The year after the open one.
 pub fn Client.new_year(self) -> FinancialYear {
   year =
@@ -38,17 +34,18 @@ pub fn State.plan(self, access: Access, new_year: FinancialYear) -> Plan {
 
   closing = @folder(access, new_year.year - 1)
   never_received = closing.empty_places.map(((_, place)) => place)
-  presumed = presumed_papers(never_received, new_year.year - 1)
-  history = years_back.map(back => {
-    year = new_year.year - back
-    documents = @documents_in(access, year)
-    slips = slips_in(@places_beside_yearly(access.client_id, year), documents)
-    papers_in(year, documents, @documents_in(access, year - 1), slips, new_year)
-      + presumed.filter(paper => paper.folder_year == year)
-  })
-
+  papers = history.gather(never_received, new_year, year => @past_folder(access, year))
   early = Map.of_pairs(@documents_in(access, new_year.year))
-  Plan(closing.documents, never_received, early, history.flat_map(papers => papers), new_year)
+  Plan(closing.documents, never_received, early, papers, new_year)
+}
+
+fn State.past_folder(self, access: Access, year: Int) -> PastFolder {
+  year_before = @documents_in(access, year - 1)
+  PastFolder {
+    documents: @documents_in(access, year),
+    lasting_before: Set.of(year_before.filter_map(((id, document)) => document.ends.map(_ => id))),
+    places: @places_beside_yearly(access.client_id, year),
+  }
 }
 
 // A folder's yearly places, and any others with their titles, which compete for the same documents.

@@ -10,11 +10,12 @@ import server/saved_state { Tx }
 import server/store
 import ./calendar { FinancialYear, Year }
 import ./documents { Document, Incoming, Upload }
+import ./history { PastFolder }
 import ./paging { PageWanted }
-import ./places { has_no_twins, place_id, place_ids_near, slips_in, still_empty }
-import ./plans { Plan, papers_in, presumed_papers }
+import ./places { has_no_twins, place_id, place_ids_near, still_empty }
+import ./plans { Plan }
 import ./roles { Role }
-import ./series { Paper, Place }
+import ./series { Place }
 
 pub type ClientName = Text where not it.is_blank() and it.size <= 255, "must have 1 to 255 bytes"
 
