@@ -31,26 +31,6 @@ pub fn Client.financial_year(self, year: Year) -> FinancialYear {
 
 fn Access.key(self, year: Year, id: Str) -> FolderKey { (@client_id, year, id) }
 
-fn rows_in<V: Copy + Owned>(
-  rows: store.Table<FolderKey, V>,
-  client_id: Str,
-  year: Int,
-) -> List<(FolderKey, V)> {
-  rows.all().under((client_id, year)).to_list()
-}
-
-// The documents in a year's folder, each with its id.
-pub fn State.documents_in(self, access: Access, year: Int) -> List<(Text, Document)> {
-  claim every (id, document) in result { @documents.row((access.client_id, year, id)) == document }
-  claim every id: Text {
-    if @documents.row((access.client_id, year, id)) is not none {
-      any (listed, _) in result { listed == id }
-    }
-  }
-
-  rows_in(@documents, access.client_id, year).map(((key, document)) => (key.2, document))
-}
-
 pub fn State.document(self, access: Access, year: Year, id: Str) -> Document {
   error.found(@documents.get(access.key(year, id)))
 }
@@ -182,18 +162,17 @@ proof fn its_own_paper_fills_a_place(
     every (empty_id, _) in state.folder(access, year).empty_places { empty_id != target_id }
   }
 
-  rows = rows_in(state.places, access.client_id, year)
-  expected = rows.map(((key, place)) => (key.2, place))
+  expected = state.places_in(access, year, :all)
   prove every (listed, place) in expected { state.places.row(access.key(year, listed)) == place }
-  prove rows.all_distinct(((key, _)) => key.2)
+  prove expected.all_distinct(((listed, _)) => listed)
   prove if state.asks_for_nothing_twice(access.client_id, year) { has_no_twins(expected) }
 }
 
 pub data Folder { documents: List<(Text, Document)>, empty_places: List<(Text, Place)> }
 
 pub fn State.folder(self, access: Access, year: Int) -> Folder {
-  documents = @documents_in(access, year)
-  expected = rows_in(@places, access.client_id, year).map(((key, place)) => (key.2, place))
+  documents = @documents_in(access, year, :all)
+  expected = @places_in(access, year, :all)
   Folder { empty_places: still_empty(expected, documents), documents }
 }
 

@@ -35,29 +35,21 @@ pub fn State.plan(self, access: Access, new_year: FinancialYear) -> Plan {
   closing = @folder(access, new_year.year - 1)
   never_received = closing.empty_places.map(((_, place)) => place)
   papers = history.gather(never_received, new_year, year => @past_folder(access, year))
-  early = Map.of_pairs(@documents_in(access, new_year.year))
+  early = Map.of_pairs(@documents_in(access, new_year.year, :all))
   Plan(closing.documents, never_received, early, papers, new_year)
 }
 
 fn State.past_folder(self, access: Access, year: Int) -> PastFolder {
-  year_before = @documents_in(access, year - 1)
+  yearly_titles = Set.of(@places_in(access, year, :yearly).map(((_, place)) => place.title.key))
   PastFolder {
-    documents: @documents_in(access, year),
-    lasting_before: Set.of(year_before.filter_map(((id, document)) => document.ends.map(_ => id))),
-    places: @places_beside_yearly(access.client_id, year),
+    documents: @documents_in(access, year, :all),
+    lasting_before: Set.of(@documents_in(access, year - 1, :lasting).map(((id, _)) => id)),
+    places: if yearly_titles.is_empty() {
+      []
+    } else {
+      @places_in(access, year, :titled(yearly_titles))
+    },
   }
-}
-
-// A folder's yearly places, and any others with their titles, which compete for the same documents.
-// The rest can be far more, and aren't copied.
-fn State.places_beside_yearly(self, client_id: Str, year: Int) -> List<(Text, Place)> {
-  titles = Set.of(@yearly_places(client_id, year).map(((_, place)) => place.title.key))
-  if titles.is_empty() { return [] }
-  rows_where(@places, client_id, year, place => titles.has(place.title.key))
-}
-
-fn State.yearly_places(self, client_id: Str, year: Int) -> List<(Text, Place)> {
-  rows_where(@places, client_id, year, place => place.cadence == :yearly)
 }
 
 // Builds the next year's folder and freezes `year`. Returns false, and changes nothing, if that

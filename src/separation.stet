@@ -58,34 +58,28 @@ spec fn rows_agree_on_year<V: Copy + Owned>(
   }
 }
 
-// Two walks that find the same rows give the same list, since both are in the order of the keys.
-proof fn walks_agree<V: Copy + Owned>(
-  one: store.Table<FolderKey, V>,
-  other: store.Table<FolderKey, V>,
-  client_id: Str,
-  year: Int,
-) {
-  require rows_agree_on_year(client_id, year, one, other)
-  claim identical(rows_in(one, client_id, year), rows_in(other, client_id, year))
-
-  (found, other_found) = (rows_in(one, client_id, year), rows_in(other, client_id, year))
-  prove every (key, row) in found {
-    key.0 == client_id and key.1 == year and identical(other.row(key), some(row))
+// Two listings that find the same rows are the same list, since both are in the order of the ids.
+proof fn listings_agree(one: State, other: State, access: Access, year: Int) {
+  require one.agrees_on_year(access.client_id, year, other)
+  claim every filter: DocumentFilter {
+    identical(one.documents_in(access, year, filter), other.documents_in(access, year, filter))
+  } by {
+    same_members_sorted(
+      one.documents_in(access, year, filter),
+      other.documents_in(access, year, filter),
+      (earlier, later) => earlier.0 < later.0,
+    )
   }
 
-  prove every (key, row) in other_found {
-    key.0 == client_id and key.1 == year and identical(one.row(key), some(row))
+  claim every filter: PlaceFilter {
+    identical(one.places_in(access, year, filter), other.places_in(access, year, filter))
+  } by {
+    same_members_sorted(
+      one.places_in(access, year, filter),
+      other.places_in(access, year, filter),
+      (earlier, later) => earlier.0 < later.0,
+    )
   }
-
-  prove every (key, _) in found {
-    any (other_key, _) in other_found { other_key == key }
-  }
-
-  prove every (other_key, _) in other_found {
-    any (key, _) in found { key == other_key }
-  }
-
-  same_members_sorted(found, other_found, (earlier, later) => earlier.0 < later.0)
 }
 
 // An upload is refused by this count. A lemma couldn't suppose that the two walks return, so this
@@ -95,11 +89,10 @@ pub fn counts_agree(one: State, other: State, client_id: Str, year: Year) {
     one.documents.count_under((client_id, year)) == other.documents.count_under((client_id, year))
   }
 
-  _ = (rows_in(one.documents, client_id, year), rows_in(other.documents, client_id, year))
-  prove if one.agrees_on(client_id, other) {
-    rows_in(one.documents, client_id, year).size == rows_in(other.documents, client_id, year).size
-  } by {
-    walks_agree(one.documents, other.documents, client_id, year)
+  keys = one.documents.keys_in(:under((client_id, year)))
+  other_keys = other.documents.keys_in(:under((client_id, year)))
+  proof if one.agrees_on(client_id, other) {
+    same_members_sorted(keys, other_keys, (earlier, later) => earlier < later)
   }
 }
 
@@ -107,32 +100,7 @@ pub proof fn folders_agree(one: State, other: State, access: Access, year: Int) 
   require one.agrees_on_year(access.client_id, year, other)
   claim identical(one.folder(access, year), other.folder(access, year))
 
-  walks_agree(one.documents, other.documents, access.client_id, year)
-  walks_agree(one.places, other.places, access.client_id, year)
-}
-
-// A late paper is judged by the places and documents that have its title.
-proof fn titles_agree(one: State, other: State, client_id: Str, year: Int, key: Str) {
-  require one.agrees_on_year(client_id, year, other)
-  claim identical(
-    one.places_titled(client_id, year, key),
-    other.places_titled(client_id, year, key),
-  )
-  claim identical(
-    one.documents_titled(client_id, year, key),
-    other.documents_titled(client_id, year, key),
-  )
-
-  same_members_sorted(
-    one.places_titled(client_id, year, key),
-    other.places_titled(client_id, year, key),
-    (earlier, later) => earlier.0 < later.0,
-  )
-  same_members_sorted(
-    one.documents_titled(client_id, year, key),
-    other.documents_titled(client_id, year, key),
-    (earlier, later) => earlier.0 < later.0,
-  )
+  listings_agree(one, other, access, year)
 }
 
 pub proof fn late_papers_agree(one: State, other: State, access: Access, year: Year, id: Str) {
@@ -141,27 +109,8 @@ pub proof fn late_papers_agree(one: State, other: State, access: Access, year: Y
     one.would_fill_owed_place(access, year, id, late)
       == other.would_fill_owed_place(access, year, id, late)
   } by {
-    titles_agree(one, other, access.client_id, year, late.upload.title.key)
+    listings_agree(one, other, access, year)
   }
-}
-
-proof fn yearly_titles_agree(one: State, other: State, client_id: Str, year: Int) {
-  require one.agrees_on_year(client_id, year, other)
-  claim identical(
-    one.places_beside_yearly(client_id, year),
-    other.places_beside_yearly(client_id, year),
-  )
-
-  same_members_sorted(
-    one.yearly_places(client_id, year),
-    other.yearly_places(client_id, year),
-    (earlier, later) => earlier.0 < later.0,
-  )
-  same_members_sorted(
-    one.places_beside_yearly(client_id, year),
-    other.places_beside_yearly(client_id, year),
-    (earlier, later) => earlier.0 < later.0,
-  )
 }
 
 // So a roll forward can't put anything that it learned from another client in the new folder.
@@ -169,23 +118,13 @@ pub proof fn plans_agree(one: State, other: State, access: Access, new_year: Fin
   require one.agrees_on(access.client_id, other)
   claim identical(one.plan(access, new_year), other.plan(access, new_year))
 
-  prove every year: Int {
-    identical(
-      rows_in(one.documents, access.client_id, year),
-      rows_in(other.documents, access.client_id, year),
-    )
+  prove every year in 0..new_year.year {
+    identical(one.past_folder(access, year), other.past_folder(access, year))
   } by {
-    walks_agree(one.documents, other.documents, access.client_id, year)
-  }
-
-  prove every year: Int {
-    identical(
-      one.places_beside_yearly(access.client_id, year),
-      other.places_beside_yearly(access.client_id, year),
-    )
-  } by {
-    yearly_titles_agree(one, other, access.client_id, year)
+    listings_agree(one, other, access, year)
+    listings_agree(one, other, access, year - 1)
   }
 
   folders_agree(one, other, access, new_year.year - 1)
+  listings_agree(one, other, access, new_year.year)
 }

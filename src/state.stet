@@ -1,5 +1,5 @@
 // The stored data, and the rules that every change has to follow.
-part access, folders, late_papers, rolling, separation
+part access, folder_rows, folders, late_papers, rolling, separation
 
 import error
 import system

@@ -120,7 +120,7 @@ test "a frozen year shows the titles and periods that were stored, however its n
   state.places.put(("acme", 2026, "rent"), place)
 
   access = state.access("pat", Role.partner.rank, "acme")
-  expect views.of_documents(state.documents_in(access, 2026))[0].period == year.period()
+  expect views.of_documents(state.documents_in(access, 2026, :all))[0].period == year.period()
   expect state.folder(access, 2026).empty_places == [("rent", place)]
 }
 
