@@ -9,7 +9,7 @@ fn State.would_fill_owed_place(self, access: Access, year: Year, id: Str, late: 
 
   // Other titles make no difference, and every other writer would wait while they were copied.
   title_key = late.upload.title.key
-  expected = @places_in(access, year, :titled(Set.of([title_key])))
+  expected = @places_in(access, year, :titled(title_key))
   documents = @documents_in(access, year, :titled(title_key))
   empty_before = still_empty(expected, documents).map(((empty_id, _)) => empty_id)
   empty_after = still_empty(expected, documents + [(id, late)]).map(((empty_id, _)) => empty_id)

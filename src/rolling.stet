@@ -47,7 +47,7 @@ fn State.past_folder(self, access: Access, year: Int) -> PastFolder {
     places: if yearly_titles.is_empty() {
       []
     } else {
-      @places_in(access, year, :titled(yearly_titles))
+      @places_in(access, year, :titled_any(yearly_titles))
     },
   }
 }
