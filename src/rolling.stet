@@ -53,62 +53,40 @@ fn State.past_folder(self, access: Access, year: Int) -> PastFolder {
 }
 
 // Builds the next year's folder and freezes `year`. Returns false, and changes nothing, if that
-// has already been done.
+// has already been done. Each claim says which of the numbered rules in NOTES.md it keeps.
 pub fn State.roll_forward(edit self, access: Access, year: Year) -> Bool {
   spec client_id = access.client_id
 
-  // A partner can always roll the open year forward, and that freezes it.
+  // Rule 4: a partner, and nobody else, can roll the open year. That freezes it.
   claim if (old @clients).row(client_id) is some(before)
       and before.first_year <= year < calendar.last_year {
     (succeeds and result) == (before.open_year == year and access.rank >= Role.partner.rank)
   }
 
-  claim if succeeds {
-    @clients.row(client_id) is some(after) and year < after.open_year
+  claim if succeeds { @has_frozen(client_id, year, old self) }
+
+  // Rule 4: the new folder is the one that a preview rehearses.
+  claim if succeeds and result and (old @clients).row(client_id) is some(before) {
+    new_year = before.financial_year(year + 1)
+    if (old self).rehearse(access, new_year, (old self).plan(access, new_year)) returns rehearsed {
+      identical(@folder(access, year + 1), rehearsed)
+    }
   }
 
-  // Once it's frozen, rolling it forward changes nothing at all.
+  // Rule 1: what's still in force carries over, and nothing else does.
+  claim if succeeds and result and @clients.row(client_id) is some(after) {
+    @has_carried_into(client_id, after.financial_year(year + 1), old self)
+  }
+
+  // Rule 9: none of the old year's lasting documents can fill a place in the new one.
+  claim if succeeds and result { @lasting_ones_fill_nothing_next_year(client_id, year) }
+
+  // Rule 2: a second roll changes nothing at all.
   claim if (old @clients).row(client_id) is some(before) and year < before.open_year {
     identical(self, old self)
   }
 
-  claim if succeeds and result and @clients.row(client_id) is some(after) {
-    every id: Text {
-      is_carried_rightly(
-        (old @documents).row((client_id, year, id)),
-        (old @documents).row((client_id, year + 1, id)),
-        @documents.row((client_id, year + 1, id)),
-        after.financial_year(year + 1),
-      )
-    }
-  }
-
-  // None of the old year's lasting documents can fill a place in the new one.
-  claim if succeeds and result {
-    every id: Text {
-      if @documents.row((client_id, year, id))?.ends is not none
-          and @documents.row((client_id, year + 1, id)) is some(again) {
-        not again.can_fill_place()
-      }
-    }
-  }
-
-  // Each document meets the fate that was planned for it.
-  claim if succeeds and result and (old @clients).row(client_id) is some(before) {
-    plan = (old self).plan(access, before.financial_year(year + 1))
-    every decision in plan.decisions {
-      key = (client_id, year + 1, decision.id)
-      @documents.row(key) == match decision.fate {
-        :carries_over => Document { ..decision.document, carried_from: year }
-        :already_there => Document { ..decision.document, is_resent: true }
-        :recurs | :lapses => (old @documents).row(key).map(early => {
-          Document { ..early, is_resent: early.is_resent or decision.document.ends is not none }
-        })
-      }
-    }
-  }
-
-  // The new folder gets each planned place, once, and no other.
+  // Rule 2: the new folder gets each planned place, once, and no other.
   claim if succeeds
       and result
       and (old self).is_valid()
@@ -117,14 +95,12 @@ pub fn State.roll_forward(edit self, access: Access, year: Year) -> Bool {
     (every place in planned {
       @places.row((client_id, year + 1, place_id(client_id, place))) == place
     })
-      and (every id: Text {
-        if @places.row((client_id, year + 1, id)) is some(made) { planned.has(made) }
-      })
+      and @has_no_other_places(client_id, year + 1, planned)
       and @asks_for_nothing_twice(client_id, year + 1)
   }
 
-  // No missing paper is forgotten. Apart from a season's off months, each is owed, from the year
-  // that first expected it.
+  // Rule 10: apart from a season's off months, each missing paper is owed, from the year that first
+  // expected it.
   claim if succeeds and result and (old @clients).row(client_id) is some(before) {
     plan = (old self).plan(access, before.financial_year(year + 1))
     every (_, missing) in (old self).folder(access, year).empty_places {
@@ -134,22 +110,9 @@ pub fn State.roll_forward(edit self, access: Access, year: Year) -> Bool {
     }
   }
 
-  // No other folder changes.
+  // Rules 3 and 6: no other folder changes, and nor does what other clients' contacts see.
+  claim @keeps_other_folders(client_id, year + 1, old self)
   claim @keeps_other_clients(client_id, old self)
-  claim every key: FolderKey {
-    if (key.0, key.1) != (client_id, year + 1) {
-      @documents.row(key) == (old @documents).row(key)
-        and @places.row(key) == (old @places).row(key)
-    }
-  }
-
-  // The new folder is the one that a rehearsal gave.
-  claim if succeeds and result and (old @clients).row(client_id) is some(before) {
-    new_year = before.financial_year(year + 1)
-    if (old self).rehearse(access, new_year, (old self).plan(access, new_year)) returns rehearsed {
-      identical(@folder(access, year + 1), rehearsed)
-    }
-  }
 
   require_role(access.rank, :partner)
   client = error.found(@clients.get(access.client_id))
@@ -177,17 +140,6 @@ fn State.build_folder(edit self, client_id: Str, new_year: FinancialYear, planne
   @carry_over(client_id, new_year)
 }
 
-// This is worded without `place_id`, so that it doesn't share its mistakes.
-spec fn State.asks_for_nothing_twice(self, client_id: Str, year: Int) -> Bool {
-  every id: Text, other_id: Text {
-    if @places.row((client_id, year, id)) is some(place)
-        and @places.row((client_id, year, other_id)) is some(other)
-        and (place.title.key, place.period) == (other.title.key, other.period) {
-      id == other_id
-    }
-  }
-}
-
 // If two places had the same id, `insert` would panic, where `put` would lose one of them.
 fn State.add_places(edit self, client_id: Str, year: Int, planned: [Place]) {
   claim every place in planned {
@@ -206,23 +158,6 @@ fn State.add_places(edit self, client_id: Str, year: Int, planned: [Place]) {
   }
 }
 
-// `source` is a document in the old year. `early` and `rolled` are the one with the same id in the
-// new year, before and after the roll.
-spec fn is_carried_rightly(
-  source: Document?,
-  early: Document?,
-  rolled: Document?,
-  new_year: FinancialYear,
-) -> Bool {
-  if source?.ends is some(ends) and calendar.is_in_force(ends, new_year) and early?.ends is none {
-    source is some(carried) and rolled == Document { ..carried, carried_from: new_year.year - 1 }
-  } else if source?.ends is not none and early is some(resent) {
-    rolled == Document { ..resent, is_resent: true }
-  } else {
-    rolled == early
-  }
-}
-
 fn State.carry_over(edit self, client_id: Str, new_year: FinancialYear) {
   claim every key: FolderKey {
     if (key.0, key.1) != (client_id, new_year.year) {
@@ -230,14 +165,7 @@ fn State.carry_over(edit self, client_id: Str, new_year: FinancialYear) {
     }
   }
 
-  claim every id: Text {
-    is_carried_rightly(
-      (old @documents).row((client_id, new_year.year - 1, id)),
-      (old @documents).row((client_id, new_year.year, id)),
-      @documents.row((client_id, new_year.year, id)),
-      new_year,
-    )
-  }
+  claim @has_carried_into(client_id, new_year, old self)
 
   closing = new_year.year - 1
   keys = @documents.keys_in(:under((client_id, closing)))

@@ -1,5 +1,5 @@
 // The stored data, and the rules that every change has to follow.
-part access, folder_rows, folders, late_papers, rolling, separation
+part access, folder_rows, folders, late_papers, roll_terms, rolling, separation
 
 import error
 import system
@@ -13,7 +13,7 @@ import ./documents { Document, Incoming, Upload }
 import ./history { PastFolder }
 import ./paging { PageWanted }
 import ./places { has_no_twins, place_id, place_ids_near, still_empty }
-import ./plans { Plan }
+import ./plans { Decision, Plan }
 import ./roles { Role }
 import ./series { Place }
 
