@@ -12,7 +12,7 @@ None.
 6. A client never sees, learns anything of or changes another client's folders.
 7. A date of three numbers, joined by dots or by hyphens, gives the same title and period as that date written like 2026-03-05.
 8. A managing partner is removed only by the one whom `ADMIN_NAME` names, so one always remains.
-9. Last year's lasting document never fills a place, in the preview or in the folder, whether it was carried or sent again, before or after the roll, and whatever its end dates. Nor does it count toward a series, and it can't be filed. The one exception is a copy that an older release left in an open or frozen year, which still fills places by its name.
+9. Last year's lasting document never fills a place, in the preview or in the folder, whether it was carried or sent again, before or after the roll, and whatever its end dates. Nor does it count toward a series, and it can't be filed. The one exception is that a copy which an older release left in an open or frozen year still fills places by its name.
 10. A paper that's still missing when its year is frozen is asked for in the open year, exactly once, until a document fills its place or staff remove it. Its owed place stands in for any that a series asks for with the same title and period. The one exception is a place that isn't owed yet, and ends outside a season that the roll finds for its series. A roll that an older release did has no owed places.
 11. A filing that gets 204 leaves its place filled.
 12. Filing changes one document's title and period, in one folder, and nothing else that's stored.

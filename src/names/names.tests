@@ -224,6 +224,7 @@ test "some ways of writing a date or a range aren't read" {
   expect split("Bank 03-26.pdf") == "Bank 03 26"
   expect split("VAT 1Q26.pdf") == "VAT 1Q26"
   expect split("Bank 6 April 2026 to 5 May 2026.pdf") == "Bank 6 April 2026 to 5: 2026-05"
+  expect split("Bank {each("31.03.2026", "03-2026")}.pdf") == "Bank: 2026-03"
   expect split("Bank 6.4.26 to 5.5.26.pdf") == "Bank: 2026-04..2026-05"
 }
 
