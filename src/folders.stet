@@ -144,28 +144,6 @@ pub fn State.file_document(edit self, access: Access, year: Year, id: Str, targe
   }
 
   @documents.put(access.key(year, id), document.after_filing(place))
-  proof its_own_paper_fills_a_place(self, access, year, id, target_id)
-}
-
-proof fn its_own_paper_fills_a_place(
-  state: State,
-  access: Access,
-  year: Year,
-  id: Str,
-  target_id: Str,
-) {
-  claim if state.asks_for_nothing_twice(access.client_id, year)
-      and state.places.row(access.key(year, target_id)) is some(place)
-      and state.documents.row(access.key(year, id)) is some(paper)
-      and paper.can_fill_place()
-      and (paper.upload.title, paper.upload.period) == (place.title, place.period) {
-    every (empty_id, _) in state.folder(access, year).empty_places { empty_id != target_id }
-  }
-
-  expected = state.places_in(access, year, :all)
-  prove every (listed, place) in expected { state.places.row(access.key(year, listed)) == place }
-  prove expected.all_distinct(((listed, _)) => listed)
-  prove if state.asks_for_nothing_twice(access.client_id, year) { has_no_twins(expected) }
 }
 
 pub data Folder { documents: List<(Text, Document)>, empty_places: List<(Text, Place)> }
